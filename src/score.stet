@@ -30,7 +30,11 @@ pub Points is Shown {
   }
 }
 
-pub fn Points.is_negative(self) -> Bool { @units.negative }
+pub fn Points.is_negative(self) -> Bool {
+  claim result == (@value() < 0)
+
+  @units.sign() < 0
+}
 
 pub fn Points.exceeds(self, other: Points) -> Bool {
   claim result == (@value() > other.value())
