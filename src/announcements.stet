@@ -1,0 +1,47 @@
+// Finds the announcements in an optimizer's output, and reads the files that they name.
+import file_details
+import io
+import streams
+import system
+
+// Linux refuses a path of more than 4,096 bytes, so a much longer line can't name a file.
+const max_line_bytes = 1 << 16
+
+pub type Listener { prefix: List<u8>, lines: streams.LineReader }
+
+pub fn Listener.new(prefix: Str) -> Listener {
+  Listener { prefix: copy prefix.bytes, lines: streams.LineReader.new(max_line_bytes) }
+}
+
+// Takes the next piece of output, and returns the file names in the lines that it completes.
+pub fn Listener.hear(edit self, take output: List<u8>, is_last: Bool) -> List<Text> {
+  var names = List<Text>()
+  loop {
+    has_line = @lines.next_from_buffer(edit output, is_last) catch _ { continue }  // It's too long.
+    if not has_line { return names }
+    if @lines.line().strip_prefix(@prefix) is some(name) {
+      names.push(system.decode_file_name(name.trim()))
+    }
+  }
+}
+
+// Reads an announced file. Fails with `changed` if there's any sign that it's still being written.
+pub fn read_finished(name: Str) -> List<u8> {
+  // Linux can't say whether a link is open for writing, so ask about the file that it leads to.
+  path = system.any_path(io.real_path(system.any_path(name)))
+  file = file_details.open_regular_file(path)
+  file.fail_if_changed(() => {
+    refuse_if_open(path)
+    layout = file.read_all()
+    refuse_if_open(path)
+
+    // A quick rewrite can keep both the file's size and its time, so read it a second time too.
+    if file.read_all() != layout { fail file.error(:changed) }
+    layout
+  })
+}
+
+// Some disks can't tell, and then only the other signs and the checker are left.
+fn refuse_if_open(path: Path) {
+  if io.is_open_for_writing(path) == true { fail io.error(path, :changed) }
+}

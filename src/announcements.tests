@@ -1,0 +1,39 @@
+import system { FakeDisk }
+
+with Fs, Disk, FileInfo, FileControl = FakeDisk.new()
+
+fn names_in(pieces: [[u8]]) -> List<Text> {
+  var listener = Listener.new("LAYOUT "), names = List<Text>()
+  for piece in pieces { names.append(listener.hear(copy piece, is_last: false)) }
+  names + listener.hear([], is_last: true)
+}
+
+test "announcements are found wherever the output is split" {
+  output = "round 1\r\nLAYOUT a.csv\r\nno LAYOUT here\nLAYOUTS 2\nLAYOUT  north field \nLAYOUT z"
+  at = each(0..=output.size)
+  expect names_in([output.bytes[..at], output.bytes[at..]]) == ["a.csv", "north field", "z"]
+}
+
+test "a huge line is skipped" {
+  dots = ".".repeat(max_line_bytes)
+  expect names_in(["LAYOUT ", dots, dots, "LAYOUT a\nLAYOUT b\n"]) == ["b"]
+}
+
+test "a finished file is read, even through a link" {
+  io.save("a", "1 2 3")
+  file_details.make_symlink("a", "latest")
+  expect read_finished(each("a", "latest")) == "1 2 3".bytes
+}
+
+test "only a regular file is a layout" {
+  io.make_folders("folder")
+  expect read_finished(each("missing", "folder", "")) fails io.Error { .. }
+}
+
+test "a file that's open for writing is refused, even through a link" {
+  file = io.create_new("a", replacing: none)
+  file.add("1 2")
+  file_details.make_symlink("a", "latest")
+  expect read_finished(each("a", "latest")) fails io.Error { reason: :changed, .. }
+  file.close()
+}
