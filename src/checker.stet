@@ -1,0 +1,72 @@
+// Runs the user's checker on a private copy of a layout.
+import exec
+import io
+import system
+import ./score { Points }
+
+pub data Checker { program: Text, arguments: List<Text>, timeout: Duration }
+
+pub type Verdict = passed(score: Points, layout: List<u8>) | rejected(reason: Text)
+
+// Fails if the checker's program is missing, or can't be run.
+pub fn Checker.require_exists(self) { exec.check_exists(exec.any_program(@program, @arguments)) }
+
+// Fails if the checker couldn't be run at all, since that says nothing about the layout.
+pub fn Checker.check(self, file: Path) -> Verdict {
+  // A layout passes only if the checker exited with 0 and printed that score.
+  claim if succeeds and result is :passed(score, _) {
+    last exec.run returned run
+      and run.status is :exited(0)
+      and last read_score(output) returned some(printed)
+      and output == run.unchecked_output
+      and printed == score
+  }
+
+  // The copy held the same bytes each time that it was read.
+  claim if succeeds and result is :passed(_, layout) {
+    io.read.calls.size == 2 and every io.read(_, _) returned bytes { bytes == layout }
+  }
+
+  layout = io.read(file)
+  command = exec.any_program(@program, @arguments + [exec.path_argument(file)])
+  run = exec.run(command, exec.Start { group: :tree(0s) }, timeout: @timeout) catch e {
+    return match e.reason {
+      :timed_out => :rejected("the checker took too long")
+      :output_incomplete => :rejected("the checker left a process running")
+      :needs_terminal => :rejected("the checker needed the terminal")
+      :exited(_) | :killed(_) => :rejected(complaint(e.result))
+      :file(_) | :not_runnable | :not_utf8 | :canceled => fail e
+    }
+  }
+
+  output = run.output_if_ok() else return :rejected(complaint(run))
+  score = read_score(output) else return :rejected("the checker's last line isn't a score")
+
+  // If the checker repaired or damaged the copy, there's no telling which version it scored.
+  afterward = io.read(file) catch io.Error { reason: :missing, .. } {
+    return :rejected("the checker removed the copy")
+  }
+
+  if afterward != layout { return :rejected("the checker changed the copy") }
+  :passed(score, layout)
+}
+
+fn read_score(output: [u8]) -> Points? { Points.read(last_line(output)) }
+
+fn complaint(run: exec.RunResult) -> Text {
+  ending = if run.status is :killed(signal) {
+    "the checker was killed by signal {signal}"
+  } else {
+    "the checker exited with {run.code()}"
+  }
+
+  message = last_line(if run.error.trim().is_empty() { run.unchecked_output } else { run.error })
+  if message.is_empty() { ending } else { "{ending}: {message}" }
+}
+
+// Returns the last line that isn't blank.
+fn last_line(output: [u8]) -> Text {
+  text = output.trim()
+  start = text.find_last('\n') else 0
+  text[start..].trim().utf8_lossy()
+}
