@@ -57,7 +57,11 @@ pub fn Patience.new(terms: Terms) -> Patience { Patience { terms } }
 
 // Records a new best score, and returns its gain, which the first one doesn't have.
 pub fn Patience.reach(edit self, milestone: Milestone) -> Points? {
-  require if @milestones.last() is some(previous) { @terms.is_progress(previous, milestone) }
+  require if @milestones.last() is some(previous) { previous.at <= milestone.at }
+  proved require if @milestones.last() is some(previous) {
+    @terms.goal.prefers(milestone.score, previous.score)
+  }
+
   claim identical(@milestones, old @milestones + [milestone])
 
   gain = @milestones.last().map(previous => @terms.goal.gain(previous.score, milestone.score))

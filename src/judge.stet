@@ -1,0 +1,83 @@
+// Takes the announced layouts through the checker, in order, and delivers each new best.
+import system
+import ./checker { Checker, Verdict }
+import ./contest { Candidate, Contest }
+import ./patience { Milestone, Patience, Terms }
+import ./results { Outcome, Results }
+
+// `number` counts from 1, `at` is the time since the run began, and `name` is the optimizer's file.
+pub data Announcement { number: Int, at: Duration, name: Text, snapshot: Snapshot }
+
+// The name of the private copy, or why none was taken.
+pub type Snapshot = copied(Text) | refused(Text)
+
+pub type Judge { checker: Checker, pub readonly contest: Contest, pub readonly patience: Patience }
+  // The stopping rule goes by the same best score as the delivery does.
+  claim @contest.goal == @patience.terms.goal
+  claim (@contest.best is none) == @patience.milestones.is_empty()
+  claim if @contest.best is some(best) and @patience.milestones.last() is some(latest) {
+    best.score == latest.score
+  }
+
+pub fn Judge.new(checker: Checker, terms: Terms) -> Judge {
+  Judge { checker, contest: Contest.new(terms.goal), patience: Patience.new(terms) }
+}
+
+pub fn Judge.consider(edit self, announcement: Announcement, results: Results) {
+  // Only a layout that has just passed the checker is delivered, and only as the new best.
+  claim before Results.deliver(_, layout) {
+    last Checker.check returned :passed(_, checked)
+      and checked == layout
+      and last Contest.enter returned true
+  }
+
+  // Each new best is delivered.
+  claim if succeeds {
+    after Contest.enter(_, _) returned true { Results.deliver returned _ }
+  }
+
+  // Each copy is checked. If it passes it enters the contest, and otherwise nothing changes.
+  claim if succeeds and announcement.snapshot is :copied(_) { Checker.check returned _ }
+  claim if succeeds and last Checker.check returned :passed(score, layout) {
+    identical(
+      @contest.entered,
+      old @contest.entered + [Candidate { number: announcement.number, score, layout }],
+    )
+  }
+
+  claim if not Checker.check returned :passed(_, _) { identical(self, old self) }
+
+  verdict: Verdict = match announcement.snapshot {
+    :copied(copy_name) => @checker.check(results.copy_path(copy_name))
+    :refused(reason) => :rejected(reason)
+  }
+
+  outcome: Outcome = match verdict {
+    :passed(score, layout) => {
+      @enter(Candidate { number: announcement.number, score, layout }, announcement.at)
+    }
+    :rejected(reason) => :rejected(reason)
+  }
+
+  // The layout is saved first, so the history never names a best that wasn't delivered.
+  if outcome is :best(_, _) and @contest.best is some(best) { results.deliver(best.layout) }
+  results.add_history(announcement.number, announcement.at, announcement.name, outcome)
+  if announcement.snapshot is :copied(copy_name) { results.remove_copy(copy_name) }
+  report(announcement.number, outcome)
+}
+
+fn Judge.enter(edit self, candidate: Candidate, at: Duration) -> Outcome {
+  if not @contest.enter(candidate) { return :no_gain(candidate.score) }
+  :best(candidate.score, @patience.reach(Milestone { at, score: candidate.score }))
+}
+
+fn report(number: Int, outcome: Outcome) {
+  line = match outcome {
+    :best(score, some(gain)) => "layout {number} scores {score}, a gain of {gain}"
+    :best(score, none) => "layout {number} scores {score}"
+    :rejected(reason) => "layout {number} is rejected: {reason}"
+    :no_gain(_) => return
+  }
+
+  Log.line(system.unquoted_line(line))
+}
