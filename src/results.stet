@@ -1,5 +1,6 @@
 // The folder that a run fills. Nothing else in the program writes a file.
 import csv
+import file_details
 import io
 import ./score { Points }
 
@@ -45,6 +46,10 @@ pub fn Results.remove_copy(self, copy_name: Str) {
 
 // Call this once every copy has been checked.
 pub fn Results.finish(self) { io.remove_tree("{@folder}/copies") }
+
+pub fn Results.add_output(self, output: [u8]) {
+  file_details.append("{@folder}/optimizer.log", output, 0o666)
+}
 
 pub fn Results.add_history(self, number: Int, at: Duration, name: Str, outcome: Outcome) {
   io.append_lines("{@folder}/history.csv", history_row(number, at, name, outcome))

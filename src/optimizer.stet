@@ -1,0 +1,54 @@
+// The optimizer's process, and all that it starts.
+import exec
+import net
+import system
+
+pub data Plan { program: Text, arguments: List<Text> }
+
+pub type Optimizer { child: exec.Child, pub readonly output: net.Conn }
+
+pub data CannotStart { program: Text, reason: Text }
+
+pub CannotStart is Shown {
+  fn text(self) -> LogLine { "can't run {@program}: {system.unquoted_line(@reason)}" }
+}
+
+pub fn Plan.require_exists(self) {
+  exec.check_exists(exec.any_program(@program, @arguments)) catch e { fail @cannot_start("{e}") }
+}
+
+pub fn Plan.start(self) -> Optimizer {
+  (output, child_side) = open_output() catch e { fail @cannot_start("{e}") }
+  options = exec.Start {
+    output: :conn(child_side.id()),
+    error: :inherit,
+    group: :tree(0s),
+    input_permit: exec.any_input(),
+  }
+
+  started = exec.start(exec.any_program(@program, @arguments), options)
+  Net.close(child_side)  // Otherwise the output would never end.
+  match take started {
+    :started(child) => Optimizer { child, output }
+    :not_runnable => fail @cannot_start("it isn't a program")
+    :failed(e) => fail @cannot_start("{e}")
+  }
+}
+
+// Returns this program's end of the optimizer's output, and the optimizer's end.
+//
+// C and Python hold back what they print to a pipe, often until they exit, but they send each line
+// to a terminal at once. It isn't the child's controlling terminal, since that would hang up on the
+// real optimizer as soon as a script that launched it had exited.
+fn open_output() -> (net.Conn, net.Conn) {
+  if take Exec.open_terminal(24, 80) is :ok(ours, theirs) { return (ours, theirs) }
+  Log.line("no terminal is available, so the optimizer has to flush each announcement")
+  match Exec.pipe() {
+    :ok(ours, theirs) => (ours, theirs)
+    :failed(e) => fail e
+  }
+}
+
+fn Plan.cannot_start(self, reason: Str) -> CannotStart { CannotStart { program: @program, reason } }
+
+pub fn Optimizer.wait_for_end(self) -> exec.StopResult { exec.wait_for_end(@child) }
