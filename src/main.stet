@@ -4,7 +4,7 @@ import io
 import system
 import ./checker { Checker }
 import ./judge { Judge }
-import ./optimizer { Plan }
+import ./optimizer { Plan, StopSignal }
 import ./patience { Period, Price, Terms }
 import ./results { Results }
 import ./session { Session }
@@ -16,7 +16,11 @@ data Options {
   check_arg: List<cli.AnyText>,  // an argument for the checker, before the copy's path
   check_timeout: Period = 10m,   // reject a layout whose check takes longer
   price: Price,                  // the gain that a wait has to beat, such as 0.5/10m or 3/h
+  window: Period?,               // how far back to look for gains (the price's time by default)
   minimize: Bool,                // lower scores are better
+  max_time: Period?,             // stop the optimizer after this long, whatever it's gaining
+  signal: StopSignal = :term,    // how to ask it to stop
+  grace: Period = 30s,           // how long it then has before it's killed
   out: cli.File,                 // a new or empty folder for the results
   prefix: Text = "LAYOUT ",      // what comes before a file's name in an announcement
   optimizer: cli.Setting,
@@ -28,6 +32,10 @@ Options is cli.Cli {
   check_arg as "--check-arg ARGUMENT"
   check_timeout as "--check-timeout TIME"
   price as "--price POINTS/TIME"
+  window as "--window TIME"
+  max_time as "--max-time TIME"
+  signal as "--signal"
+  grace as "--grace TIME"
   out as "--out FOLDER"
   optimizer as "OPTIMIZER"
   arguments as "ARGUMENT"
@@ -53,20 +61,32 @@ fn Options.terms(self) -> Terms {
   Terms {
     goal: if @minimize { :minimize } else { :maximize },
     price: @price,
-    window: @price.period,
+    window: @window else @price.period,
   }
 }
 
 fn start(options: Options) -> Session {
   // A mistyped program is caught before it can leave a used folder behind.
-  plan = Plan { program: options.optimizer.text(), arguments: options.arguments.texts() }
+  plan = Plan {
+    program: options.optimizer.text(),
+    arguments: options.arguments.texts(),
+    signal: options.signal,
+    grace: options.grace,
+  }
+
   plan.require_exists()
   options.checker().require_exists() catch e {
     fail optimizer.CannotStart { program: options.check.text(), reason: "{e}" }
   }
 
   results = Results.create(options.out.path())
-  Session { optimizer: plan.start(), results, prefix: options.prefix, began: Clock.monotonic() }
+  Session {
+    optimizer: plan.start(),
+    results,
+    prefix: options.prefix,
+    max_time: options.max_time else forever,
+    began: Clock.monotonic(),
+  }
 }
 
 fn run(options: Options) -> u8 {
@@ -76,10 +96,11 @@ fn run(options: Options) -> u8 {
   running.results.finish() catch e { return Exit.cut_short.report("{e}") }
   best = judging.contest.best else return Exit.nothing_passed.report("no layout passed the checker")
   Console.print("{running.results.best_path()}: layout {best.number}, which scores {best.score}")
-  if ending is :exited(0) {
-    Exit.delivered.code
-  } else {
-    Exit.cut_short.report("the optimizer failed")
+  match ending {
+    :stopped | :by_itself(:exited(0)) => Exit.delivered.code
+    :by_itself(:exited(code)) => Exit.cut_short.report("the optimizer exited with {code}")
+    :by_itself(:killed(signal)) => Exit.cut_short.report("the optimizer died of signal {signal}")
+    :by_itself(:gone | :timed_out) => panic("only the session waits for the optimizer")
   }
 }
 

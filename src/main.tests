@@ -1,19 +1,31 @@
 // These tests run the real main on a simulated machine, with a fake optimizer and checker.
 import csv
+import sockets
 import tasks
 import time
 import server/scenarios { CommandResult, read_file, run_command }
 
 with scenarios
 
-// Follows the steps in its arguments. A time is a pause, `exit=N` exits, and any other word is a
-// layout, which it writes over the last one and announces.
+// Follows the steps in its arguments. A time is a pause, `exit=N` exits, `signal` waits to be asked
+// to stop, and any other word is a layout, which it writes over the last one and announces.
 fn fake_optimizer() -> u8 {
+  steps = Env.args()
+  if steps.any(step => step == "signal") {
+    sockets.receive_signals([:term], signals => follow_steps(() => { _ = signals.next() }))
+  } else {
+    follow_steps(() => {})
+  }
+}
+
+fn follow_steps(wait_for_signal: fn()) -> u8 {
   for step in Env.args() {
     if time.parse_duration(step) is some(pause) {
       _ = tasks.sleep(pause)
     } else if step.strip_prefix("exit=") is some(code) {
       return u8(code.to_int() else panic("that's not an exit code"))
+    } else if step == "signal" {
+      wait_for_signal()
     } else {
       announce(step)
     }
@@ -101,5 +113,60 @@ test "of two runs that share a folder, one is refused" {
     runs = simulate(only: [], () => tasks.map_index(2, i => run_command(command("", "a:{i}"))))
     expect runs.map(run => run.exit_code).sorted() == [0, 2]
     expect history().size == 1
+  })
+}
+
+// Runs the tool, which has to succeed, and returns how many whole seconds it took.
+fn seconds_to_run(options: Str, steps: Str) -> Int {
+  began = Clock.monotonic()
+  expect run_command(command(options, steps)).exit_code == 0
+  (Clock.monotonic() - began).seconds()
+}
+
+test "it stops a window after the last gain that was worth the wait" {
+  with_tool(() => {
+    expect seconds_to_run("", "a:1 49s b:5 49s c:9 29s d:9.5 1h e:99") == 160
+    expect read_file("out/best.layout") == "d:9.5"
+  })
+}
+
+test "the window can be longer than the price's time" {
+  with_tool(() => expect seconds_to_run("--window 3m", "a:1 119s b:5 1h") == 300)
+}
+
+test "invalid layouts and ties buy no time" {
+  with_tool(() => expect seconds_to_run("", "a:1 20s half 20s b:1 10s c:nan 1h") == 60)
+}
+
+test "the clock starts at the first valid layout" {
+  with_tool(() => expect seconds_to_run("", "half 119s a:1 1h") == 180)
+}
+
+test "a slow checker doesn't make a busy optimizer look idle" {
+  with_tool(() => {
+    _ = seconds_to_run("--check-arg 2m", "a:1 50s b:5 50s c:9 50s d:13 50s e:17 1h")
+    expect read_file("out/best.layout") == "e:17"
+  })
+}
+
+test "a layout from the grace period is checked, even if that takes longer than the period" {
+  with_tool(() => {
+    _ = seconds_to_run("--check-arg 45s", "a:1 signal 25s b:2 half c:2")
+    expect history() == ["best 1", "best 2 1", "rejected", "no gain 2"]
+    expect read_file("out/best.layout") == "b:2"
+  })
+}
+
+test "an optimizer that outstays its grace period is killed" {
+  with_tool(() => {
+    expect seconds_to_run("--grace 10s", "a:1 signal 5s b:2 10s c:3") == 70
+    expect read_file("out/best.layout") == "b:2"
+  })
+}
+
+test "a time limit stops an optimizer that's still gaining" {
+  with_tool(() => {
+    expect seconds_to_run("--max-time 90s", "a:1 39s b:5 39s c:9 39s d:13 1h") == 90
+    expect read_file("out/best.layout") == "c:9"
   })
 }

@@ -2,10 +2,19 @@
 import exec
 import net
 import system
+import unix
 
-pub data Plan { program: Text, arguments: List<Text> }
+pub table StopSignal | kind: unix.SignalKind {
+  term               | :term
+  int                | :int
+  hup                | :hup
+  usr1               | :usr1
+  usr2               | :usr2
+}
 
-pub type Optimizer { child: exec.Child, pub readonly output: net.Conn }
+pub data Plan { program: Text, arguments: List<Text>, signal: StopSignal, grace: Duration }
+
+pub type Optimizer { plan: Plan, child: exec.Child, pub readonly output: net.Conn }
 
 pub data CannotStart { program: Text, reason: Text }
 
@@ -22,14 +31,15 @@ pub fn Plan.start(self) -> Optimizer {
   options = exec.Start {
     output: :conn(child_side.id()),
     error: :inherit,
-    group: :tree(0s),
+    // A launching script dies at the signal, and what it launched still needs the grace period.
+    group: :tree(@grace),
     input_permit: exec.any_input(),
   }
 
   started = exec.start(exec.any_program(@program, @arguments), options)
   Net.close(child_side)  // Otherwise the output would never end.
   match take started {
-    :started(child) => Optimizer { child, output }
+    :started(child) => Optimizer { plan: self, child, output }
     :not_runnable => fail @cannot_start("it isn't a program")
     :failed(e) => fail @cannot_start("{e}")
   }
@@ -52,3 +62,6 @@ fn open_output() -> (net.Conn, net.Conn) {
 fn Plan.cannot_start(self, reason: Str) -> CannotStart { CannotStart { program: @program, reason } }
 
 pub fn Optimizer.wait_for_end(self) -> exec.StopResult { exec.wait_for_end(@child) }
+
+// Signals its process group, and kills whatever is left after the grace period.
+pub fn Optimizer.stop(self) -> exec.StopResult { exec.stop(@child, @plan.signal.kind, @plan.grace) }

@@ -15,22 +15,73 @@ fn backlog(take request: queue.Request<Announcement>) -> queue.Response<Announce
   Backlog.handle(request)
 }
 
-pub data Session { optimizer: Optimizer, results: Results, prefix: Text, began: MonotonicTime }
+pub table StopReason | message: LogLine {
+  not_worth_it       | "its recent gains aren't worth the wait"
+  out_of_time        | "its time is up"
+  trouble            | "the run can't go on"
+}
 
-// Returns how the optimizer ended, once everything that it announced has been judged.
-pub fn Session.run(self, edit judge: Judge) -> exec.StopResult {
-  with Backlog = queue.Queue<Announcement>.new(Size.largest()) {
-    (_, ending) = tasks.all(
-      () => @judge_backlog(edit judge),
-      () => {
-        (_, status) = tasks.all(() => @collect(), () => @optimizer.wait_for_end())
-        queue.close(backlog)
-        status
-      },
-    )
+// It holds one request to stop the optimizer, and any others are dropped.
+shared port StopRequests = queue.Queue<StopReason> { handle }
 
+fn stop_requests(take request: queue.Request<StopReason>) -> queue.Response<StopReason> {
+  StopRequests.handle(request)
+}
+
+fn ask_to_stop(reason: StopReason) { _ = queue.try_put(stop_requests, reason) }
+
+// How the optimizer ended.
+pub type Ending = by_itself(exec.StopResult) | stopped
+
+pub data Session {
+  optimizer: Optimizer,
+  results: Results,
+  prefix: Text,
+  max_time: Duration,
+  began: MonotonicTime,
+}
+
+// Returns once the optimizer has ended and everything that it announced has been judged.
+pub fn Session.run(self, edit judge: Judge) -> Ending {
+  with Backlog = queue.Queue<Announcement>.new(Size.largest()),
+      StopRequests = queue.Queue<StopReason>.new(1) {
+    (_, ending) = tasks.all(() => @judge_backlog(edit judge), () => @run_optimizer())
     ending
   }
+}
+
+// The output is read to its end, however the optimizer is stopped, so a layout that's announced
+// during the grace period joins the backlog like any other.
+fn Session.run_optimizer(self) -> Ending {
+  (_, ending) = tasks.all(() => @collect(), () => @supervise())
+  queue.close(backlog)
+  ending
+}
+
+fn Session.supervise(self) -> Ending {
+  (status, request, alarm) = tasks.race(
+    () => @optimizer.wait_for_end(),
+    () => queue.pop(stop_requests),
+    () => tasks.sleep(@max_time),
+  )
+
+  if status is not :timed_out { return :by_itself(status) }
+
+  // With no request and no alarm, another task has failed and canceled this one.
+  reason: StopReason = if request is :ok(asked) {
+    asked
+  } else if alarm is :woke {
+    :out_of_time
+  } else {
+    :trouble
+  }
+
+  Log.line("asking the optimizer to stop, since {reason.message}")
+  if @optimizer.stop() is :killed(9) {
+    Log.line("the optimizer didn't stop in time, and was killed")
+  }
+
+  :stopped
 }
 
 fn Session.elapsed(self) -> Duration { Clock.monotonic() - @began }
@@ -60,5 +111,22 @@ fn Session.take_snapshot(self, number: Int, name: Str) -> Snapshot {
 }
 
 fn Session.judge_backlog(self, edit judge: Judge) {
-  while queue.pop(backlog) is :ok(announcement) { judge.consider(announcement, @results) }
+  while not tasks.is_canceled() {
+    next = queue.try_pop(backlog)
+
+    // Nothing is known from the oldest unchecked announcement on, so the rule looks no further.
+    // That way a slow checker delays the decision, but can't make a busy optimizer look idle.
+    judged_until = if next is :ok(oldest) { oldest.at } else { @elapsed() }
+    time_left = judge.patience.stop_time().map(time => time - judged_until) else forever
+    if time_left <= 0s { ask_to_stop(:not_worth_it) }
+
+    match next {
+      :ok(announcement) => judge.consider(announcement, @results)
+      :not_yet => {
+        limit = if time_left > 0s { time_left } else { forever }
+        _ = tasks.limit_waits(limit, () => queue.wait_for_item(backlog))
+      }
+      :done => return
+    }
+  }
 }

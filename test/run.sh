@@ -75,3 +75,37 @@ pathlib.Path("field").write_text("4")
 print("LAYOUT field")
 os._exit(0)'
 expect_best 4
+
+expect_nothing_running() {
+  [ -s pids ] || fail "nothing was started"
+  for pid in $(cat pids); do
+    ! kill -0 "$pid" 2> /dev/null || fail "process $pid is still running"
+  done
+}
+
+# It announces one layout, and a better one a little after the signal.
+cat > polite.sh <<'END'
+. ./offer.sh
+echo $$ >> pids
+trap 'sleep 0.3; offer 2; exit' TERM USR1
+offer 1
+while :; do sleep 0.05; done
+END
+
+for signal in term usr1; do
+  begin "a last answer counts after $signal, though the script that launched it has died"
+  expect_exit 0 --price 1/200ms --signal $signal sh -c 'sh polite.sh; echo unreached'
+  expect_best 2
+  expect_nothing_running
+done
+
+begin "whatever ignores the signal or has left the group is killed"
+expect_exit 0 --price 1/200ms --grace 300ms sh -c '. ./offer.sh; trap "" TERM
+  setsid sleep 60 & echo $! $$ > pids; offer 1; sleep 60; offer 2'
+expect_best 1
+expect_text err 'was killed'
+expect_nothing_running
+
+begin "an optimizer that closes its output is still stopped"
+expect_exit 0 --price 1/200ms sh -c '. ./offer.sh; offer 1; exec sleep 600 >&-'
+expect_text err "aren't worth the wait"
