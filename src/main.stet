@@ -1,6 +1,7 @@
 // good-enough --check PROGRAM --price POINTS/TIME --out FOLDER OPTIMIZER [ARGUMENT...]
 import cli
 import io
+import sockets
 import system
 import ./checker { Checker }
 import ./judge { Judge }
@@ -93,7 +94,6 @@ fn run(options: Options) -> u8 {
   running = start(options) catch e { return Exit.cannot_start.report("{e}") }
   var judging = Judge.new(options.checker(), options.terms())
   ending = running.run(edit judging) catch e { return Exit.cut_short.report("{e}") }
-  running.results.finish() catch e { return Exit.cut_short.report("{e}") }
   best = judging.contest.best else return Exit.nothing_passed.report("no layout passed the checker")
   Console.print("{running.results.best_path()}: layout {best.number}, which scores {best.score}")
   match ending {
@@ -106,5 +106,9 @@ fn run(options: Options) -> u8 {
 
 fn main() -> u8 {
   options = cli.read<Options>("good-enough") catch e { return cli.report(e) }
-  run(options)
+
+  // The first signal ends the run in good order. A second Ctrl-C ends the program at once.
+  (exit_code, received) = sockets.until_signal([:int, :term, :hup], forever, () => run(options))
+  if received is some(signal) { Signals.exit_with_signal(signal) }
+  exit_code
 }

@@ -3,7 +3,8 @@ import csv
 import sockets
 import tasks
 import time
-import server/scenarios { CommandResult, read_file, run_command }
+import unix { SignalKind }
+import server/scenarios { CommandResult, read_file, run_command, start_command, wait }
 
 with scenarios
 
@@ -168,5 +169,30 @@ test "a time limit stops an optimizer that's still gaining" {
   with_tool(() => {
     expect seconds_to_run("--max-time 90s", "a:1 39s b:5 39s c:9 39s d:13 1h") == 90
     expect read_file("out/best.layout") == "c:9"
+  })
+}
+
+test "a signal ends the run in good order, with the backlog and the last answer checked" {
+  with_tool(() => {
+    process = start_command(command("--check-arg 20s", "a:1 b:2 signal 5s c:3"))
+    wait(10s)
+    signal = each(SignalKind.int, SignalKind.term, SignalKind.hup)
+    process.signal(signal)
+    expect process.wait_for_exit(2m) == Int(signal.exit_code())
+    expect process.stdout() == "out/best.layout: layout 3, which scores 3\n"
+    expect history() == ["best 1", "best 2 1", "best 3 1"]
+  })
+}
+
+test "a second Ctrl-C ends it at once, and leaves the best so far" {
+  with_tool(() => {
+    process = start_command(command("", "a:1 signal 20s b:2"))
+    for _ in 0..2 {
+      wait(5s)
+      process.signal(:int)
+    }
+
+    expect process.wait_for_exit(1s) == 130
+    expect read_file("out/best.layout") == "a:1"
   })
 }

@@ -18,6 +18,7 @@ fn backlog(take request: queue.Request<Announcement>) -> queue.Response<Announce
 pub table StopReason | message: LogLine {
   not_worth_it       | "its recent gains aren't worth the wait"
   out_of_time        | "its time is up"
+  interrupted        | "the run was interrupted"
   trouble            | "the run can't go on"
 }
 
@@ -41,13 +42,25 @@ pub data Session {
   began: MonotonicTime,
 }
 
-// Returns once the optimizer has ended and everything that it announced has been judged.
+// Returns once the optimizer has ended and everything that it announced has been judged. A cancel
+// only asks the optimizer to stop, and the rest goes on as usual.
 pub fn Session.run(self, edit judge: Judge) -> Ending {
   with Backlog = queue.Queue<Announcement>.new(Size.largest()),
       StopRequests = queue.Queue<StopReason>.new(1) {
-    (_, ending) = tasks.all(() => @judge_backlog(edit judge), () => @run_optimizer())
-    ending
+    tasks.cancel_when(
+      () => tasks.uncanceled(forever, () => @run_to_end(edit judge)),
+      () => {
+        _ = tasks.sleep(forever)
+        ask_to_stop(:interrupted)
+      },
+    )
   }
+}
+
+fn Session.run_to_end(self, edit judge: Judge) -> Ending {
+  (_, ending) = tasks.all(() => @judge_backlog(edit judge), () => @run_optimizer())
+  @results.finish()
+  ending
 }
 
 // The output is read to its end, however the optimizer is stopped, so a layout that's announced

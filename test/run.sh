@@ -109,3 +109,33 @@ expect_nothing_running
 begin "an optimizer that closes its output is still stopped"
 expect_exit 0 --price 1/200ms sh -c '. ./offer.sh; offer 1; exec sleep 600 >&-'
 expect_text err "aren't worth the wait"
+
+wait_until() {
+  tries=0
+  until "$@"; do
+    tries=$((tries + 1))
+    [ $tries -lt 600 ] || fail "gave up waiting for: $*"
+    sleep 0.05
+  done
+}
+
+# Starts the wrapper on polite.sh, and signals it once the first layout has been delivered.
+interrupt_with() {
+  "$PROGRAM" --check ./check --out out --price 1/h sh polite.sh > printed 2> err &
+  wait_until test -e out/best.layout
+  kill "-$1" $!
+  wait $! 2> /dev/null || true
+}
+
+begin "SIGTERM to the wrapper still gets the last answer"
+interrupt_with TERM
+expect_best 2
+expect_text printed 'layout 2, which scores 2'
+expect_nothing_running
+
+is_gone() { ! kill -0 "$1" 2> /dev/null; }
+
+begin "killing the wrapper kills the optimizer, and leaves the best so far"
+interrupt_with KILL
+wait_until is_gone "$(cat pids)"
+expect_best 1
