@@ -10,6 +10,9 @@ import ./patience { Period, Price, Terms }
 import ./results { Results }
 import ./session { Session }
 
+// The judge's claims cover every delivery.
+claim never uses Results.deliver except [Judge.consider]
+
 // Runs an optimizer, checks each layout that it announces, and stops it once its gains are no
 // longer worth the wait.
 data Options {
@@ -93,15 +96,17 @@ fn start(options: Options) -> Session {
 fn run(options: Options) -> u8 {
   running = start(options) catch e { return Exit.cannot_start.report("{e}") }
   var judging = Judge.new(options.checker(), options.terms())
-  ending = running.run(edit judging) catch e { return Exit.cut_short.report("{e}") }
+  ending = running.run(edit judging) catch e {
+    return Exit.cut_short.report(
+      "the run was cut short, so any result is only the best so far: {e}"
+    )
+  }
+
+  problem = ending.problem()
+  if problem is some(message) { Log.line(message) }
   best = judging.contest.best else return Exit.nothing_passed.report("no layout passed the checker")
   Console.print("{running.results.best_path()}: layout {best.number}, which scores {best.score}")
-  match ending {
-    :stopped | :by_itself(:exited(0)) => Exit.delivered.code
-    :by_itself(:exited(code)) => Exit.cut_short.report("the optimizer exited with {code}")
-    :by_itself(:killed(signal)) => Exit.cut_short.report("the optimizer died of signal {signal}")
-    :by_itself(:gone | :timed_out) => panic("only the session waits for the optimizer")
-  }
+  if problem is none { Exit.delivered.code } else { Exit.cut_short.code }
 }
 
 fn main() -> u8 {

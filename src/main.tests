@@ -4,7 +4,9 @@ import sockets
 import tasks
 import time
 import unix { SignalKind }
-import server/scenarios { CommandResult, read_file, run_command, start_command, wait }
+import server/scenarios {
+  CommandResult, read_file, run_command, set_disk_fault, start_command, wait,
+}
 
 with scenarios
 
@@ -28,7 +30,7 @@ fn follow_steps(wait_for_signal: fn()) -> u8 {
     } else if step == "signal" {
       wait_for_signal()
     } else {
-      announce(step)
+      announce(step) catch _ { return 1 }
     }
   }
 
@@ -36,7 +38,7 @@ fn follow_steps(wait_for_signal: fn()) -> u8 {
 }
 
 fn announce(layout: Str) {
-  io.save("field.csv", layout) catch e { panic("the optimizer couldn't save: {e}") }
+  io.save("field.csv", layout)
   Console.print("LAYOUT field.csv")
   _ = tasks.sleep(1s)
 }
@@ -194,5 +196,73 @@ test "a second Ctrl-C ends it at once, and leaves the best so far" {
 
     expect process.wait_for_exit(1s) == 130
     expect read_file("out/best.layout") == "a:1"
+  })
+}
+
+test "an optimizer's failure is reported even if nothing passed" {
+  with_tool(() => {
+    run = run_command(command("", "exit=7"))
+    expect run.exit_code == 1 and run.stderr.contains("failed with exit code 7")
+  })
+}
+
+test "a full disk stops the optimizer and is reported, and the best so far stays" {
+  with_tool(() => {
+    process = start_command(command("--check-arg 10s", "a:1 b:2 1h"))
+    wait(15s)
+    set_disk_fault(:full)
+    expect process.wait_for_exit(1m) == 3
+    expect process.stderr().contains("asking the optimizer to stop, since the run can't go on")
+    expect read_file("out/best.layout") == "a:1"
+    expect read_file("out/copies/2.csv") == "b:2"
+  })
+}
+
+test "with no valid layout, only a time limit stops the optimizer" {
+  with_tool(() => {
+    process = start_command(command("--max-time 10m", "half signal"))
+    expect process.wait_for_exit(9m) is none
+    expect process.wait_for_exit(2m) == 1
+  })
+}
+
+test "whatever fails, the result is a whole, valid layout that's as good as the history says" {
+  with_tool(() => {
+    // A fault can leave no valid layout, and then only the time limit ends the run.
+    run = simulate(() => run_command(command("--max-time 5m", "a:1 half signal b:2")))
+    best = read_file("out/best.layout")
+    rows = read_file("out/history.csv") else ""
+    expect best is none | some("a:1") | some("b:2")
+    if rows.contains(",best,1,") { expect best is not none }
+    if rows.contains(",best,2,") { expect best == "b:2" }
+    if run.exit_code == 0 {
+      expect best == if rows.contains(",best,2,") { "b:2" } else { "a:1" }
+    }
+  })
+}
+
+type Score = Int where -2 <= it <= 2
+type Offers = List<Score?> where it.size <= 5
+
+test "matches picking by hand" (early: Offers, late: Offers, minimize: Bool, is_slow: Bool) {
+  offers = early + late
+  var steps = List<Text>(), winner: (Int, Text)? = none
+  for index, offer in offers {
+    steps.push(if offer is some(score) { "n{index}:{score}" } else { "half" })
+    score = offer else continue
+    merit = if minimize { -score } else { score }
+    if winner is some((best, _)) and best >= merit { continue }
+    winner = (merit, steps[index])
+  }
+
+  steps.insert(early.size, "signal")
+  options = "--max-time 2m {if minimize { "--minimize" } else { "" }}"
+  with_tool(() => {
+    run = run_command(
+      command(if is_slow { "{options} --check-arg 50s" } else { options }, steps.join(" "))
+    )
+    expect run.exit_code == if winner is none { 1 } else { 0 }
+    expect read_file("out/best.layout") == winner.map(((_, layout)) => layout)
+    expect history().size == offers.size
   })
 }

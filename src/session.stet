@@ -34,6 +34,15 @@ fn ask_to_stop(reason: StopReason) { _ = queue.try_put(stop_requests, reason) }
 // How the optimizer ended.
 pub type Ending = by_itself(exec.StopResult) | stopped
 
+pub fn Ending.problem(self) -> LogLine? {
+  match self {
+    :stopped | :by_itself(:exited(0)) => none
+    :by_itself(:exited(code)) => "the optimizer failed with exit code {code}"
+    :by_itself(:killed(signal)) => "the optimizer was killed by signal {signal}"
+    :by_itself(:gone | :timed_out) => panic("only the session waits for the optimizer")
+  }
+}
+
 pub data Session {
   optimizer: Optimizer,
   results: Results,
