@@ -1,0 +1,38 @@
+#!/bin/sh
+# Races the built program, $PROGRAM, against an optimizer that rewrites one file as fast as it can,
+# and then gives it a large layout.
+set -eu
+
+# A whole layout is one number, 2,000 times.
+cat > check <<'END'
+#!/bin/sh
+exec awk 'NR == 1 { score = $0 } $0 != score { torn = 1 }
+  END { if (torn || NR != 2000) exit 1; print score }' "$1"
+END
+chmod +x check
+
+# One mode truncates the file first, and the other writes over it in place.
+for mode in w r+; do
+  : > field
+  "$PROGRAM" --check ./check --out "out-$mode" --price 1/h python3 -c '
+import random, sys, time
+for score in range(1000, 2000):
+    with open("field", sys.argv[1]) as field:
+        for _ in range(4):
+            field.write(f"{score}\n" * 500)
+            field.flush()
+    print("LAYOUT field")
+    time.sleep(random.random() * 0.0003)' $mode > printed 2> err
+
+  cmp field "out-$mode/best.layout"
+  [ "$(wc -l < "out-$mode/history.csv")" = 1001 ]
+  if grep 'the checker exited' err; then
+    echo "a half-written layout reached the checker"
+    exit 1
+  fi
+done
+
+head -c 50000000 /dev/urandom > large
+"$PROGRAM" --check sh --check-arg -c --check-arg 'echo 1' --out out-large --price 1/h \
+  echo LAYOUT large > printed 2> err
+cmp large out-large/best.layout
