@@ -17,3 +17,24 @@
 5. The optimizer isn't stopped for its price while its recent gains are worth more than the wait,
    and it is stopped once they aren't.
 6. Nothing is left running when the wrapper ends, and a crash never leaves me part of a layout.
+
+## Other rules
+- The results folder has to be new or empty. A run that's cut short leaves its unchecked layouts in
+  copies/ there.
+- Scores are exact decimals, with up to 400 digits on each side of the point.
+- A gain that exactly equals the price isn't worth the wait, so a price of 0 stops after a window
+  with no gain at all.
+- A gain dates from when its layout was copied. The rule never looks past a layout that's waiting to
+  be checked, so a slow checker delays the stop, and its backlog waits on the disk.
+- Layouts are checked one at a time, and each is held in memory whole.
+- A copy keeps its file's extension, for a checker that goes by it.
+- A checker that leaves a process running, or is killed, rejects the layout. One that can't be
+  started ends the run.
+- An announced name is trimmed, and a relative one starts from the wrapper's working folder. A last
+  line with no newline counts, and a line of over 64 KB doesn't.
+- The optimizer's standard output is a terminal if one can be opened, so it needn't flush. Its
+  standard input is empty, and its standard error is the wrapper's.
+- If the optimizer ends by itself, what it left running gets the grace period and is then killed.
+- On a network disk, or for another user's file, Linux can't say whether a file is open for writing.
+  It's then refused only if it changes while it's read.
+- Ctrl-Z pauses only the wrapper. The optimizer runs on, and the pause counts as waiting.
