@@ -22,7 +22,11 @@ pub fn Checker.check(self, file: Path) -> Verdict {
       and printed == score
   }
 
-  // The copy held the same bytes each time that it was read.
+  // The copy held those bytes both before and after the checker ran.
+  claim before io.read(path, _) {
+    path.bytes == file.bytes and exec.run.calls.size == io.read.calls.size
+  }
+
   claim if succeeds and result is :passed(_, layout) {
     io.read.calls.size == 2 and every io.read(_, _) returned bytes { bytes == layout }
   }

@@ -47,6 +47,13 @@ pub fn Judge.consider(edit self, announcement: Announcement, results: Results) {
 
   claim if not Checker.check returned :passed(_, _) { identical(self, old self) }
 
+  // Only a new best moves the time to stop, and it counts from when it was announced.
+  claim if Contest.enter returned true {
+    @patience.milestones.last() is some(latest) and latest.at == announcement.at
+  } else {
+    identical(@patience, old @patience)
+  }
+
   verdict: Verdict = match announcement.snapshot {
     :copied(copy_name) => @checker.check(results.copy_path(copy_name))
     :refused(reason) => :rejected(reason)
