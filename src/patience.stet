@@ -96,6 +96,8 @@ pub fn Patience.stop_time(self) -> Duration? {
   var low = 0, high = @milestones.size - 1
   while low < high {
     invariant 0 <= low <= high < @milestones.size
+
+    // The window pays from every milestone before low, and from none at high or after it.
     invariant low == 0 or @terms.pays(@milestones[low - 1].score, best.score)
     invariant not @terms.pays(@milestones[high].score, best.score)
 
