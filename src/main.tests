@@ -10,45 +10,61 @@ import server/scenarios {
 
 with scenarios
 
-// Follows the steps in its arguments. A time is a pause, `exit=N` exits, `signal` waits to be asked
-// to stop, and any other word is a layout, which it writes over the last one and announces.
+// Follows the steps in its arguments. A time is a pause, `exit=N` exits, and `prefix=WORD` changes
+// how it announces. `signal` waits for SIGTERM, or `signal=NAME` for another, and any other signal
+// kills it. Any other word is a layout, which it writes over the last one and announces.
 fn fake_optimizer() -> u8 {
-  steps = Env.args()
-  if steps.any(step => step == "signal") {
-    sockets.receive_signals([:term], signals => follow_steps(() => { _ = signals.next() }))
-  } else {
-    follow_steps(() => {})
+  awaited = Env.args().filter_map(step => awaited_signal(step))
+  if awaited.is_empty() {
+    return follow_steps(() => {})
   }
+
+  sockets.receive_signals(awaited, signals => follow_steps(() => { _ = signals.next() }))
+}
+
+table awaited_signal(step: Str) -> SignalKind? {
+  "signal"      => :term
+  "signal=term" => :term
+  "signal=int"  => :int
+  "signal=hup"  => :hup
+  "signal=usr1" => :usr1
+  "signal=usr2" => :usr2
+  else          => none
 }
 
 fn follow_steps(wait_for_signal: fn()) -> u8 {
+  var prefix = "LAYOUT "
   for step in Env.args() {
     if time.parse_duration(step) is some(pause) {
       _ = tasks.sleep(pause)
     } else if step.strip_prefix("exit=") is some(code) {
       return u8(code.to_int() else panic("that's not an exit code"))
-    } else if step == "signal" {
+    } else if step.strip_prefix("prefix=") is some(word) {
+      prefix = word
+    } else if awaited_signal(step) is not none {
       wait_for_signal()
     } else {
-      announce(step) catch _ { return 1 }
+      announce(prefix, step) catch _ { return 1 }
     }
   }
 
   0
 }
 
-fn announce(layout: Str) {
+fn announce(prefix: Str, layout: Str) {
   io.save("field.csv", layout)
-  Console.print("LAYOUT field.csv")
+  Console.print("{prefix}field.csv")
   _ = tasks.sleep(1s)
 }
 
-// A valid layout is a name, a colon and its score. An argument before the path is a time to take.
+// A valid layout is a name, a colon and its score. An argument before the path is a time to take,
+// and a name that's a time is how much longer that layout takes.
 fn fake_checker() -> u8 {
   arguments = Env.args()
   if time.parse_duration(arguments[0]) is some(pause) { _ = tasks.sleep(pause) }
   layout = io.read_text("{arguments[arguments.size - 1]}") catch _ { return 2 }
-  (_, some(score)) = layout.cut(':') else return io.report(1, "plots are missing")
+  (name, some(score)) = layout.cut(':') else return io.report(1, "plots are missing")
+  if time.parse_duration(name) is some(pause) { _ = tasks.sleep(pause) }
   Console.print(score)
   0
 }
@@ -94,6 +110,39 @@ test "layouts are copied while a slow checker is busy" {
   with_tool(() => {
     expect run_command(command("--check-arg 5m --minimize", "a:3 b:1 c:2")).exit_code == 0
     expect read_file("out/best.layout") == "b:1"
+  })
+}
+
+test "--prefix takes the place of the usual word" {
+  with_tool(() => {
+    expect run_command(command("--prefix best=", "a:9 prefix=best= b:1 c:2")).exit_code == 0
+    expect history() == ["best 1", "best 2 1"]
+    expect read_file("out/best.layout") == "c:2"
+  })
+}
+
+test "a check that outlasts --check-timeout rejects that layout alone" {
+  with_tool(() => {
+    run = run_command(command("--check-timeout 30s", "29s:1 31s:9 29s:2"))
+    expect run.exit_code == 0
+    expect run.stderr.contains("layout 2 is rejected: the checker took too long")
+    expect history() == ["best 1", "rejected", "best 2 1"]
+    expect read_file("out/best.layout") == "29s:2"
+  })
+}
+
+test "a check gets ten minutes by default" {
+  with_tool(() => {
+    expect run_command(command("", "599s:1 601s:9")).exit_code == 0
+    expect history() == ["best 1", "rejected"]
+  })
+}
+
+test "a wrong option is refused before anything is made" {
+  with_tool(() => {
+    wrong = each("--signal kill", "--check-timeout 0s", "--window 0s", "--grace soon")
+    expect run_command(command(wrong, "a:1")).exit_code == 2
+    expect read_file("out/history.csv") is none
   })
 }
 
@@ -158,6 +207,18 @@ test "a layout from the grace period is checked, even if that takes longer than 
     expect history() == ["best 1", "best 2 1", "rejected", "no gain 2"]
     expect read_file("out/best.layout") == "b:2"
   })
+}
+
+test "--signal chooses how the optimizer is asked to stop" {
+  with_tool(() => {
+    name = each("term", "int", "hup", "usr1", "usr2")
+    expect seconds_to_run("--signal {name}", "a:1 signal={name} 5s b:2") == 66
+    expect read_file("out/best.layout") == "b:2"
+  })
+}
+
+test "the grace period is 30 seconds by default" {
+  with_tool(() => expect seconds_to_run("", "a:1 signal 1h") == 90)
 }
 
 test "an optimizer that outstays its grace period is killed" {

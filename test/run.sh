@@ -83,18 +83,19 @@ expect_nothing_running() {
   done
 }
 
-# It announces one layout, and a better one a little after the signal.
+# It announces one layout, and a better one a little after the signal that it's given, or SIGTERM.
 cat > polite.sh <<'END'
 . ./offer.sh
 echo $$ >> pids
-trap 'sleep 0.3; offer 2; exit' TERM USR1
+trap 'sleep 0.3; offer 2; exit' "${1:-TERM}"
 offer 1
 while :; do sleep 0.05; done
 END
 
-for signal in term usr1; do
+for signal in term hup usr1 usr2 int; do
   begin "a last answer counts after $signal, though the script that launched it has died"
-  expect_exit 0 --price 1/200ms --signal $signal sh -c 'sh polite.sh; echo unreached'
+  expect_exit 0 --price 1/200ms --signal $signal \
+    sh -c 'sh polite.sh "$0"; echo unreached' "$(echo $signal | tr a-z A-Z)"
   expect_best 2
   expect_nothing_running
 done
@@ -109,6 +110,25 @@ expect_nothing_running
 begin "an optimizer that closes its output is still stopped"
 expect_exit 0 --price 1/200ms sh -c '. ./offer.sh; offer 1; exec sleep 600 >&-'
 expect_text err "aren't worth the wait"
+
+# Offers two layouts. The checker scores both, and then runs the given commands on the better one.
+expect_rejected() {
+  begin "a layout is rejected if the checker $1"
+  printf '#!/bin/sh\ncat "$1"\n[ "$(cat "$1")" = 1 ] || { %s; }\n' "$2" > odd-check
+  chmod +x odd-check
+  expect_exit 0 --check ./odd-check --check-timeout 3s --price 1/h \
+    sh -c '. ./offer.sh; offer 1; offer 2'
+  expect_best 1
+  expect_text err "layout 2 is rejected: the checker $1"
+}
+
+expect_rejected 'was killed' 'kill -9 $$'
+expect_rejected 'removed the copy' 'rm "$1"'
+expect_rejected 'changed the copy' 'echo 3 > "$1"'
+expect_rejected 'left a process running' 'setsid sleep 60 & echo $! > pids'
+expect_nothing_running
+expect_rejected 'took too long' 'trap "" TERM; sleep 60 & echo $! $$ > pids; wait'
+expect_nothing_running
 
 wait_until() {
   tries=0
