@@ -1,0 +1,167 @@
+#!/usr/bin/env python3
+"""Runs the built program, $PROGRAM, while its terminal is interrupted or its reader goes away."""
+import csv, os, pty, signal, subprocess, sys, time
+from pathlib import Path
+
+# It offers 1, and then each score that's asked for. A little after SIGTERM it offers 9, and exits.
+OPTIMIZER = """
+offer() { echo $1 > field$1; echo LAYOUT field$1; }
+trap 'touch asked; while [ -e hold-exit ]; do sleep 0.02; done; sleep 0.2; offer 9; exit' TERM
+echo $$ >> pids
+[ ! -e with-daemon ] || { setsid sleep 60 & echo $! >> pids; }
+exec 2> /dev/null
+offer 1
+for score in 2 3; do
+  until [ -e offer-$score ]; do sleep 0.02; done
+  offer $score
+done
+until [ -e finish ]; do sleep 0.02; done
+"""
+
+# A layout is its own score. Its check lasts for as long as there's a file hold-SCORE.
+CHECKER = """
+score=$(cat "$0")
+echo $$ >> pids
+touch checking-$score
+while [ -e hold-$score ]; do sleep 0.02; done
+echo $score
+"""
+
+COMMAND = [os.environ["PROGRAM"], "--out", "out", "--price", "1/h", "--check", "sh"]
+COMMAND += ["--check-arg", "-c", "--check-arg", CHECKER, "sh", "-c", OPTIMIZER]
+CTRL_C = b"\x03"
+
+def expect(actual, expected):
+    assert actual == expected, f"expected {expected!r}, but got {actual!r}"
+
+def wait_until(what, condition):
+    deadline = time.monotonic() + 30
+    while not condition():
+        assert time.monotonic() < deadline, f"gave up waiting until {what}"
+        time.sleep(0.02)
+
+def wait_for(name):
+    wait_until(f"{name} exists", Path(name).exists)
+
+def touch(*names):
+    for name in names:
+        Path(name).touch()
+
+def history():
+    with open("out/history.csv") as file:
+        return [f"{row['outcome']} {row['score']}" for row in csv.DictReader(file)]
+
+def still_running():
+    return [pid for pid in Path("pids").read_text().split() if Path("/proc", pid).exists()]
+
+def expect_delivered(*scores):
+    """Expects that each of these was a new best, that the last was saved, and that all has ended."""
+    expect(history(), [f"best {score}" for score in scores])
+    expect(Path("out/best.layout").read_text(), f"{scores[-1]}\n")
+    expect(still_running(), [])
+
+started = []
+
+def start(command, **options):
+    """Starts a process with the usual signal handling, whatever this script inherited."""
+    def reset_signals():
+        for kind in signal.SIGHUP, signal.SIGINT, signal.SIGTERM:
+            signal.signal(kind, signal.SIG_DFL)
+
+    started.append(subprocess.Popen(command, preexec_fn=reset_signals, **options))
+    return started[-1]
+
+def start_on_terminal(command):
+    """Returns the process, which is in the foreground of a new terminal, and the keyboard's end."""
+    keyboard, device = pty.openpty()
+    streams = dict(stdin=device, stdout=device, stderr=device)
+    wrapper = start(["setsid", "--ctty", *command], **streams)
+    os.close(device)
+    return wrapper, keyboard
+
+def test_ctrl_c_spares_the_check_that_is_under_way():
+    touch("hold-1")
+    wrapper, keyboard = start_on_terminal(COMMAND)
+    wait_for("checking-1")
+    os.write(keyboard, CTRL_C)
+    wait_for("asked")
+    os.remove("hold-1")
+    expect(wrapper.wait(30), -signal.SIGINT)
+    expect_delivered(1, 9)
+
+def test_a_second_ctrl_c_leaves_nothing_running():
+    touch("offer-2", "hold-2", "hold-exit", "with-daemon")
+    wrapper, keyboard = start_on_terminal(COMMAND)
+    wait_for("checking-2")
+    os.write(keyboard, CTRL_C)
+    wait_for("asked")
+    time.sleep(0.5)  # One that comes within 200 ms counts as the same press.
+    os.write(keyboard, CTRL_C)
+    expect(wrapper.wait(10), -signal.SIGINT)
+    wait_until("nothing is running", lambda: not still_running())
+    expect_delivered(1)
+    expect(Path("out/copies/2").read_text(), "2\n")
+
+def test_killing_the_wrapper_kills_the_checker_and_a_daemon():
+    touch("offer-2", "hold-2", "with-daemon")
+    wrapper, _ = start_on_terminal(COMMAND)
+    wait_for("checking-2")
+    wrapper.kill()
+    wait_until("nothing is running", lambda: not still_running())
+    expect_delivered(1)
+
+def test_closing_the_terminal_still_delivers():
+    touch("hold-1")
+    wrapper, keyboard = start_on_terminal(COMMAND)
+    wait_for("checking-1")
+    os.close(keyboard)
+    wait_for("asked")
+    os.remove("hold-1")
+    expect(wrapper.wait(30), -signal.SIGHUP)
+    expect_delivered(1, 9)
+
+def finish_unasked(wrapper):
+    """Has the optimizer offer two more layouts and end by itself, and returns the exit code."""
+    for score in 2, 3:
+        touch(f"offer-{score}")
+        wait_until(f"{score} is the best", lambda: f"best {score}" in history())
+    touch("finish")
+    code = wrapper.wait(30)
+    expect(Path("asked").exists(), False)
+    expect_delivered(1, 2, 3)
+    return code
+
+def test_nohup_goes_on_after_a_hangup():
+    wrapper, keyboard = start_on_terminal(["nohup", *COMMAND])
+    wait_for("out/best.layout")
+    os.close(keyboard)
+    wrapper.send_signal(signal.SIGHUP)  # A shell passes the hangup on to its jobs.
+    expect(finish_unasked(wrapper), 0)
+    last_line = Path("nohup.out").read_text().splitlines()[-1]
+    expect(last_line, "out/best.layout: layout 3, which scores 3")
+
+def test_closing_the_progress_pipe_changes_nothing_else():
+    wrapper = start(COMMAND, stdout=subprocess.PIPE, stderr=subprocess.PIPE)
+    expect(wrapper.stderr.readline(), b"layout 1 scores 1\n")
+    wrapper.stderr.close()
+    expect(finish_unasked(wrapper), 0)
+    expect(wrapper.stdout.read(), b"out/best.layout: layout 3, which scores 3\n")
+
+def test_closing_a_pipe_that_has_all_the_output_still_delivers():
+    wrapper = start(COMMAND, stdout=subprocess.PIPE, stderr=subprocess.STDOUT)
+    expect(wrapper.stdout.readline(), b"layout 1 scores 1\n")
+    wrapper.stdout.close()
+    expect(finish_unasked(wrapper), -signal.SIGPIPE)
+
+top = Path.cwd()
+for name, test in list(globals().items()):
+    if name.startswith("test_"):
+        print(name, file=sys.stderr)
+        (top / name).mkdir()
+        os.chdir(top / name)
+        try:
+            test()
+        finally:
+            for process in started:
+                process.kill()
+                process.wait()
