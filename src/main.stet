@@ -106,6 +106,12 @@ fn run(options: Options) -> u8 {
   if problem is some(message) { Log.line(message) }
   best = judging.contest.best else return Exit.nothing_passed.report("no layout passed the checker")
   Console.print("{running.results.best_path()}: layout {best.number}, which scores {best.score}")
+
+  // A reader that has gone ends the program by SIGPIPE, and a slow one still gets the line.
+  if Stdout.flush() is :failed(reason) and reason is not :closed | :busy {
+    return Exit.cut_short.report("the best layout was saved, but that couldn't be printed")
+  }
+
   if problem is none { Exit.delivered.code } else { Exit.cut_short.code }
 }
 

@@ -60,6 +60,19 @@ expect_exit 2 --price 1/h ./missing
 expect_exit 2 --price 1/h --check ./missing true
 [ ! -e out ] || fail "it made the folder"
 
+begin "a full disk under standard output is reported as a disk failure, after the delivery"
+code=0
+"$PROGRAM" --check ./check --out out --price 1/h sh -c '. ./offer.sh; offer 1; offer 2' \
+  > /dev/full 2> err || code=$?
+[ "$code" = 3 ] || fail "expected exit code 3, but got $code"
+expect_best 2
+expect_text err "the best layout was saved, but that couldn't be printed"
+
+begin "a full disk under the progress lines costs nothing else"
+"$PROGRAM" --check ./check --out out --price 1/h sh -c '. ./offer.sh; offer 1; offer 2' \
+  > printed 2> /dev/full || fail "it exited with $?"
+expect_best 2
+
 begin "a file that's still open is refused, and so is a pipe"
 expect_exit 0 --price 1/h sh -c '. ./offer.sh; offer 1
   exec 3> field-open; echo 99 >&3; echo "LAYOUT field-open"
