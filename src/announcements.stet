@@ -27,6 +27,22 @@ pub fn Listener.hear(edit self, take output: List<u8>, is_last: Bool) -> List<Te
 
 // Reads an announced file. Fails with `changed` if there's any sign that it's still being written.
 pub fn read_finished(name: Str) -> List<u8> {
+  // It was read twice, and held these bytes both times.
+  claim if succeeds {
+    io.File.read_all.calls.size == 2
+      and every io.File.read_all(_, _) returned bytes { bytes == result }
+  }
+
+  // Linux is asked before each read, and a file that it finds open for writing is refused.
+  claim before io.File.read_all(_, _) {
+    io.is_open_for_writing.calls.size == io.File.read_all.calls.size + 1
+  }
+
+  claim if succeeds { io.is_open_for_writing never returned some(true) }
+
+  // So is one whose size or time changed.
+  claim if succeeds { io.File.fail_if_changed returned _ }
+
   // Linux can't say whether a link is open for writing, so ask about the file that it leads to.
   path = system.any_path(io.real_path(system.any_path(name)))
   file = file_details.open_regular_file(path)

@@ -22,6 +22,14 @@ pub fn Checker.check(self, file: Path) -> Verdict {
       and printed == score
   }
 
+  // The program that's run is the user's checker, with the copy's path as its last argument.
+  claim before exec.run(run_command, _, timeout, _, _, _) {
+    last exec.path_argument(path) returned argument
+      and path.bytes == file.bytes
+      and identical(run_command, exec.any_program(@program, @arguments + [argument]))
+      and timeout == @timeout
+  }
+
   // The copy held those bytes both before and after the checker ran.
   claim before io.read(path, _) {
     path.bytes == file.bytes and exec.run.calls.size == io.read.calls.size
@@ -29,6 +37,17 @@ pub fn Checker.check(self, file: Path) -> Verdict {
 
   claim if succeeds and result is :passed(_, layout) {
     io.read.calls.size == 2 and every io.read(_, _) returned bytes { bytes == layout }
+  }
+
+  // A good layout is never thrown away.
+  claim if succeeds and result is :rejected(_) {
+    exec.run failed _
+      or (last exec.run returned run and run.status is not :exited(0))
+      or read_score returned none
+      or io.read failed _
+      or any io.read(_, _) returned first {
+        any io.read(_, _) returned second { first != second }
+      }
   }
 
   layout = io.read(file)

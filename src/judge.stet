@@ -3,10 +3,23 @@ import system
 import ./checker { Checker, Verdict }
 import ./contest { Candidate, Contest }
 import ./patience { Milestone, Patience, Terms }
-import ./results { Outcome, Results }
+import ./results { Outcome, Results, is_copy_of }
 
 // `number` counts from 1, `at` is the time since the run began, and `name` is the optimizer's file.
-pub data Announcement { number: Int, at: Duration, name: Text, snapshot: Snapshot }
+pub type Announcement {
+  pub readonly number: Int,
+  pub readonly at: Duration,
+  name: Text,
+  pub readonly snapshot: Snapshot,
+}
+  // The copy is this announcement's own.
+  claim if @snapshot is :copied(copy_name) { is_copy_of(copy_name.bytes, @number) }
+
+pub fn Announcement.new(number: Int, at: Duration, name: Str, snapshot: Snapshot) -> Announcement {
+  proved require if snapshot is :copied(copy_name) { is_copy_of(copy_name.bytes, number) }
+
+  Announcement { number, at, name, snapshot }
+}
 
 // The name of the private copy, or why none was taken.
 pub type Snapshot = copied(Text) | refused(Text)
@@ -24,6 +37,20 @@ pub fn Judge.new(checker: Checker, terms: Terms) -> Judge {
 }
 
 pub fn Judge.consider(edit self, announcement: Announcement, results: Results) {
+  // The checker is given this announcement's copy, once. A refused file is never checked.
+  claim before Checker.check(_, file) {
+    announcement.snapshot is :copied(copy_name)
+      and file.bytes == results.copy_path(copy_name).bytes
+      and Checker.check never called
+  }
+
+  // No other copy is removed, and this one stays until it's in the history.
+  claim before Results.remove_copy(_, removed) {
+    announcement.snapshot is :copied(copy_name)
+      and removed == copy_name
+      and Results.add_history returned _
+  }
+
   // Only a layout that has just passed the checker is delivered, and only as the new best.
   claim before Results.deliver(_, layout) {
     last Checker.check returned :passed(_, checked)

@@ -23,7 +23,7 @@ fn judge_all(checks: [(Str, Int)]) -> Judge {
     number = index + 1
     Exec.register("check", Script { code, steps: [:stdout(score)] })
     snapshot = Snapshot.copied(results.save_copy(number, "field", "layout {number}"))
-    judge.consider(Announcement { number, at: 1m * number, name: "field", snapshot }, results)
+    judge.consider(Announcement(number, 1m * number, "field", snapshot), results)
   }
 
   judge

@@ -10,8 +10,11 @@ import ./patience { Period, Price, Terms }
 import ./results { Results }
 import ./session { Session }
 
-// The judge's claims cover every delivery.
+// The judge's claims cover every check and delivery, and take_snapshot's cover every copy.
 claim never uses Results.deliver except [Judge.consider]
+claim never uses Checker.check except [Judge.consider]
+claim never uses Results.remove_copy except [Judge.consider]
+claim never uses Results.save_copy except [Session.take_snapshot]
 
 // Runs an optimizer, checks each layout that it announces, and stops it once its gains are no
 // longer worth the wait.

@@ -12,7 +12,8 @@ with scenarios
 
 // Follows the steps in its arguments. A time is a pause, `exit=N` exits, and `prefix=WORD` changes
 // how it announces. `signal` waits for SIGTERM, or `signal=NAME` for another, and any other signal
-// kills it. Any other word is a layout, which it writes over the last one and announces.
+// kills it. `missing` announces a file that isn't there. Any other word is a layout, which it
+// writes over the last one and announces.
 fn fake_optimizer() -> u8 {
   awaited = Env.args().filter_map(step => awaited_signal(step))
   if awaited.is_empty() {
@@ -41,6 +42,8 @@ fn follow_steps(wait_for_signal: fn()) -> u8 {
       return u8(code.to_int() else panic("that's not an exit code"))
     } else if step.strip_prefix("prefix=") is some(word) {
       prefix = word
+    } else if step == "missing" {
+      Console.print("{prefix}missing.csv")
     } else if awaited_signal(step) is not none {
       wait_for_signal()
     } else {
@@ -110,6 +113,19 @@ test "layouts are copied while a slow checker is busy" {
   with_tool(() => {
     expect run_command(command("--check-arg 5m --minimize", "a:3 b:1 c:2")).exit_code == 0
     expect read_file("out/best.layout") == "b:1"
+  })
+}
+
+test "a refused file keeps its place in the history, but gets no copy" {
+  with_tool(() => {
+    process = start_command(command("--check-arg 20s", "a:1 missing c:2"))
+    wait(10s)
+    expect read_file("out/copies/1.csv") == "a:1"
+    expect read_file("out/copies/2.csv") is none
+    expect read_file("out/copies/3.csv") == "c:2"
+    expect process.wait_for_exit(31s) == 0  // That's only time enough for two checks.
+    expect process.stderr().contains("layout 2 is rejected: missing.csv: no such file or folder")
+    expect history() == ["best 1", "rejected", "best 2 1"]
   })
 }
 

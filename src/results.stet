@@ -24,18 +24,49 @@ pub fn Results.create(folder: Path) -> Results {
 
 pub fn Results.best_path(self) -> Path { "{@folder}/best.layout" }
 
+// Where README.md says that the layout is. It's only for the claim, which can't write out a path.
+fn promised_path(folder: Path) -> Path { "{folder}/best.layout" }
+
 pub fn Results.deliver(self, layout: [u8]) {
-  claim before io.save(_, bytes, durable) { bytes == layout and durable }
+  // The layout goes to best.layout by a save that a crash can't tear, and no other file is touched.
+  claim before io.save(path, bytes, durable) {
+    path.bytes == promised_path(@folder).bytes and bytes == layout and durable
+  }
+
   claim if succeeds { io.save returned _ }
+  claim never uses files except [io.save]
 
   io.save(@best_path(), layout)
 }
 
 // Saves a private copy of the file that was announced as `name`, and returns the copy's name.
 pub fn Results.save_copy(self, number: Int, name: Str, layout: [u8]) -> Text {
+  // It saves those bytes under a name that has the announcement's number, and nothing else.
+  claim if succeeds { is_copy_of(result.bytes, number) and io.save.calls.size == 1 }
+  claim if succeeds {
+    any io.save(path, bytes, _) returned _ {
+      path.bytes == @copy_path(result).bytes and bytes == layout
+    }
+  }
+
+  claim never uses files except [io.save]
+
   copy_name = "{number}{extension(name)}"
   io.save(@copy_path(copy_name), layout, durable: false)
   copy_name
+}
+
+// Whether the name is that announcement's number, with or without an extension.
+pub spec fn is_copy_of(copy_name: [u8], number: Int) -> Bool {
+  digits = signed_decimal(number)
+  copy_name == digits or (digits + ['.']).is_prefix_of(copy_name)
+}
+
+// No two announcements share a copy, so a later layout can't overwrite one that's waiting.
+pub proof fn a_copy_has_one_owner(copy_name: [u8], first: Int, second: Int) {
+  require is_copy_of(copy_name, first), is_copy_of(copy_name, second)
+
+  claim first == second
 }
 
 pub fn Results.copy_path(self, copy_name: Str) -> Path { "{@folder}/copies/{copy_name}" }

@@ -18,6 +18,23 @@ test "a copy keeps an ordinary extension" {
   expect io.list_names("out") == ["history.csv"]
 }
 
+test "copies never overwrite each other or the best layout" (names: List<Text>) {
+  results = Results.create("out")
+  results.deliver("best")
+  var copies = List<Text>()
+  for index, name in names {
+    copies.push(results.save_copy(index + 1, name, "layout {index}"))
+  }
+
+  for index, copy_name in copies {
+    expect io.read_text(results.copy_path(copy_name)) == "layout {index}"
+    results.remove_copy(copy_name)
+  }
+
+  results.finish()
+  expect io.read_text("out/best.layout") == "best"
+}
+
 test "the history has a row for each outcome, and a spreadsheet won't run any of it" {
   results = Results.create("out")
   results.add_history(1, 250ms, "a", :best(points("-3"), none))

@@ -116,7 +116,7 @@ fn Session.collect(self) {
     for name in listener.hear(chunk else [], is_last: chunk is none) {
       number += 1
       snapshot = @take_snapshot(number, name)
-      announcement = Announcement { number, at: @elapsed(), name, snapshot }
+      announcement = Announcement(number, @elapsed(), name, snapshot)
       if not queue.put(backlog, announcement) { fail NoAnswer {} }
     }
 
@@ -125,6 +125,22 @@ fn Session.collect(self) {
 }
 
 fn Session.take_snapshot(self, number: Int, name: Str) -> Snapshot {
+  // A copy is made only of what was just read from the announced file, so a refused one gets none.
+  claim before Results.save_copy(_, copy_number, _, bytes) {
+    last announcements.read_finished(announced) returned layout
+      and announced == name
+      and bytes == layout
+      and copy_number == number
+  }
+
+  // A file that could be read is never refused.
+  claim if succeeds {
+    match result {
+      :copied(copy_name) => last Results.save_copy returned saved and saved == copy_name
+      :refused(_) => announcements.read_finished never returned _
+    }
+  }
+
   layout = announcements.read_finished(name) catch e {
     return :refused(if e.reason is :changed { "it was still being written" } else { e.unquoted() })
   }
