@@ -9,7 +9,7 @@ import ./results { Outcome, Results, is_copy_of }
 pub type Announcement {
   pub readonly number: Int,
   pub readonly at: Duration,
-  name: Text,
+  pub readonly name: Text,
   pub readonly snapshot: Snapshot,
 }
   // The copy is this announcement's own.

@@ -1,6 +1,7 @@
 // good-enough --check PROGRAM --price POINTS/TIME --out FOLDER OPTIMIZER [ARGUMENT...]
 import cli
 import io
+import net
 import sockets
 import system
 import ./checker { Checker }
@@ -15,6 +16,20 @@ claim never uses Results.deliver except [Judge.consider]
 claim never uses Checker.check except [Judge.consider]
 claim never uses Results.remove_copy except [Judge.consider]
 claim never uses Results.save_copy except [Session.take_snapshot]
+
+// Announcements have one way to the judge, which the session's claims cover.
+claim never uses net.Conn.next except [Session.collect]
+claim never uses Session.take_snapshot except [Session.pass_on]
+claim never uses Session.pass_on except [Session.collect]
+
+claim never uses session.backlog except [
+  Session.pass_on,
+  Session.judge_backlog,
+  session.close_backlog,
+]
+
+claim never uses session.close_backlog except [Session.run_optimizer]
+claim never uses Judge.consider except [Session.judge_backlog]
 
 // Runs an optimizer, checks each layout that it announces, and stops it once its gains are no
 // longer worth the wait.

@@ -13,7 +13,7 @@ with scenarios
 // Follows the steps in its arguments. A time is a pause, `exit=N` exits, and `prefix=WORD` changes
 // how it announces. `signal` waits for SIGTERM, or `signal=NAME` for another, and any other signal
 // kills it. `missing` announces a file that isn't there. Any other word is a layout, which it
-// writes over the last one and announces.
+// writes over the last one and announces. After `new-names`, each layout gets a file of its own.
 fn fake_optimizer() -> u8 {
   awaited = Env.args().filter_map(step => awaited_signal(step))
   if awaited.is_empty() {
@@ -34,29 +34,32 @@ table awaited_signal(step: Str) -> SignalKind? {
 }
 
 fn follow_steps(wait_for_signal: fn()) -> u8 {
-  var prefix = "LAYOUT "
-  for step in Env.args() {
+  var prefix = "LAYOUT ", has_new_names = false
+  for index, step in Env.args() {
     if time.parse_duration(step) is some(pause) {
       _ = tasks.sleep(pause)
     } else if step.strip_prefix("exit=") is some(code) {
       return u8(code.to_int() else panic("that's not an exit code"))
     } else if step.strip_prefix("prefix=") is some(word) {
       prefix = word
+    } else if step == "new-names" {
+      has_new_names = true
     } else if step == "missing" {
       Console.print("{prefix}missing.csv")
     } else if awaited_signal(step) is not none {
       wait_for_signal()
     } else {
-      announce(prefix, step) catch _ { return 1 }
+      name = if has_new_names { "field{index}.csv" } else { "field.csv" }
+      announce(prefix, name, step) catch _ { return 1 }
     }
   }
 
   0
 }
 
-fn announce(prefix: Str, layout: Str) {
-  io.save("field.csv", layout)
-  Console.print("{prefix}field.csv")
+fn announce(prefix: Str, name: Str, layout: Str) {
+  io.save("./{name}", layout)
+  Console.print("{prefix}{name}")
   _ = tasks.sleep(1s)
 }
 
@@ -315,6 +318,22 @@ test "whatever fails, the result is a whole, valid layout that's as good as the 
     if run.exit_code == 0 {
       expect best == if rows.contains(",best,2,") { "b:2" } else { "a:1" }
     }
+  })
+}
+
+test "however the tasks interleave, each announcement is judged once and in order" {
+  with_tool(() => {
+    // The first check ends, and the time to stop comes, just as other layouts are announced. The
+    // simulator holds tasks up for seconds, in which a file that's reused would outrun its copy.
+    steps = "new-names a:1 b:1.1 half 57s c:1.2 signal missing d:1.3 e:1.3"
+    run = simulate(only: [], () => run_command(command("--check-arg 1s", steps)))
+    expect run.exit_code == 0
+    expect history() == [
+      "best 1", "best 1.1 0.1", "rejected", "best 1.2 0.1", "rejected", "best 1.3 0.1",
+      "no gain 1.3",
+    ]
+
+    expect read_file("out/best.layout") == "d:1.3"
   })
 }
 

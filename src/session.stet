@@ -1,6 +1,7 @@
 // One run of the optimizer. Layouts are copied in one task and checked in another, so that a slow
 // checker doesn't give the optimizer time to overwrite a file before it's copied.
 import exec
+import net
 import queue
 import tasks
 import ./announcements { Listener }
@@ -14,6 +15,10 @@ shared port Backlog = queue.Queue<Announcement> { handle }
 fn backlog(take request: queue.Request<Announcement>) -> queue.Response<Announcement> {
   Backlog.handle(request)
 }
+
+// Claims can't name these two calls of the queue's, so they have functions of their own.
+fn take_oldest() -> tasks.Next<Announcement> { queue.try_pop(backlog) }
+fn close_backlog() { queue.close(backlog) }
 
 pub table StopReason | message: LogLine {
   not_worth_it       | "its recent gains aren't worth the wait"
@@ -67,17 +72,32 @@ pub fn Session.run(self, edit judge: Judge) -> Ending {
 }
 
 fn Session.run_to_end(self, edit judge: Judge) -> Ending {
-  (_, ending) = tasks.all(() => @judge_backlog(edit judge), () => @run_optimizer())
+  // The judge was given as many announcements as were heard.
+  claim if succeeds {
+    any Session.collect(_) returned heard { Session.judge_backlog returned heard }
+  }
+
+  claim before Results.finish(_) {
+    Session.judge_backlog returned _ and Session.run_optimizer returned _
+  }
+
+  (judged, (heard, ending)) = tasks.all(() => @judge_backlog(edit judge), () => @run_optimizer())
+  if judged != heard { panic("the backlog lost an announcement") }
   @results.finish()
   ending
 }
 
 // The output is read to its end, however the optimizer is stopped, so a layout that's announced
-// during the grace period joins the backlog like any other.
-fn Session.run_optimizer(self) -> Ending {
-  (_, ending) = tasks.all(() => @collect(), () => @supervise())
-  queue.close(backlog)
-  ending
+// during the grace period joins the backlog like any other. Returns the number of announcements.
+fn Session.run_optimizer(self) -> (Int, Ending) {
+  claim before close_backlog() { Session.collect returned _ and Session.supervise returned _ }
+  claim if succeeds {
+    last Session.collect returned count and count == result.0 and Session.collect.calls.size == 1
+  }
+
+  (heard, ending) = tasks.all(() => @collect(), () => @supervise())
+  close_backlog()
+  (heard, ending)
 }
 
 fn Session.supervise(self) -> Ending {
@@ -108,20 +128,68 @@ fn Session.supervise(self) -> Ending {
 
 fn Session.elapsed(self) -> Duration { Clock.monotonic() - @began }
 
-// Copies each layout as soon as it's announced, until the optimizer's output ends.
-fn Session.collect(self) {
-  var listener = Listener.new(@prefix), number = 0
+// Copies each layout as soon as it's announced, until the optimizer's output ends. Returns the
+// number of announcements.
+fn Session.collect(self) -> Int {
+  // The listener is given each piece of output.
+  claim before Listener.hear(_, output, is_last) {
+    last net.Conn.next returned chunk
+      and output == (chunk else [])
+      and is_last == (chunk is none)
+      and net.Conn.next.calls.size == Listener.hear.calls.size + 1
+  }
+
+  // The nth announcement that's passed on has the number n, and is the nth that was heard.
+  claim before Session.pass_on(_, number, name) {
+    number == Session.pass_on.calls.size + 1
+      and last Listener.hear(listener, _, _) returned _
+      and listener.heard.get(number - 1) == name
+  }
+
+  // It returns only at the end of the output, once all that was heard has been passed on.
+  claim if succeeds {
+    last net.Conn.next returned none
+      and Listener.hear.calls.size == net.Conn.next.calls.size
+      and last Listener.hear(listener, _, _) returned _
+      and result == listener.heard.size
+      and result == Session.pass_on.calls.size
+      and Session.pass_on never failed
+  }
+
+  var listener = Listener.new(@prefix), count = 0
   loop {
+    invariant count == listener.heard.size and count == Session.pass_on.calls.size
+
     chunk = @optimizer.output.next()
-    for name in listener.hear(chunk else [], is_last: chunk is none) {
-      number += 1
-      snapshot = @take_snapshot(number, name)
-      announcement = Announcement(number, @elapsed(), name, snapshot)
-      if not queue.put(backlog, announcement) { fail NoAnswer {} }
+    names = listener.hear(chunk else [], is_last: chunk is none)
+    for index, name in names {
+      invariant count == listener.heard.size - names.size + index
+      invariant count == Session.pass_on.calls.size
+
+      count += 1
+      @pass_on(count, name)
     }
 
-    @results.add_output(chunk else return)
+    @results.add_output(chunk else return count)
   }
+}
+
+fn Session.pass_on(self, number: Int, name: Str) {
+  // The announcement joins the backlog once, with its own snapshot, or else the run fails.
+  claim before queue.put<Announcement>(_, announcement) {
+    announcement.number == number
+      and announcement.name == name
+      and last Session.take_snapshot(_, number, name) returned snapshot
+      and announcement.snapshot == snapshot
+      and last Session.elapsed returned announcement.at
+  }
+
+  claim if succeeds {
+    queue.put<Announcement>.calls.size == 1 and queue.put<Announcement> returned true
+  }
+
+  snapshot = @take_snapshot(number, name)
+  if not queue.put(backlog, Announcement(number, @elapsed(), name, snapshot)) { fail NoAnswer {} }
 }
 
 fn Session.take_snapshot(self, number: Int, name: Str) -> Snapshot {
@@ -148,9 +216,32 @@ fn Session.take_snapshot(self, number: Int, name: Str) -> Snapshot {
   :copied(@results.save_copy(number, name, layout))
 }
 
-fn Session.judge_backlog(self, edit judge: Judge) {
+// Returns the number of announcements that it judged.
+fn Session.judge_backlog(self, edit judge: Judge) -> Int {
+  // The judge is given just what was taken from the backlog, and the nth has the number n.
+  claim before Judge.consider(_, announcement, _) {
+    last take_oldest returned :ok(oldest)
+      and identical(announcement, oldest)
+      and announcement.number == Judge.consider.calls.size + 1
+  }
+
+  // Each one that's taken is judged before the next is taken.
+  claim before take_oldest() {
+    if last take_oldest returned :ok(oldest) {
+      last Judge.consider(_, judged, _) returned _ and identical(judged, oldest)
+    }
+  }
+
+  // It returns only once the backlog is closed and empty.
+  claim if succeeds {
+    last take_oldest returned :done
+      and result == Judge.consider.calls.size
+      and Judge.consider never failed
+  }
+
+  var count = 0
   while not tasks.is_canceled() {
-    next = queue.try_pop(backlog)
+    next = take_oldest()
 
     // Nothing is known from the oldest unchecked announcement on, so the rule looks no further.
     // That way a slow checker delays the decision, but can't make a busy optimizer look idle.
@@ -159,12 +250,18 @@ fn Session.judge_backlog(self, edit judge: Judge) {
     if time_left <= 0s { ask_to_stop(:not_worth_it) }
 
     match next {
-      :ok(announcement) => judge.consider(announcement, @results)
+      :ok(announcement) => {
+        count += 1
+        if announcement.number != count { panic("the backlog is out of order") }
+        judge.consider(announcement, @results)
+      }
       :not_yet => {
         limit = if time_left > 0s { time_left } else { forever }
         _ = tasks.limit_waits(limit, () => queue.wait_for_item(backlog))
       }
-      :done => return
+      :done => return count
     }
   }
+
+  fail NoAnswer {}
 }

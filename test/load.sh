@@ -1,6 +1,6 @@
 #!/bin/sh
 # Races the built program, $PROGRAM, against an optimizer that rewrites one file as fast as it can,
-# and then gives it a large layout.
+# then against one whose last words are a flood of announcements, and then gives it a large layout.
 set -eu
 
 # A whole layout is one number, 2,000 times.
@@ -31,6 +31,21 @@ for score in range(1000, 2000):
     exit 1
   fi
 done
+
+# The flood comes in the grace period, and is far more than the terminal holds.
+"$PROGRAM" --check cat --out out-flood --price 1/100ms --grace 2m python3 -c '
+import os, pathlib, signal
+signal.pthread_sigmask(signal.SIG_BLOCK, [signal.SIGTERM])
+names = [f"{n:0200}" for n in range(1, 501)]
+for name in names:
+    pathlib.Path(name).write_text(name)
+print("LAYOUT", names[0])
+signal.sigwait([signal.SIGTERM])
+print("\n".join(f"LAYOUT {name}" for name in names[1:]), end="", flush=True)
+os._exit(0)' > printed 2> err
+
+seq 500 | sed 's/.*/&,best,&/' > expected
+tail -n +2 out-flood/history.csv | cut -d , -f 1,3,4 | cmp - expected
 
 head -c 50000000 /dev/urandom > large
 "$PROGRAM" --check sh --check-arg -c --check-arg 'echo 1' --out out-large --price 1/h \
