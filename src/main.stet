@@ -6,7 +6,7 @@ import sockets
 import system
 import ./checker { Checker }
 import ./judge { Judge }
-import ./optimizer { Plan, StopSignal }
+import ./optimizer { Optimizer, Plan, StopSignal }
 import ./patience { Period, Price, Terms }
 import ./results { Results }
 import ./session { Session }
@@ -30,6 +30,12 @@ claim never uses session.backlog except [
 
 claim never uses session.close_backlog except [Session.run_optimizer]
 claim never uses Judge.consider except [Session.judge_backlog]
+
+// Nothing else asks for the stop, or carries it out.
+claim never uses session.stop_requests except [session.ask_to_stop, Session.supervise]
+claim never uses session.ask_to_stop except [session.stop_if_due, session.stop_when_canceled]
+claim never uses session.stop_if_due except [Session.judge_backlog]
+claim never uses Optimizer.stop except [Session.supervise]
 
 // Runs an optimizer, checks each layout that it announces, and stops it once its gains are no
 // longer worth the wait.

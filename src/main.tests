@@ -220,6 +220,14 @@ test "a slow checker doesn't make a busy optimizer look idle" {
   })
 }
 
+test "a gain that's announced after the time to stop counts, but doesn't call the stop off" {
+  with_tool(() => {
+    // The stop is due at 60s, but that isn't known until the first check ends at 120s.
+    _ = seconds_to_run("", "2m:1 69s b:100 59s c:200 1h")
+    expect history() == ["best 1", "best 100 99"]
+  })
+}
+
 test "a layout from the grace period is checked, even if that takes longer than the period" {
   with_tool(() => {
     _ = seconds_to_run("--check-arg 45s", "a:1 signal 25s b:2 half c:2")
@@ -360,5 +368,39 @@ test "matches picking by hand" (early: Offers, late: Offers, minimize: Bool, is_
     expect run.exit_code == if winner is none { 1 } else { 0 }
     expect read_file("out/best.layout") == winner.map(((_, layout)) => layout)
     expect history().size == offers.size
+  })
+}
+
+// Offers come at multiples of 7 seconds, so none falls on a time to stop, which is 60 after one.
+type Ticks = Int where 1 <= it <= 10
+type Change = Int where -1 <= it <= 3  // From the last offer, in half points.
+type Timeline = List<(Ticks, Change?)> where it.size <= 8
+
+// The best score, in half points, of those that were offered by this time.
+fn best_by(offers: [(Int, Int)], now: Int) -> Int {
+  offers.filter(((at, _)) => at <= now).map(((_, score)) => score).max() else panic("one is at 0")
+}
+
+test "stops when someone who watched the scores would" (timeline: Timeline, minimize: Bool) {
+  sign = if minimize { -1 } else { 1 }
+  var steps: List<Text> = ["n:0e-1"], offers: List<(Int, Int)> = [(0, 0)], at = 0, score = 0
+  for (ticks, change) in timeline {
+    at += 7 * ticks
+    steps.push("{7 * ticks - 1}s")  // An announcement takes the other second.
+    if change is some(step) {
+      score += step
+      offers.push((at, score))
+      steps.push("n:{sign * score * 5}e-1")
+    } else {
+      steps.push("half")
+    }
+  }
+
+  var now = 60
+  while best_by(offers, now) - best_by(offers, now - 60) > 2 { now += 1 }
+
+  with_tool(() => {
+    expect seconds_to_run(if minimize { "--minimize" } else { "" }, "{steps.join(" ")} 1h") == now
+    expect read_file("out/best.layout") == "n:{sign * best_by(offers, now) * 5}e-1"
   })
 }

@@ -64,4 +64,9 @@ fn Plan.cannot_start(self, reason: Str) -> CannotStart { CannotStart { program: 
 pub fn Optimizer.wait_for_end(self) -> exec.StopResult { exec.wait_for_end(@child) }
 
 // Signals its process group, and kills whatever is left after the grace period.
-pub fn Optimizer.stop(self) -> exec.StopResult { exec.stop(@child, @plan.signal.kind, @plan.grace) }
+pub fn Optimizer.stop(self) -> exec.StopResult {
+  claim before exec.stop(_, signal, grace) { signal == @plan.signal.kind and grace == @plan.grace }
+  claim exec.stop returned _
+
+  exec.stop(@child, @plan.signal.kind, @plan.grace)
+}

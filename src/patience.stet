@@ -36,7 +36,7 @@ fn Terms.is_progress(self, earlier: Milestone, later: Milestone) -> Bool {
 }
 
 // Whether getting from one score to the other in a window is a faster rate than the price.
-spec fn Terms.pays(self, from: Points, to: Points) -> Bool {
+pub spec fn Terms.pays(self, from: Points, to: Points) -> Bool {
   (@goal.merit(to) - @goal.merit(from)) * @price.period.micros()
     > @price.points.value() * @window.micros()
 }

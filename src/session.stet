@@ -7,6 +7,7 @@ import tasks
 import ./announcements { Listener }
 import ./judge { Announcement, Judge, Snapshot }
 import ./optimizer { Optimizer }
+import ./patience { Patience }
 import ./results { Results }
 
 // The announcements that are waiting for the checker. Their layouts wait on the disk.
@@ -16,9 +17,13 @@ fn backlog(take request: queue.Request<Announcement>) -> queue.Response<Announce
   Backlog.handle(request)
 }
 
-// Claims can't name these two calls of the queue's, so they have functions of their own.
+// Claims can't name these calls, so they have functions of their own.
 fn take_oldest() -> tasks.Next<Announcement> { queue.try_pop(backlog) }
 fn close_backlog() { queue.close(backlog) }
+
+fn wait_for_backlog(limit: Duration) {
+  _ = tasks.limit_waits(limit, () => queue.wait_for_item(backlog))
+}
 
 pub table StopReason | message: LogLine {
   not_worth_it       | "its recent gains aren't worth the wait"
@@ -63,12 +68,16 @@ pub fn Session.run(self, edit judge: Judge) -> Ending {
       StopRequests = queue.Queue<StopReason>.new(1) {
     tasks.cancel_when(
       () => tasks.uncanceled(forever, () => @run_to_end(edit judge)),
-      () => {
-        _ = tasks.sleep(forever)
-        ask_to_stop(:interrupted)
-      },
+      () => stop_when_canceled(),
     )
   }
+}
+
+fn stop_when_canceled() {
+  claim before ask_to_stop(reason) { reason is :interrupted }
+
+  _ = tasks.sleep(forever)
+  ask_to_stop(:interrupted)
 }
 
 fn Session.run_to_end(self, edit judge: Judge) -> Ending {
@@ -101,6 +110,12 @@ fn Session.run_optimizer(self) -> (Int, Ending) {
 }
 
 fn Session.supervise(self) -> Ending {
+  // It returns only once the optimizer has ended by itself or has been stopped.
+  claim match result {
+    :stopped => Optimizer.stop returned _
+    :by_itself(status) => status is not :timed_out and last Optimizer.wait_for_end returned status
+  }
+
   (status, request, alarm) = tasks.race(
     () => @optimizer.wait_for_end(),
     () => queue.pop(stop_requests),
@@ -232,6 +247,33 @@ fn Session.judge_backlog(self, edit judge: Judge) -> Int {
     }
   }
 
+  // The price is weighed with every verdict so far.
+  claim before stop_if_due(patience, _) {
+    if Judge.consider called {
+      last Judge.consider(latest, _, _) returned _ and identical(patience, latest.patience)
+    } else {
+      identical(patience, (old judge).patience)
+    }
+  }
+
+  // It's weighed at the oldest unchecked announcement's time, or the clock's if there's none.
+  claim before stop_if_due(_, judged_until) {
+    if last take_oldest returned :ok(oldest) {
+      judged_until == oldest.at
+    } else {
+      last Session.elapsed returned judged_until
+        and after take_oldest() returned _ { Session.elapsed called }
+    }
+  }
+
+  // It's weighed after each look at the backlog, and no wait goes past the time to stop.
+  claim before take_oldest() { stop_if_due.calls.size == take_oldest.calls.size }
+  claim before wait_for_backlog(limit) {
+    stop_if_due.calls.size == take_oldest.calls.size
+      and last stop_if_due returned time_left
+      and limit == (time_left else forever)
+  }
+
   // It returns only once the backlog is closed and empty.
   claim if succeeds {
     last take_oldest returned :done
@@ -246,8 +288,7 @@ fn Session.judge_backlog(self, edit judge: Judge) -> Int {
     // Nothing is known from the oldest unchecked announcement on, so the rule looks no further.
     // That way a slow checker delays the decision, but can't make a busy optimizer look idle.
     judged_until = if next is :ok(oldest) { oldest.at } else { @elapsed() }
-    time_left = judge.patience.stop_time().map(time => time - judged_until) else forever
-    if time_left <= 0s { ask_to_stop(:not_worth_it) }
+    time_left = stop_if_due(judge.patience, judged_until)
 
     match next {
       :ok(announcement) => {
@@ -255,13 +296,40 @@ fn Session.judge_backlog(self, edit judge: Judge) -> Int {
         if announcement.number != count { panic("the backlog is out of order") }
         judge.consider(announcement, @results)
       }
-      :not_yet => {
-        limit = if time_left > 0s { time_left } else { forever }
-        _ = tasks.limit_waits(limit, () => queue.wait_for_item(backlog))
-      }
+      :not_yet => wait_for_backlog(time_left else forever)
       :done => return count
     }
   }
 
   fail NoAnswer {}
+}
+
+// Asks to stop the optimizer if its time has come. Returns how long is left, if that's still ahead.
+fn stop_if_due(patience: Patience, judged_until: Duration) -> Duration? {
+  // The stop for the price is asked for only when the stopping time has come, and always then.
+  claim before ask_to_stop(reason) {
+    reason is :not_worth_it and patience.stop_time() is some(stop) and stop <= judged_until
+  }
+
+  claim if patience.stop_time() is some(stop) {
+    if stop <= judged_until { ask_to_stop called } else { result == stop - judged_until }
+  }
+
+  // Nobody is stopped before they've had a whole window since their first valid layout.
+  claim before ask_to_stop(_) {
+    patience.milestones.first() is some(first) and first.at + patience.terms.window <= judged_until
+  }
+
+  // Nor until a score that they've had for a whole window is within the price of their best.
+  claim before ask_to_stop(_) {
+    patience.milestones.last() is some(best) and any then in patience.milestones {
+      then.at + patience.terms.window <= judged_until
+        and not patience.terms.pays(then.score, best.score)
+    }
+  }
+
+  stop_time = try patience.stop_time()
+  if judged_until < stop_time { return stop_time - judged_until }
+  ask_to_stop(:not_worth_it)
+  none
 }
