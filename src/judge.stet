@@ -63,6 +63,23 @@ pub fn Judge.consider(edit self, announcement: Announcement, results: Results) {
     after Contest.enter(_, _) returned true { Results.deliver returned _ }
   }
 
+  // Each announcement gets one row in the history, which calls it a best only once it's delivered.
+  claim if succeeds {
+    Results.add_history.calls.size == 1 and Results.add_history returned _
+  }
+
+  claim before Results.add_history(_, number, at, name, row) {
+    number == announcement.number
+      and at == announcement.at
+      and name == announcement.name
+      and (row is :best(_, _)) == (Results.deliver returned _)
+      and match row {
+        :best(score, _) | :no_gain(score) =>
+          last Checker.check returned :passed(given, _) and given == score
+        :rejected(_) => Checker.check never returned :passed(_, _)
+      }
+  }
+
   // Each copy is checked. If it passes it enters the contest, and otherwise nothing changes.
   claim if succeeds and announcement.snapshot is :copied(_) { Checker.check returned _ }
   claim if succeeds and last Checker.check returned :passed(score, layout) {

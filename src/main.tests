@@ -165,6 +165,14 @@ test "a wrong option is refused before anything is made" {
   })
 }
 
+test "a long backlog doesn't hold up the copying" {
+  with_tool(() => {
+    layouts = List.filled_by(100, n => "n:{n}")
+    expect run_command(command("", "5m:-1 {layouts.join(" ")}")).exit_code == 0
+    expect history() == ["best -1"] + List.filled_by(100, n => "best {n} 1")
+  })
+}
+
 test "the exit code says if nothing passed" {
   with_tool(() => {
     expect run_command(command("", "half")).exit_code == 1

@@ -60,6 +60,29 @@ expect_exit 2 --price 1/h ./missing
 expect_exit 2 --price 1/h --check ./missing true
 [ ! -e out ] || fail "it made the folder"
 
+begin "a file that isn't a program can't be the optimizer, and ends the run as the checker"
+printf '\0\0\0\0' > not-a-program
+chmod +x not-a-program
+expect_exit 2 --price 1/h ./not-a-program
+rm -rf out
+expect_exit 3 --price 1/h --check ./not-a-program sh -c '. ./offer.sh; offer 1; sleep 60'
+[ ! -e out/best.layout ] || fail "it delivered a layout that wasn't checked"
+
+begin "the copies are the user's alone"
+expect_exit 0 --price 1/h sh -c '. ./offer.sh; offer 1; stat -c %a out/copies > mode'
+expect_text mode 700
+
+begin "the optimizer reads nothing, and its errors are shown but announce nothing"
+echo 'LAYOUT field1' | expect_exit 0 --price 1/h sh -c '. ./offer.sh; offer 1
+  cat; echo 9 > field9; echo "LAYOUT field9" >&2'
+expect_text err 'LAYOUT field9'
+[ "$(wc -l < out/history.csv)" = 2 ] || fail "it heard $(cat out/history.csv)"
+
+begin "an optimizer that crashes is reported, and its best layout is delivered"
+expect_exit 3 --price 1/h sh -c '. ./offer.sh; offer 1; kill -9 $$'
+expect_best 1
+expect_text err 'the optimizer was killed by signal 9'
+
 begin "a full disk under standard output is reported as a disk failure, after the delivery"
 code=0
 "$PROGRAM" --check ./check --out out --price 1/h sh -c '. ./offer.sh; offer 1; offer 2' \
@@ -118,6 +141,12 @@ expect_exit 0 --price 1/200ms --grace 300ms sh -c '. ./offer.sh; trap "" TERM
   setsid sleep 60 & echo $! $$ > pids; offer 1; sleep 60; offer 2'
 expect_best 1
 expect_text err 'was killed'
+expect_nothing_running
+
+begin "what an optimizer leaves behind gets the grace period, and is then killed"
+expect_exit 0 --price 1/h --grace 2s sh -c '. ./offer.sh; offer 1
+  (sleep 0.2; offer 2; sleep 60; offer 3) & echo $! > pids'
+expect_best 2
 expect_nothing_running
 
 begin "an optimizer that closes its output is still stopped"
