@@ -177,8 +177,7 @@ fn Session.collect(self) -> Int {
 
     chunk = @optimizer.output.next()
     names = listener.hear(chunk else [], is_last: chunk is none)
-    for index, name in names {
-      invariant count == listener.heard.size - names.size + index
+    for name in names {
       invariant count == Session.pass_on.calls.size
 
       count += 1
