@@ -8,6 +8,10 @@
   about missing plots? It has to be.
 - Should there be a time limit if no layout is ever valid? There's no rate to weigh then, so the
   wrapper waits, unless `--max-time` is given.
+- Should a late gain call off a stop that a slow checker delayed? If the stop fell due at 60s but
+  that's only known at 120s, the optimizer is stopped then, even if it announced a large gain at
+  70s. That gain still counts, and a quick checker would have stopped it before. The two halves of
+  rule 5 disagree here, and the wrapper follows the second.
 
 ## Rules that must always hold
 1. I get the best-scoring layout that passed my checker, and the earliest one if several tie.
@@ -29,7 +33,9 @@
 - Layouts are checked one at a time, and each is held in memory whole.
 - A copy keeps its file's extension, for a checker that goes by it.
 - A checker that leaves a process running, or is killed, rejects the layout. One that can't be
-  started ends the run.
+  started ends the run, and so does one that puts something unreadable, such as a folder, in its
+  copy's place.
+- Progress lines that can't be written are dropped, and don't change the exit code.
 - An announced name is trimmed, and a relative one starts from the wrapper's working folder. A last
   line with no newline counts, and a line of over 64 KB doesn't.
 - The optimizer's standard output is a terminal if one can be opened, so it needn't flush. Its
