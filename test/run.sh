@@ -172,6 +172,16 @@ expect_nothing_running
 expect_rejected 'took too long' 'trap "" TERM; sleep 60 & echo $! $$ > pids; wait'
 expect_nothing_running
 
+begin "a checker may use Python's multiprocessing, whose helper outlives it by a moment"
+cat > pool-check.py <<'END'
+import multiprocessing, pathlib, sys
+if __name__ == "__main__":
+    with multiprocessing.get_context("spawn").Pool(1) as pool:
+        print(pool.apply(int, [pathlib.Path(sys.argv[1]).read_text()]))
+END
+expect_exit 0 --check python3 --check-arg pool-check.py --price 1/h sh -c '. ./offer.sh; offer 1'
+expect_best 1
+
 wait_until() {
   tries=0
   until "$@"; do
