@@ -182,6 +182,17 @@ END
 expect_exit 0 --check python3 --check-arg pool-check.py --price 1/h sh -c '. ./offer.sh; offer 1'
 expect_best 1
 
+for session in '' setsid; do
+  for streams in '' '> /dev/null' '2> /dev/null' '> /dev/null 2>&1'; do
+    helper="$session sleep 0.2 $streams"
+    begin "a helper that soon ends doesn't cost a layout: $helper"
+    expect_exit 0 --check sh --check-arg -c --check-arg "cat \$0; $helper & echo \$! > pids" \
+      --price 1/h sh -c '. ./offer.sh; offer 1'
+    expect_best 1
+    expect_nothing_running
+  done
+done
+
 wait_until() {
   tries=0
   until "$@"; do
