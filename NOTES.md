@@ -32,9 +32,9 @@
   be checked, so a slow checker delays the stop, and its backlog waits on the disk.
 - Layouts are checked one at a time, and each is held in memory whole.
 - A copy keeps its file's extension, for a checker that goes by it.
-- A checker that leaves a process running, or is killed, rejects the layout. One that can't be
-  started ends the run, and so does one that puts something unreadable, such as a folder, in its
-  copy's place.
+- A checker that leaves a process running for more than 2s, or is killed, rejects the layout. One
+  that can't be started ends the run, and so does one that puts something unreadable, such as a
+  folder, in its copy's place.
 - Progress lines that can't be written are dropped, and don't change the exit code.
 - An announced name is trimmed, and a relative one starts from the wrapper's working folder. A last
   line with no newline counts, and a line of over 64 KB doesn't.

@@ -4,6 +4,9 @@ import io
 import system
 import ./score { Points }
 
+// A checker's helpers, such as tee or those of Python's multiprocessing, end a moment after it.
+const helper_grace = 2s
+
 pub data Checker { program: Text, arguments: List<Text>, timeout: Duration }
 
 pub type Verdict = passed(score: Points, layout: List<u8>) | rejected(reason: Text)
@@ -52,7 +55,7 @@ pub fn Checker.check(self, file: Path) -> Verdict {
 
   layout = io.read(file)
   command = exec.any_program(@program, @arguments + [exec.path_argument(file)])
-  run = exec.run(command, exec.Start { group: :tree(0s) }, timeout: @timeout) catch e {
+  run = exec.run(command, exec.Start { group: :tree(helper_grace) }, timeout: @timeout) catch e {
     return match e.reason {
       :timed_out => :rejected("the checker took too long")
       :output_incomplete => :rejected("the checker left a process running")

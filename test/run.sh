@@ -154,11 +154,12 @@ expect_exit 0 --price 1/200ms sh -c '. ./offer.sh; offer 1; exec sleep 600 >&-'
 expect_text err "aren't worth the wait"
 
 # Offers two layouts. The checker scores both, and then runs the given commands on the better one.
+# A third argument is its time limit.
 expect_rejected() {
   begin "a layout is rejected if the checker $1"
   printf '#!/bin/sh\ncat "$1"\n[ "$(cat "$1")" = 1 ] || { %s; }\n' "$2" > odd-check
   chmod +x odd-check
-  expect_exit 0 --check ./odd-check --check-timeout 3s --price 1/h \
+  expect_exit 0 --check ./odd-check --check-timeout "${3:-1m}" --price 1/h \
     sh -c '. ./offer.sh; offer 1; offer 2'
   expect_best 1
   expect_text err "layout 2 is rejected: the checker $1"
@@ -169,7 +170,7 @@ expect_rejected 'removed the copy' 'rm "$1"'
 expect_rejected 'changed the copy' 'echo 3 > "$1"'
 expect_rejected 'left a process running' 'setsid sleep 60 & echo $! > pids'
 expect_nothing_running
-expect_rejected 'took too long' 'trap "" TERM; sleep 60 & echo $! $$ > pids; wait'
+expect_rejected 'took too long' 'trap "" TERM; sleep 60 & echo $! $$ > pids; wait' 3s
 expect_nothing_running
 
 begin "a checker may use Python's multiprocessing, whose helper outlives it by a moment"
