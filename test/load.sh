@@ -51,3 +51,18 @@ head -c 50000000 /dev/urandom > large
 "$PROGRAM" --check sh --check-arg -c --check-arg 'echo 1' --out out-large --price 1/h \
   echo LAYOUT large > printed 2> err
 cmp large out-large/best.layout
+
+# A checker that's stuck printing costs its own layout, and not the machine's memory.
+python3 - <<'END'
+import os, resource, subprocess
+checker = '[ "$(cat "$0")" = 1 ] || yes | head -c 1000000000; cat "$0"'
+optimizer = "echo 2 > two; echo LAYOUT two; echo 1 > one; echo LAYOUT one"
+subprocess.run(
+    [os.environ["PROGRAM"], "--check", "sh", "--check-arg", "-c", "--check-arg", checker,
+     "--out", "out-noisy", "--price", "1/h", "sh", "-c", optimizer],
+    check=True, capture_output=True,
+)
+megabytes = resource.getrusage(resource.RUSAGE_CHILDREN).ru_maxrss // 1024
+assert megabytes < 500, f"it used {megabytes} MB"
+END
+cmp one out-noisy/best.layout
