@@ -33,6 +33,9 @@ pub fn Checker.check(self, file: Path) -> Verdict {
       and timeout == @timeout
   }
 
+  // However much it prints, only so much is kept.
+  claim before exec.run(_, _, _, max_bytes, _, _) { max_bytes <= 100_000_000 }
+
   // The copy held those bytes both before and after the checker ran.
   claim before io.read(path, _) {
     path.bytes == file.bytes and exec.run.calls.size == io.read.calls.size

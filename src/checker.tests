@@ -51,3 +51,9 @@ test "a copy that changes during its check is rejected" {
 
   expect verdict == :rejected("the checker changed the copy")
 }
+
+test "the reason for a rejection fits in a spreadsheet's cell" (piece: Text, is_error: Bool) {
+  message = "{piece}!".repeat(40_000 / (piece.size + 1) + 1)
+  step: exec.ScriptStep = if is_error { :stderr(message) } else { :stdout(message) }
+  expect verdict_of(Script { code: 1, steps: [step] }) is :rejected(reason) and reason.size < 32_767
+}
