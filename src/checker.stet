@@ -7,6 +7,10 @@ import ./score { Points }
 // A checker's helpers, such as tee or those of Python's multiprocessing, end a moment after it.
 const helper_grace = 2s
 
+// For each of its two streams. A checker that prints this much about one layout is stuck in a loop.
+const max_output_bytes = 100_000_000
+const max_complaint_bytes = 1000
+
 pub data Checker { program: Text, arguments: List<Text>, timeout: Duration }
 
 pub type Verdict = passed(score: Points, layout: List<u8>) | rejected(reason: Text)
@@ -58,9 +62,11 @@ pub fn Checker.check(self, file: Path) -> Verdict {
 
   layout = io.read(file)
   command = exec.any_program(@program, @arguments + [exec.path_argument(file)])
-  run = exec.run(command, exec.Start { group: :tree(helper_grace) }, timeout: @timeout) catch e {
+  options = exec.Start { group: :tree(helper_grace) }
+  run = exec.run(command, options, @timeout, max_output_bytes) catch e {
     return match e.reason {
       :timed_out => :rejected("the checker took too long")
+      :file(:too_large) => :rejected("the checker printed too much")
       :output_incomplete => :rejected("the checker left a process running")
       :needs_terminal => :rejected("the checker needed the terminal")
       :exited(_) | :killed(_) => :rejected(complaint(e.result))
@@ -90,7 +96,7 @@ fn complaint(run: exec.RunResult) -> Text {
   }
 
   message = last_line(if run.error.trim().is_empty() { run.unchecked_output } else { run.error })
-  if message.is_empty() { ending } else { "{ending}: {message}" }
+  if message.is_empty() { ending } else { "{ending}: {message.first_bytes(max_complaint_bytes)}" }
 }
 
 // Returns the last line that isn't blank.

@@ -66,3 +66,10 @@ megabytes = resource.getrusage(resource.RUSAGE_CHILDREN).ru_maxrss // 1024
 assert megabytes < 500, f"it used {megabytes} MB"
 END
 cmp one out-noisy/best.layout
+grep -q 'the checker printed too much' out-noisy/history.csv
+
+# One that prints all that it may, on both streams, still passes.
+"$PROGRAM" --check sh --check-arg -c --out out-verbose --price 1/h \
+  --check-arg 'yes | head -c 100000000 >&2; yes | head -c 99999998; cat "$0"' \
+  echo LAYOUT one > printed 2> err
+cmp one out-verbose/best.layout
