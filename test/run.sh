@@ -168,6 +168,7 @@ expect_rejected() {
 expect_rejected 'was killed' 'kill -9 $$'
 expect_rejected 'removed the copy' 'rm "$1"'
 expect_rejected 'changed the copy' 'echo 3 > "$1"'
+expect_rejected 'changed the copy' 'rm "$1"; mkdir "$1"'
 expect_rejected 'left a process running' 'setsid sleep 60 & echo $! > pids'
 expect_nothing_running
 expect_rejected 'took too long' 'trap "" TERM; sleep 60 & echo $! $$ > pids; wait' 3s
