@@ -174,6 +174,19 @@ expect_nothing_running
 expect_rejected 'took too long' 'trap "" TERM; sleep 60 & echo $! $$ > pids; wait' 3s
 expect_nothing_running
 
+for replacement in 'mkdir $0' 'mkdir -p $0/plots' 'mkfifo $0' 'ln -s $0 $0' 'ln -s ${0##*/} $0' \
+  'ln -s /dev/zero $0' 'ln -s "$PWD" $0' 'ln -s gone $0' 'ln -s 3/plots $0' 'truncate -s 100G $0' \
+  'echo 8 > $0; chmod 0 $0'; do
+  for checker_code in 0 1; do
+    begin "whatever takes a copy's place costs only that layout: $replacement; exit $checker_code"
+    expect_exit 0 --check sh --check-arg -c --check-arg "score=\$(cat \$0); echo \$score
+      [ \$score != 9 ] || { rm \$0; $replacement; exit $checker_code; }" \
+      --price 1/h sh -c '. ./offer.sh; offer 1; offer 9; offer 2'
+    expect_best 2
+    [ -e field2 ] && [ ! -e out/copies ] || fail "it left $(ls . out)"
+  done
+done
+
 begin "a checker may use Python's multiprocessing, whose helper outlives it by a moment"
 cat > pool-check.py <<'END'
 import multiprocessing, pathlib, sys
