@@ -33,8 +33,7 @@
 - Layouts are checked one at a time, and each is held in memory whole.
 - A copy keeps its file's extension, for a checker that goes by it.
 - A checker that leaves a process running for more than 2s, or is killed, rejects the layout. One
-  that can't be started ends the run, and so does one that puts something unreadable, such as a
-  folder, in its copy's place.
+  that can't be started ends the run.
 - The history has the first 1,000 bytes of a failed checker's last line.
 - Progress lines that can't be written are dropped, and don't change the exit code.
 - An announced name is trimmed, and a relative one starts from the wrapper's working folder. A last

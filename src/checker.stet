@@ -78,8 +78,13 @@ pub fn Checker.check(self, file: Path) -> Verdict {
   score = read_score(output) else return :rejected("the checker's last line isn't a score")
 
   // If the checker repaired or damaged the copy, there's no telling which version it scored.
-  afterward = io.read(file) catch io.Error { reason: :missing, .. } {
-    return :rejected("the checker removed the copy")
+  afterward = io.read(file, max_bytes: layout.size) catch e {
+    return match e.reason {
+      :missing => :rejected("the checker removed the copy")
+      :is_folder | :not_folder | :not_file | :link | :invalid | :denied | :too_large | :changed =>
+        :rejected("the checker changed the copy")
+      else => fail e  // The disk failed, which says nothing about the layout.
+    }
   }
 
   if afterward != layout { return :rejected("the checker changed the copy") }

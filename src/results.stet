@@ -71,8 +71,9 @@ pub proof fn a_copy_has_one_owner(copy_name: [u8], first: Int, second: Int) {
 
 pub fn Results.copy_path(self, copy_name: Str) -> Path { "{@folder}/copies/{copy_name}" }
 
+// The checker may have put a folder in the copy's place.
 pub fn Results.remove_copy(self, copy_name: Str) {
-  io.remove(@copy_path(copy_name), durable: false)
+  io.remove_tree(@copy_path(copy_name), durable: false)
 }
 
 // Call this once every copy has been checked.
