@@ -64,7 +64,6 @@ begin "a file that isn't a program can't be the optimizer, and ends the run as t
 printf '\0\0\0\0' > not-a-program
 chmod +x not-a-program
 expect_exit 2 --price 1/h ./not-a-program
-rm -rf out
 expect_exit 3 --price 1/h --check ./not-a-program sh -c '. ./offer.sh; offer 1; sleep 60'
 [ ! -e out/best.layout ] || fail "it delivered a layout that wasn't checked"
 
