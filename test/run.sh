@@ -67,6 +67,19 @@ expect_exit 2 --price 1/h ./not-a-program
 expect_exit 3 --price 1/h --check ./not-a-program sh -c '. ./offer.sh; offer 1; sleep 60'
 [ ! -e out/best.layout ] || fail "it delivered a layout that wasn't checked"
 
+printf '#!/missing/interpreter\n' > no-interpreter
+printf '#!/bin/sh\r\n' > from-windows
+printf '#!/bin/sh\n' > not-executable
+chmod +x no-interpreter from-windows
+for optimizer in missing not-a-program no-interpreter from-windows not-executable .; do
+  for prepare in true 'mkdir out'; do
+    begin "a run that couldn't start can be tried again in its folder: $prepare; ./$optimizer"
+    $prepare
+    expect_exit 2 --price 1/h "./$optimizer"
+    expect_exit 0 --price 1/h sh -c '. ./offer.sh; offer 1'
+  done
+done
+
 begin "the copies are the user's alone"
 expect_exit 0 --price 1/h sh -c '. ./offer.sh; offer 1; stat -c %a out/copies > mode'
 expect_text mode 700
