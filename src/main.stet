@@ -17,6 +17,9 @@ claim never uses Checker.check except [Judge.consider]
 claim never uses Results.remove_copy except [Judge.consider]
 claim never uses Results.save_copy except [Session.take_snapshot]
 
+// The history is never removed once the optimizer is running.
+claim never uses Results.abandon except [start]
+
 // Announcements have one way to the judge, which the session's claims cover.
 claim never uses net.Conn.next except [Session.collect]
 claim never uses Session.take_snapshot except [Session.pass_on]
@@ -94,7 +97,7 @@ fn Options.terms(self) -> Terms {
 }
 
 fn start(options: Options) -> Session {
-  // A mistyped program is caught before it can leave a used folder behind.
+  // A mistyped program is caught before the folder is made.
   plan = Plan {
     program: options.optimizer.text(),
     arguments: options.arguments.texts(),
@@ -108,8 +111,13 @@ fn start(options: Options) -> Session {
   }
 
   results = Results.create(options.out.path())
+  started = plan.start() catch e {
+    results.abandon() catch _ {}  // Why it couldn't start is the failure to report.
+    fail e
+  }
+
   Session {
-    optimizer: plan.start(),
+    optimizer: started,
     results,
     prefix: options.prefix,
     max_time: options.max_time else forever,

@@ -22,6 +22,12 @@ pub fn Results.create(folder: Path) -> Results {
   Results { folder }
 }
 
+// Leaves the folder empty again, after a run that couldn't start.
+pub fn Results.abandon(self) {
+  io.remove("{@folder}/copies")
+  io.remove("{@folder}/history.csv")
+}
+
 pub fn Results.best_path(self) -> Path { "{@folder}/best.layout" }
 
 // Where README.md says that the layout is. It's only for the claim, which can't write out a path.
