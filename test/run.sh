@@ -55,6 +55,11 @@ title="an earlier result is never overwritten"
 expect_exit 2 --price 1/h sh -c '. ./offer.sh; offer 9'
 expect_best 7
 
+begin "the log is byte for byte what the optimizer printed"
+python3 -c 'import sys; sys.stdout.buffer.write(bytes(range(256)) * 64 + b"\r\n\n")' > every-byte
+expect_exit 1 --price 1/h cat every-byte
+cmp every-byte out/optimizer.log || fail "it differs"
+
 begin "a missing program is reported before anything is made"
 expect_exit 2 --price 1/h ./missing
 expect_exit 2 --price 1/h --check ./missing true
