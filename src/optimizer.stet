@@ -51,7 +51,12 @@ pub fn Plan.start(self) -> Optimizer {
 // to a terminal at once. It isn't the child's controlling terminal, since that would hang up on the
 // real optimizer as soon as a script that launched it had exited.
 fn open_output() -> (net.Conn, net.Conn) {
-  if take Exec.open_terminal(24, 80) is :ok(ours, theirs) { return (ours, theirs) }
+  if take Exec.open_terminal(24, 80) is :ok(ours, theirs) {
+    var modes = exec.TerminalModes {}
+    modes.set([:opost], false)  // Otherwise each newline would gain a carriage return.
+    if Exec.set_modes(theirs, modes) is :done { return (ours, theirs) }
+  }
+
   Log.line("no terminal is available, so the optimizer has to flush each announcement")
   match Exec.pipe() {
     :ok(ours, theirs) => (ours, theirs)
