@@ -166,6 +166,11 @@ expect_exit 0 --price 1/h --grace 2s sh -c '. ./offer.sh; offer 1
 expect_best 2
 expect_nothing_running
 
+begin "the kill is reported, though the script that launched the optimizer died at the signal"
+expect_exit 0 --price 1/200ms --grace 300ms sh -c '. ./offer.sh
+  (trap "" TERM; offer 1; sleep 60); echo unreached'
+expect_text err "didn't stop in time"
+
 begin "an optimizer that closes its output is still stopped"
 expect_exit 0 --price 1/200ms sh -c '. ./offer.sh; offer 1; exec sleep 600 >&-'
 expect_text err "aren't worth the wait"
