@@ -171,6 +171,18 @@ expect_exit 0 --price 1/200ms --grace 300ms sh -c '. ./offer.sh
   (trap "" TERM; offer 1; sleep 60); echo unreached'
 expect_text err "didn't stop in time"
 
+# A script launches a worker that ignores the signal, and that either ends in time or doesn't.
+for script in 'wait' 'trap "" TERM; wait' 'trap "kill -9 $$" TERM; wait' 'exit'; do
+  [ "$script" = exit ] && price=1/h || price=1/300ms
+  for kills in 0 1; do
+    [ $kills = 0 ] && lasts=0.6 grace=1m || lasts=60 grace=500ms
+    begin "a kill is reported if there was one, and only then: ${lasts}s under '$script'"
+    expect_exit 0 --price $price --grace $grace \
+      sh -c ". ./offer.sh; (trap '' TERM; offer 1; sleep $lasts) & $script"
+    [ "$(grep -c 'was killed' err)" = $kills ] || fail "expected $kills such lines"
+  done
+done
+
 begin "an optimizer that closes its output is still stopped"
 expect_exit 0 --price 1/200ms sh -c '. ./offer.sh; offer 1; exec sleep 600 >&-'
 expect_text err "aren't worth the wait"
