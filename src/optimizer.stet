@@ -66,12 +66,23 @@ fn open_output() -> (net.Conn, net.Conn) {
 
 fn Plan.cannot_start(self, reason: Str) -> CannotStart { CannotStart { program: @program, reason } }
 
-pub fn Optimizer.wait_for_end(self) -> exec.StopResult { exec.wait_for_end(@child) }
+pub fn Optimizer.wait_for_end(self) -> exec.StopResult {
+  if exec.wait_and_kill_leftovers(@child) == true {
+    Log.line("what the optimizer left running was killed")
+  }
+
+  exec.wait_for_end(@child)
+}
 
 // Signals its process group, and kills whatever is left after the grace period.
-pub fn Optimizer.stop(self) -> exec.StopResult {
+pub fn Optimizer.stop(self) {
   claim before exec.stop(_, signal, grace) { signal == @plan.signal.kind and grace == @plan.grace }
   claim exec.stop returned _
 
-  exec.stop(@child, @plan.signal.kind, @plan.grace)
+  // Go by the time, since the status may only be that of a script that died at the signal.
+  asked_at = Clock.monotonic()
+  _ = exec.stop(@child, @plan.signal.kind, @plan.grace)
+  if Clock.monotonic() - asked_at >= @plan.grace {
+    Log.line("the optimizer didn't stop in time, and was killed")
+  }
 }

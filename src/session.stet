@@ -134,10 +134,7 @@ fn Session.supervise(self) -> Ending {
   }
 
   Log.line("asking the optimizer to stop, since {reason.message}")
-  if @optimizer.stop() is :killed(9) {
-    Log.line("the optimizer didn't stop in time, and was killed")
-  }
-
+  @optimizer.stop()
   :stopped
 }
 
