@@ -236,6 +236,18 @@ test "a gain that's announced after the time to stop counts, but doesn't call th
   })
 }
 
+test "an optimizer that went on gaining during Ctrl-Z isn't stopped afterward" {
+  with_tool(() => {
+    process = start_command(command("", "new-names a:0 39s b:9 39s c:18 39s d:27 39s e:36"))
+    wait(10s)
+    process.signal(:stop)
+    wait(2m)
+    process.signal(:cont)
+    expect process.wait_for_exit(1m) == 0
+    expect read_file("out/best.layout") == "e:36"
+  })
+}
+
 test "a layout from the grace period is checked, even if that takes longer than the period" {
   with_tool(() => {
     _ = seconds_to_run("--check-arg 45s", "a:1 signal 25s b:2 half c:2")
