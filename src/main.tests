@@ -424,3 +424,32 @@ test "stops when someone who watched the scores would" (timeline: Timeline, mini
     expect read_file("out/best.layout") == "n:{sign * best_by(offers, now) * 5}e-1"
   })
 }
+
+type Seconds = Int where 1 <= it <= 150
+type Pauses = List<(Seconds, Seconds)> where it.size <= 3  // How long until each, and its length.
+
+test "no pause stops an optimizer that's gaining, or spares one that isn't" (
+  pauses: Pauses,
+  is_slow: Bool,
+) {
+  // It gains nine times its price every 20 seconds, until 200s, and then no more.
+  steps = List.filled_by(11, n => "n:{3 * n} 19s").join(" ")
+  with_tool(() => {
+    began = Clock.monotonic()
+    process =
+      start_command(command(if is_slow { "--check-arg 15s" } else { "" }, "new-names {steps} 1h"))
+
+    var paused = 0s
+    for (delay, length) in pauses {
+      if process.wait_for_exit(1s * delay) is not none { break }
+      process.signal(:stop)
+      wait(1s * length)
+      process.signal(:cont)
+      paused += 1s * length
+    }
+
+    expect process.wait_for_exit(1h) == 0
+    expect read_file("out/best.layout") == "n:30"
+    expect 260s <= Clock.monotonic() - began <= 261s + paused
+  })
+}
