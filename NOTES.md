@@ -43,4 +43,6 @@
 - If the optimizer ends by itself, what it left running gets the grace period and is then killed.
 - On a network disk, or for another user's file, Linux can't say whether a file is open for writing.
   It's then refused only if it changes while it's read.
-- Ctrl-Z pauses only the wrapper. The optimizer runs on, and the pause counts as waiting.
+- Ctrl-Z pauses only the wrapper. The optimizer runs on until its output backs up, and what it
+  announces is copied afterward. All but half a second of a pause is left out of the window and of
+  the history's times, but `--max-time`, `--grace` and `--check-timeout` count it.

@@ -121,7 +121,6 @@ fn start(options: Options) -> Session {
     results,
     prefix: options.prefix,
     max_time: options.max_time else forever,
-    began: Clock.monotonic(),
   }
 }
 

@@ -9,6 +9,7 @@ import ./judge { Announcement, Judge, Snapshot }
 import ./optimizer { Optimizer }
 import ./patience { Patience }
 import ./results { Results }
+import ./stopwatch { Stopwatch }
 
 // The announcements that are waiting for the checker. Their layouts wait on the disk.
 shared port Backlog = queue.Queue<Announcement> { handle }
@@ -41,6 +42,15 @@ fn stop_requests(take request: queue.Request<StopReason>) -> queue.Response<Stop
 
 fn ask_to_stop(reason: StopReason) { _ = queue.try_put(stop_requests, reason) }
 
+// Dates the announcements and the stop for the price.
+shared port RunTime = Stopwatch { read }
+
+fn elapsed() -> Duration { RunTime.read(Clock.monotonic()) }
+
+fn keep_time() {
+  while tasks.sleep(stopwatch.tick) is :woke { _ = elapsed() }
+}
+
 // How the optimizer ended.
 pub type Ending = by_itself(exec.StopResult) | stopped
 
@@ -53,21 +63,18 @@ pub fn Ending.problem(self) -> LogLine? {
   }
 }
 
-pub data Session {
-  optimizer: Optimizer,
-  results: Results,
-  prefix: Text,
-  max_time: Duration,
-  began: MonotonicTime,
-}
+pub data Session { optimizer: Optimizer, results: Results, prefix: Text, max_time: Duration }
 
 // Returns once the optimizer has ended and everything that it announced has been judged. A cancel
 // only asks the optimizer to stop, and the rest goes on as usual.
 pub fn Session.run(self, edit judge: Judge) -> Ending {
   with Backlog = queue.Queue<Announcement>.new(Size.largest()),
-      StopRequests = queue.Queue<StopReason>.new(1) {
+      StopRequests = queue.Queue<StopReason>.new(1),
+      RunTime = Stopwatch.new(Clock.monotonic()) {
     tasks.cancel_when(
-      () => tasks.uncanceled(forever, () => @run_to_end(edit judge)),
+      () => tasks.uncanceled(forever, () => {
+        tasks.cancel_when(() => @run_to_end(edit judge), () => keep_time())
+      }),
       () => stop_when_canceled(),
     )
   }
@@ -138,8 +145,6 @@ fn Session.supervise(self) -> Ending {
   :stopped
 }
 
-fn Session.elapsed(self) -> Duration { Clock.monotonic() - @began }
-
 // Copies each layout as soon as it's announced, until the optimizer's output ends. Returns the
 // number of announcements.
 fn Session.collect(self) -> Int {
@@ -192,7 +197,7 @@ fn Session.pass_on(self, number: Int, name: Str) {
       and announcement.name == name
       and last Session.take_snapshot(_, number, name) returned snapshot
       and announcement.snapshot == snapshot
-      and last Session.elapsed returned announcement.at
+      and last elapsed returned announcement.at
   }
 
   claim if succeeds {
@@ -200,7 +205,7 @@ fn Session.pass_on(self, number: Int, name: Str) {
   }
 
   snapshot = @take_snapshot(number, name)
-  if not queue.put(backlog, Announcement(number, @elapsed(), name, snapshot)) { fail NoAnswer {} }
+  if not queue.put(backlog, Announcement(number, elapsed(), name, snapshot)) { fail NoAnswer {} }
 }
 
 fn Session.take_snapshot(self, number: Int, name: Str) -> Snapshot {
@@ -257,8 +262,7 @@ fn Session.judge_backlog(self, edit judge: Judge) -> Int {
     if last take_oldest returned :ok(oldest) {
       judged_until == oldest.at
     } else {
-      last Session.elapsed returned judged_until
-        and after take_oldest() returned _ { Session.elapsed called }
+      last elapsed returned judged_until and after take_oldest() returned _ { elapsed called }
     }
   }
 
@@ -283,7 +287,7 @@ fn Session.judge_backlog(self, edit judge: Judge) -> Int {
 
     // Nothing is known from the oldest unchecked announcement on, so the rule looks no further.
     // That way a slow checker delays the decision, but can't make a busy optimizer look idle.
-    judged_until = if next is :ok(oldest) { oldest.at } else { @elapsed() }
+    judged_until = if next is :ok(oldest) { oldest.at } else { elapsed() }
     time_left = stop_if_due(judge.patience, judged_until)
 
     match next {
