@@ -153,6 +153,24 @@ def test_closing_a_pipe_that_has_all_the_output_still_delivers():
     wrapper.stdout.close()
     expect(finish_unasked(wrapper), -signal.SIGPIPE)
 
+def fill(stream):
+    """Writes to a stream until it takes no more."""
+    os.set_blocking(stream, False)
+    try:
+        while True:
+            os.write(stream, b"\n")
+    except BlockingIOError:
+        os.set_blocking(stream, True)
+
+def test_a_reader_that_stalls_holds_up_nothing():
+    reader, writer = os.pipe()
+    fill(writer)
+    wrapper = start(COMMAND, stdout=subprocess.DEVNULL, stderr=writer)
+    touch("offer-2", "offer-3")
+    wait_for("checking-3")
+    os.close(reader)
+    expect(finish_unasked(wrapper), 0)
+
 top = Path.cwd()
 for name, test in list(globals().items()):
     if name.startswith("test_"):
