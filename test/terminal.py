@@ -1,6 +1,6 @@
 #!/usr/bin/env python3
-"""Runs the built program, $PROGRAM, while its terminal is interrupted or its reader goes away."""
-import csv, os, pty, signal, subprocess, sys, time
+"""Runs the built program, $PROGRAM, while its terminal is interrupted or its reader stalls or goes."""
+import csv, os, pty, select, signal, socket, subprocess, sys, termios, time
 from pathlib import Path
 
 # It offers 1, and then each score that's asked for. A little after SIGTERM it offers 9, and exits.
@@ -170,6 +170,45 @@ def test_a_reader_that_stalls_holds_up_nothing():
     wait_for("checking-3")
     os.close(reader)
     expect(finish_unasked(wrapper), 0)
+
+def expect_whole_run_unread(reader, writer, resume=lambda: None):
+    """Expects a run to get through its stop while nobody reads, and then to show every line."""
+    touch("offer-2", "offer-3")
+    wrapper = start(COMMAND, stdout=subprocess.DEVNULL, stderr=writer)
+    wait_for("checking-3")
+    wait_until("3 is the best", lambda: "best 3" in history())
+    wrapper.terminate()
+    wait_until("all is checked", lambda: not Path("out/copies").exists())
+    expect_delivered(1, 2, 3, 9)
+
+    resume()
+    shown = b""
+    while b"a gain of 6" not in shown:
+        assert select.select([reader], [], [], 30)[0], f"it only showed {shown.strip()}"
+        shown += os.read(reader, 1 << 16)
+    expect(wrapper.wait(30), -signal.SIGTERM)
+    expect(shown.decode().strip().splitlines(), [
+        "layout 1 scores 1",
+        "layout 2 scores 2, a gain of 1",
+        "layout 3 scores 3, a gain of 1",
+        "asking the optimizer to stop, since the run was interrupted",
+        "layout 4 scores 9, a gain of 6",
+    ])
+
+def test_a_whole_run_goes_on_behind_a_full_pipe():
+    reader, writer = os.pipe()
+    fill(writer)
+    expect_whole_run_unread(reader, writer)
+
+def test_a_whole_run_goes_on_behind_a_full_socket():
+    reader, writer = (end.detach() for end in socket.socketpair())
+    fill(writer)
+    expect_whole_run_unread(reader, writer)
+
+def test_a_whole_run_goes_on_behind_a_stopped_terminal():
+    screen, device = pty.openpty()
+    termios.tcflow(device, termios.TCOOFF)  # As Ctrl-S does.
+    expect_whole_run_unread(screen, device, lambda: termios.tcflow(device, termios.TCOON))
 
 top = Path.cwd()
 for name, test in list(globals().items()):
