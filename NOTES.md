@@ -35,7 +35,8 @@
 - A checker that leaves a process running for more than 2s, or is killed, rejects the layout. One
   that can't be started ends the run.
 - The history has the first 1,000 bytes of a failed checker's last line.
-- Progress lines that can't be written are dropped, and don't change the exit code.
+- Progress lines that can't be written are dropped, and don't change the exit code. If their reader
+  stalls, the run goes on and up to 10,000 are kept. The wrapper waits for it only after delivering.
 - An announced name is trimmed, and a relative one starts from the wrapper's working folder. A last
   line with no newline counts, and a line of over 64 KB doesn't.
 - The optimizer's standard output is a terminal if one can be opened, so it needn't flush. Its

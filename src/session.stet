@@ -8,6 +8,7 @@ import ./announcements { Listener }
 import ./judge { Announcement, Judge, Snapshot }
 import ./optimizer { Optimizer }
 import ./patience { Patience }
+import ./progress { Progress, QueuedLog }
 import ./results { Results }
 import ./stopwatch { Stopwatch }
 
@@ -72,10 +73,20 @@ pub fn Session.run(self, edit judge: Judge) -> Ending {
       StopRequests = queue.Queue<StopReason>.new(1),
       RunTime = Stopwatch.new(Clock.monotonic()) {
     tasks.cancel_when(
-      () => tasks.uncanceled(forever, () => {
-        tasks.cancel_when(() => @run_to_end(edit judge), () => keep_time())
-      }),
+      () => tasks.uncanceled(forever, () => @run_with_helpers(edit judge)),
       () => stop_when_canceled(),
+    )
+  }
+}
+
+// One task keeps the time and another writes the log, for as long as the run lasts.
+fn Session.run_with_helpers(self, edit judge: Judge) -> Ending {
+  with Progress = progress.new_queue() {
+    tasks.cancel_when(
+      () => with Log = QueuedLog {} { @run_to_end(edit judge) },
+      () => {
+        _ = tasks.all(() => keep_time(), () => progress.show_lines())
+      },
     )
   }
 }

@@ -95,6 +95,12 @@ echo 'LAYOUT field1' | expect_exit 0 --price 1/h sh -c '. ./offer.sh; offer 1
 expect_text err 'LAYOUT field9'
 [ "$(wc -l < out/history.csv)" = 2 ] || fail "it heard $(cat out/history.csv)"
 
+begin "the optimizer's errors and the progress lines can share a file"
+expect_exit 0 --price 1/h sh -c '. ./offer.sh; echo one >&2; offer 1
+  until grep -q scores err; do sleep 0.05; done; echo two >&2; offer 1; offer 2'
+printf '%s\n' one 'layout 1 scores 1' two 'layout 3 scores 2, a gain of 1' > expected
+cmp expected err || fail "it differs"
+
 begin "an optimizer that crashes is reported, and its best layout is delivered"
 expect_exit 3 --price 1/h sh -c '. ./offer.sh; offer 1; kill -9 $$'
 expect_best 1
