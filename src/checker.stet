@@ -49,12 +49,14 @@ pub fn Checker.check(self, file: Path) -> Verdict {
     io.read.calls.size == 2 and every io.read(_, _) returned bytes { bytes == layout }
   }
 
-  // A good layout is never thrown away.
+  // A good layout is never thrown away. A cancel or a failed read of the disk is no reason to.
   claim if succeeds and result is :rejected(_) {
-    exec.run failed _
+    (exec.run failed _
+        and exec.run never failed exec.RunError { reason: :canceled | :not_runnable, .. })
       or (last exec.run returned run and run.status is not :exited(0))
-      or read_score returned none
-      or io.read failed _
+      or (last exec.run returned run and read_score(run.unchecked_output) returned none)
+      or (io.read failed _
+        and io.read never failed io.Error { reason: :other | :busy | :canceled, .. })
       or any io.read(_, _) returned first {
         any io.read(_, _) returned second { first != second }
       }

@@ -38,8 +38,9 @@ pub fn Judge.new(checker: Checker, terms: Terms) -> Judge {
 
 pub fn Judge.consider(edit self, announcement: Announcement, results: Results) {
   // The checker is given this announcement's copy, once. A refused file is never checked.
-  claim before Checker.check(_, file) {
-    announcement.snapshot is :copied(copy_name)
+  claim before Checker.check(used, file) {
+    identical(used, old @checker)
+      and announcement.snapshot is :copied(copy_name)
       and file.bytes == results.copy_path(copy_name).bytes
       and Checker.check never called
   }
@@ -93,10 +94,15 @@ pub fn Judge.consider(edit self, announcement: Announcement, results: Results) {
 
   // Only a new best moves the time to stop, and it counts from when it was announced.
   claim if Contest.enter returned true {
-    @patience.milestones.last() is some(latest) and latest.at == announcement.at
+    @patience.milestones.last() is some(latest)
+      and latest.at == announcement.at
+      and identical(@patience.milestones, old @patience.milestones + [latest])
   } else {
     identical(@patience, old @patience)
   }
+
+  // The user's checker, goal and price never change.
+  claim identical(@checker, old @checker) and identical(@patience.terms, old @patience.terms)
 
   verdict: Verdict = match announcement.snapshot {
     :copied(copy_name) => @checker.check(results.copy_path(copy_name))
