@@ -11,7 +11,23 @@
 - Should a late gain call off a stop that a slow checker delayed? If the stop fell due at 60s but
   that's only known at 120s, the optimizer is stopped then, even if it announced a large gain at
   70s. That gain still counts, and a quick checker would have stopped it before. The two halves of
-  rule 5 disagree here, and the wrapper follows the second.
+  rule 5 disagree here, and the wrapper follows the second. The same goes for a gain that's
+  announced just before the stop, and whose copy is only finished after it.
+- What should give when layouts come faster than they can be checked? Every one is checked, so at
+  ten for each check, a run that should take a window takes about a hundred, and its copies can fill
+  the disk. `--max-time` doesn't limit the checking. The wrapper could instead pause the optimizer,
+  or skip a layout that repeats an earlier one.
+- Do the breeders' optimizers reuse one file? If one overwrites it at once with a worse layout, the
+  better one is lost, and nothing says so. Only a new name for each layout, or having the optimizer
+  wait for a reply, would rule that out.
+- Should a crash count once the optimizer has been asked to stop? Programs answer a signal with all
+  sorts of codes, so the exit code is 0 however it ends. That also hides a crash just before the
+  stop, if one of its workers was still running.
+- Should the wrapper give up on output that's held open by a process that it can't kill, such as one
+  under sudo or a shared ssh connection? It waits, even past `--max-time`, since more may be
+  announced. A second Ctrl-C ends it.
+- Should a last line with no newline count if the optimizer was killed? It does, so a name that was
+  cut short could offer another file. That file still has to pass the checker.
 
 ## Rules that must always hold
 1. I get the best-scoring layout that passed my checker, and the earliest one if several tie.
@@ -24,7 +40,7 @@
 
 ## Other rules
 - The results folder has to be new or empty. A run that's cut short leaves its unchecked layouts in
-  copies/ there.
+  copies/ there. An optimizer that can't start leaves the folder empty.
 - Scores are exact decimals, with up to 400 digits on each side of the point.
 - A gain that exactly equals the price isn't worth the wait, so a price of 0 stops after a window
   with no gain at all.
@@ -37,8 +53,9 @@
 - The history has the first 1,000 bytes of a failed checker's last line.
 - Progress lines that can't be written are dropped, and don't change the exit code. If their reader
   stalls, the run goes on and up to 10,000 are kept. The wrapper waits for it only after delivering.
-- An announced name is trimmed, and a relative one starts from the wrapper's working folder. A last
-  line with no newline counts, and a line of over 64 KB doesn't.
+- An announcement has to begin its line, so one that follows a progress bar or a color code is
+  missed. Its name is trimmed, and a relative one starts from the wrapper's working folder. A line
+  of over 64 KB doesn't count.
 - The optimizer's standard output is a terminal if one can be opened, so it needn't flush. Its
   standard input is empty, and its standard error is the wrapper's.
 - If the optimizer ends by itself, what it left running gets the grace period and is then killed.
