@@ -54,8 +54,8 @@
 - Progress lines that can't be written are dropped, and don't change the exit code. If their reader
   stalls, the run goes on and up to 10,000 are kept. The wrapper waits for it only after delivering.
 - An announcement has to begin its line, so one that follows a progress bar or a color code is
-  missed. Its name is trimmed, and a relative one starts from the wrapper's working folder. A line
-  of over 64 KB doesn't count.
+  missed. Its name is trimmed, and a relative one starts from the wrapper's working folder. A last
+  line with no newline counts, and a line of over 64 KB doesn't.
 - The optimizer's standard output is a terminal if one can be opened, so it needn't flush. Its
   standard input is empty, and its standard error is the wrapper's.
 - If the optimizer ends by itself, what it left running gets the grace period and is then killed.

@@ -1,5 +1,5 @@
 #!/usr/bin/env python3
-"""Runs the built program, $PROGRAM, while its terminal is interrupted or its reader stalls or goes."""
+"""Runs the built program, $PROGRAM, while it's interrupted, or its reader stalls or goes away."""
 import csv, os, pty, select, signal, socket, subprocess, sys, termios, time
 from pathlib import Path
 
