@@ -249,6 +249,7 @@ test "an optimizer that went on gaining during Ctrl-Z isn't stopped afterward" {
 }
 
 test "a layout from the grace period is checked, even if that takes longer than the period" {
+  set_time_limit(120s)  // A damaged time can be very long, and the stopwatch ticks all through it.
   with_tool(() => {
     _ = seconds_to_run("--check-arg 45s", "a:1 signal 25s b:2 half c:2")
     expect history() == ["best 1", "best 2 1", "rejected", "no gain 2"]
