@@ -189,6 +189,11 @@ for script in 'wait' 'trap "" TERM; wait' 'trap "kill -9 $$" TERM; wait' 'exit';
   done
 done
 
+begin "a crash is reported, though a worker lingers until the stop"
+expect_exit 3 --price 0/1s --grace 3s sh -c '. ./offer.sh; sleep 8 & offer 5; exit 7'
+expect_text printed 'out/best.layout: layout 1, which scores 5'
+expect_text err 'the optimizer failed with exit code 7'
+
 begin "an optimizer that closes its output is still stopped"
 expect_exit 0 --price 1/200ms sh -c '. ./offer.sh; offer 1; exec sleep 600 >&-'
 expect_text err "aren't worth the wait"
