@@ -194,6 +194,31 @@ expect_exit 3 --price 0/1s --grace 3s sh -c '. ./offer.sh; sleep 8 & offer 5; ex
 expect_text printed 'out/best.layout: layout 1, which scores 5'
 expect_text err 'the optimizer failed with exit code 7'
 
+# Expects that these are all of the lines about how the optimizer itself ended.
+expect_ending() {
+  said=$(grep -E 'the optimizer (failed|was killed|exited)' err || true)
+  [ "$said" = "$1" ] || fail "expected '$1', but it said '$said'"
+}
+
+# The optimizer runs the first argument. Its worker offers a layout once it's gone, and then ends,
+# or is stopped for each reason, or is killed with or without having been asked to stop.
+expect_own_ending() {
+  for case in '1/h:exit' '1/200ms:sleep 60' '1/h --max-time 1s:sleep 60' '1/h --grace 1s:sleep 60' \
+    '1/200ms --grace 1s:trap "" TERM; sleep 60'; do
+    begin "a worker doesn't change what's said of '$1': $case"
+    mkfifo field-alive
+    expect_exit "$2" --price ${case%%:*} sh -c ". ./offer.sh
+      (cat field-alive; offer 1; ${case#*:}) & exec 3> field-alive; $1"
+    expect_best 1
+    expect_ending "$3"
+  done
+}
+
+expect_own_ending 'exit 0' 0 ''
+expect_own_ending 'exit 143' 3 'the optimizer failed with exit code 143'
+expect_own_ending 'kill $$' 3 'the optimizer was killed by signal 15'
+expect_own_ending 'kill -9 $$' 3 'the optimizer was killed by signal 9'
+
 begin "an optimizer that closes its output is still stopped"
 expect_exit 0 --price 1/200ms sh -c '. ./offer.sh; offer 1; exec sleep 600 >&-'
 expect_text err "aren't worth the wait"
