@@ -66,6 +66,13 @@ fn open_output() -> (net.Conn, net.Conn) {
 
 fn Plan.cannot_start(self, reason: Str) -> CannotStart { CannotStart { program: @program, reason } }
 
+// Whether its own process has exited. What it started may still be running.
+pub fn Optimizer.has_exited(self) -> Bool {
+  pid = Exec.pid(@child)
+  pid == 0 or Machine.process(pid) is :failed(:missing)
+}
+
+// Waits until all that it started has gone too, and returns how its own process ended.
 pub fn Optimizer.wait_for_end(self) -> exec.StopResult {
   if exec.wait_and_kill_leftovers(@child) == true {
     Log.line("what the optimizer left running was killed")
@@ -74,15 +81,19 @@ pub fn Optimizer.wait_for_end(self) -> exec.StopResult {
   exec.wait_for_end(@child)
 }
 
-// Signals its process group, and kills whatever is left after the grace period.
-pub fn Optimizer.stop(self) {
+// Sends the stop signal, and kills whatever is left after the grace period. Returns how its own
+// process ended.
+pub fn Optimizer.stop(self) -> exec.StopResult {
   claim before exec.stop(_, signal, grace) { signal == @plan.signal.kind and grace == @plan.grace }
   claim exec.stop returned _
 
   // Go by the time, since the status may only be that of a script that died at the signal.
   asked_at = Clock.monotonic()
-  _ = exec.stop(@child, @plan.signal.kind, @plan.grace)
+  status = exec.stop(@child, @plan.signal.kind, @plan.grace)
   if Clock.monotonic() - asked_at >= @plan.grace {
     Log.line("the optimizer didn't stop in time, and was killed")
   }
+
+  // A worker that can't be killed holds the status back, until it's given up on within 10s.
+  if status is :timed_out and @has_exited() { exec.wait_for_end(@child) } else { status }
 }

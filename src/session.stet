@@ -52,7 +52,7 @@ fn keep_time() {
   while tasks.sleep(stopwatch.tick) is :woke { _ = elapsed() }
 }
 
-// How the optimizer ended.
+// How the optimizer's own process ended: before it was asked to stop, or after.
 pub type Ending = by_itself(exec.StopResult) | stopped
 
 pub fn Ending.problem(self) -> LogLine? {
@@ -128,10 +128,12 @@ fn Session.run_optimizer(self) -> (Int, Ending) {
 }
 
 fn Session.supervise(self) -> Ending {
-  // It returns only once the optimizer has ended by itself or has been stopped.
+  // It returns only once the optimizer has ended by itself or has been stopped. One that had
+  // already exited ended by itself, even if its workers had to be stopped.
   claim match result {
-    :stopped => Optimizer.stop returned _
-    :by_itself(status) => status is not :timed_out and last Optimizer.wait_for_end returned status
+    :stopped => Optimizer.has_exited returned false and Optimizer.stop returned _
+    :by_itself(status) => (status is not :timed_out and last Optimizer.wait_for_end returned status)
+      or (Optimizer.has_exited returned true and last Optimizer.stop returned status)
   }
 
   (status, request, alarm) = tasks.race(
@@ -152,8 +154,9 @@ fn Session.supervise(self) -> Ending {
   }
 
   Log.line("asking the optimizer to stop, since {reason.message}")
-  @optimizer.stop()
-  :stopped
+  had_exited = @optimizer.has_exited()
+  final_status = @optimizer.stop()
+  if had_exited { :by_itself(final_status) } else { :stopped }
 }
 
 // Copies each layout as soon as it's announced, until the optimizer's output ends. Returns the
