@@ -219,6 +219,18 @@ expect_own_ending 'exit 143' 3 'the optimizer failed with exit code 143'
 expect_own_ending 'kill $$' 3 'the optimizer was killed by signal 15'
 expect_own_ending 'kill -9 $$' 3 'the optimizer was killed by signal 9'
 
+# The optimizer runs the first argument when it's asked to stop.
+expect_crash_while_stopping() {
+  begin "a crash while stopping is mentioned, and changes nothing else: $1"
+  expect_exit 0 --price 0/500ms sh -c ". ./offer.sh; ulimit -c 0; trap '$1' TERM; offer 5
+    while :; do sleep 0.05; done"
+  expect_text printed 'out/best.layout: layout 1, which scores 5'
+  expect_ending "while stopping, the optimizer $2"
+}
+
+expect_crash_while_stopping 'kill -SEGV $$' 'was killed by signal 11'
+expect_crash_while_stopping 'exit 9' 'exited with code 9'
+
 begin "an optimizer that closes its output is still stopped"
 expect_exit 0 --price 1/200ms sh -c '. ./offer.sh; offer 1; exec sleep 600 >&-'
 expect_text err "aren't worth the wait"
