@@ -265,6 +265,32 @@ test "--signal chooses how the optimizer is asked to stop" {
   })
 }
 
+fn lines_with(text: Str, words: Str) -> List<Text> {
+  text.lines().filter(line => line.contains(words)).map(line => "{line}")
+}
+
+test "any answer to the stop signal is mentioned, except 0 and that signal's own code" {
+  (name, number) = each(("hup", 1), ("int", 2), ("usr1", 10), ("usr2", 12), ("term", 15))
+  code = each(0, number, 127 + number, 128 + number, 137, 143, 255)
+  with_tool(() => {
+    run = run_command(command("--signal {name} --window 2s", "a:1 signal={name} exit={code}"))
+    expect run.exit_code == 0
+    said = lines_with(run.stderr, "while stopping")
+    if code == 0 or code == 128 + number {
+      expect said.is_empty()
+    } else {
+      expect said == ["while stopping, the optimizer exited with code {code}"]
+    }
+  })
+}
+
+test "an optimizer that dies of the stop signal isn't mentioned" {
+  with_tool(() => {
+    run = run_command(command("--signal {each("term", "int", "hup", "usr1", "usr2")}", "a:1 1h"))
+    expect run.exit_code == 0 and not run.stderr.contains("while stopping")
+  })
+}
+
 test "the grace period is 30 seconds by default" {
   with_tool(() => expect seconds_to_run("", "a:1 signal 1h") == 90)
 }

@@ -44,6 +44,12 @@ expect_text() {
   grep -qF -- "$2" "$1" || fail "expected '$2' in $1, but got: $(cat "$1")"
 }
 
+# Expects that these are all of the lines about how the optimizer itself ended.
+expect_ending() {
+  said=$(grep -E 'the optimizer (failed|was killed|exited)' err || true)
+  [ "$said" = "$1" ] || fail "expected '$1', but it said '$said'"
+}
+
 begin "the best is delivered, with a history and the optimizer's output"
 expect_exit 0 --price 1/h sh -c '. ./offer.sh; echo hello; offer 1; offer 7; offer x; offer 7.0'
 expect_best 7
@@ -178,14 +184,20 @@ expect_exit 0 --price 1/200ms --grace 300ms sh -c '. ./offer.sh
 expect_text err "didn't stop in time"
 
 # A script launches a worker that ignores the signal, and that either ends in time or doesn't.
-for script in 'wait' 'trap "" TERM; wait' 'trap "kill -9 $$" TERM; wait' 'exit'; do
+for script in 'wait' 'trap "" TERM; wait' 'trap "kill -9 $$" TERM; wait' \
+  'trap "exit 9" TERM; wait' 'exit'; do
   [ "$script" = exit ] && price=1/h || price=1/300ms
   for kills in 0 1; do
     [ $kills = 0 ] && lasts=0.6 grace=1m || lasts=60 grace=500ms
     begin "a kill is reported if there was one, and only then: ${lasts}s under '$script'"
     expect_exit 0 --price $price --grace $grace \
       sh -c ". ./offer.sh; (trap '' TERM; offer 1; sleep $lasts) & $script"
-    [ "$(grep -c 'was killed' err)" = $kills ] || fail "expected $kills such lines"
+    [ "$(grep -c 'was killed$' err)" = $kills ] || fail "expected $kills such lines"
+    case $script in
+      *'kill -9'*) expect_ending 'while stopping, the optimizer was killed by signal 9' ;;
+      *'exit 9'*) expect_ending 'while stopping, the optimizer exited with code 9' ;;
+      *) expect_ending '' ;;
+    esac
   done
 done
 
@@ -193,12 +205,6 @@ begin "a crash is reported, though a worker lingers until the stop"
 expect_exit 3 --price 0/1s --grace 3s sh -c '. ./offer.sh; sleep 8 & offer 5; exit 7'
 expect_text printed 'out/best.layout: layout 1, which scores 5'
 expect_text err 'the optimizer failed with exit code 7'
-
-# Expects that these are all of the lines about how the optimizer itself ended.
-expect_ending() {
-  said=$(grep -E 'the optimizer (failed|was killed|exited)' err || true)
-  [ "$said" = "$1" ] || fail "expected '$1', but it said '$said'"
-}
 
 # The optimizer runs the first argument. Its worker offers a layout once it's gone, and then ends,
 # or is stopped for each reason, or is killed with or without having been asked to stop.
