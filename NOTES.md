@@ -20,8 +20,6 @@
 - Do the breeders' optimizers reuse one file? If one overwrites it at once with a worse layout, the
   better one is lost, and nothing says so. Only a new name for each layout, or having the optimizer
   wait for a reply, would rule that out.
-- Should a crash count once the optimizer has been asked to stop? Programs answer a signal with all
-  sorts of codes, so the exit code is 0 however it ends.
 - Should the wrapper give up on output that's held open by a process that it can't kill, such as one
   under sudo or a shared ssh connection? It waits, even past `--max-time`, since more may be
   announced. A second Ctrl-C ends it.
@@ -60,6 +58,8 @@
 - If the optimizer ends by itself, what it left running gets the grace period and is then killed.
   A stop that falls due meanwhile goes to those workers as usual. The optimizer has failed if its own
   process did before it was asked to stop, whatever becomes of them.
+- An optimizer that crashes while stopping, and leaves a worker that has to be killed, gets both
+  lines. How a worker ends is never mentioned.
 - On a network disk, or for another user's file, Linux can't say whether a file is open for writing.
   It's then refused only if it changes while it's read.
 - Ctrl-Z pauses only the wrapper. The optimizer runs on until its output backs up, and what it

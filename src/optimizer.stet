@@ -2,6 +2,7 @@
 import exec
 import net
 import system
+import tasks
 import unix
 
 pub table StopSignal | kind: unix.SignalKind {
@@ -10,6 +11,23 @@ pub table StopSignal | kind: unix.SignalKind {
   hup                | :hup
   usr1               | :usr1
   usr2               | :usr2
+}
+
+// Says what went wrong, unless that's an ordinary way to end after this signal.
+fn StopSignal.complaint(self, status: exec.StopResult) -> LogLine? {
+  claim if status is :exited(code) {
+    (result is none) == (code == 0 or code == 128 + @kind.number)
+  }
+
+  claim if status is :killed(signal) { (result is none) == (signal == @kind.number) }
+
+  match status {
+    :exited(code) if code != 0 and code != @kind.exit_code() =>
+      "while stopping, the optimizer exited with code {code}"
+    :killed(signal) if signal != @kind.number =>
+      "while stopping, the optimizer was killed by signal {signal}"
+    else => none
+  }
 }
 
 pub data Plan { program: Text, arguments: List<Text>, signal: StopSignal, grace: Duration }
@@ -66,11 +84,44 @@ fn open_output() -> (net.Conn, net.Conn) {
 
 fn Plan.cannot_start(self, reason: Str) -> CannotStart { CannotStart { program: @program, reason } }
 
-// Whether its own process has exited. What it started may still be running.
-pub fn Optimizer.has_exited(self) -> Bool {
-  pid = Exec.pid(@child)
-  pid == 0 or Machine.process(pid) is :failed(:missing)
+// How the optimizer's own process ended: before it was asked to stop, or after.
+pub type Ending = by_itself(exec.StopResult) | stopped
+
+pub fn Ending.problem(self) -> LogLine? {
+  match self {
+    :stopped | :by_itself(:exited(0)) => none
+    :by_itself(:exited(code)) => "the optimizer failed with exit code {code}"
+    :by_itself(:killed(signal)) => "the optimizer was killed by signal {signal}"
+    :by_itself(:gone | :timed_out) => panic("only the session waits for the optimizer")
+  }
 }
+
+// Whether its own process has exited. What it started may still be running.
+pub fn Optimizer.has_exited(self) -> Bool { is_gone(Exec.pid(@child)) }
+
+// Waits for its own process to exit. Returns false after a cancel or a time limit.
+fn Optimizer.wait_for_exit(self) -> Bool {
+  // If Linux hides the process, only the end of the whole tree can be seen.
+  (saw_exit, tree) =
+    tasks.race(() => watch_process(Exec.pid(@child)), () => Exec.wait_without_reaping(@child))
+
+  saw_exit or tree is :exited | :closed
+}
+
+// Returns true once that process is seen to have exited, and otherwise waits to be canceled.
+fn watch_process(pid: Int) -> Bool {
+  if pid > 0 and Machine.process(pid) is :ok(info) and info.start_time is some(start_time) {
+    outcome = ProcessControl.wait_for_exit(pid, start_time)
+    if outcome is not :failed(_) { return outcome is :exited }
+  }
+
+  if is_gone(pid) { return true }
+  _ = tasks.sleep(forever)
+  false
+}
+
+// A child that has been waited for has the pid 0.
+fn is_gone(pid: Int) -> Bool { pid == 0 or Machine.process(pid) is :failed(:missing) }
 
 // Waits until all that it started has gone too, and returns how its own process ended.
 pub fn Optimizer.wait_for_end(self) -> exec.StopResult {
@@ -81,19 +132,34 @@ pub fn Optimizer.wait_for_end(self) -> exec.StopResult {
   exec.wait_for_end(@child)
 }
 
-// Sends the stop signal, and kills whatever is left after the grace period. Returns how its own
-// process ended.
-pub fn Optimizer.stop(self) -> exec.StopResult {
+// Sends the stop signal, and kills whatever is left after the grace period.
+pub fn Optimizer.stop(self) -> Ending {
   claim before exec.stop(_, signal, grace) { signal == @plan.signal.kind and grace == @plan.grace }
   claim exec.stop returned _
 
-  // Go by the time, since the status may only be that of a script that died at the signal.
+  // One that had already exited ended by itself, even if its workers had to be stopped.
+  claim if result is :stopped { Optimizer.has_exited returned false }
+
+  had_exited = @has_exited()
   asked_at = Clock.monotonic()
-  status = exec.stop(@child, @plan.signal.kind, @plan.grace)
-  if Clock.monotonic() - asked_at >= @plan.grace {
+  (status, exited_in_time) = tasks.all(
+    () => exec.stop(@child, @plan.signal.kind, @plan.grace),
+    () => tasks.uncanceled(@plan.grace, () => @wait_for_exit()),
+  )
+
+  // Go by the time, since the status may only be that of a script that died at the signal.
+  is_overdue = Clock.monotonic() - asked_at >= @plan.grace
+  is_our_kill = status is :killed(9) and is_overdue and not exited_in_time
+  if not had_exited and not is_our_kill and @plan.signal.complaint(status) is some(complaint) {
+    Log.line(complaint)
+  }
+
+  if is_overdue {
     Log.line("the optimizer didn't stop in time, and was killed")
   }
 
+  if not had_exited { return :stopped }
+
   // A worker that can't be killed holds the status back, until it's given up on within 10s.
-  if status is :timed_out and @has_exited() { exec.wait_for_end(@child) } else { status }
+  :by_itself(if status is :timed_out { exec.wait_for_end(@child) } else { status })
 }

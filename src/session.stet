@@ -1,12 +1,11 @@
 // One run of the optimizer. Layouts are copied in one task and checked in another, so that a slow
 // checker doesn't give the optimizer time to overwrite a file before it's copied.
-import exec
 import net
 import queue
 import tasks
 import ./announcements { Listener }
 import ./judge { Announcement, Judge, Snapshot }
-import ./optimizer { Optimizer }
+import ./optimizer { Ending, Optimizer }
 import ./patience { Patience }
 import ./progress { Progress, QueuedLog }
 import ./results { Results }
@@ -50,18 +49,6 @@ fn elapsed() -> Duration { RunTime.read(Clock.monotonic()) }
 
 fn keep_time() {
   while tasks.sleep(stopwatch.tick) is :woke { _ = elapsed() }
-}
-
-// How the optimizer's own process ended: before it was asked to stop, or after.
-pub type Ending = by_itself(exec.StopResult) | stopped
-
-pub fn Ending.problem(self) -> LogLine? {
-  match self {
-    :stopped | :by_itself(:exited(0)) => none
-    :by_itself(:exited(code)) => "the optimizer failed with exit code {code}"
-    :by_itself(:killed(signal)) => "the optimizer was killed by signal {signal}"
-    :by_itself(:gone | :timed_out) => panic("only the session waits for the optimizer")
-  }
 }
 
 pub data Session { optimizer: Optimizer, results: Results, prefix: Text, max_time: Duration }
@@ -128,12 +115,13 @@ fn Session.run_optimizer(self) -> (Int, Ending) {
 }
 
 fn Session.supervise(self) -> Ending {
-  // It returns only once the optimizer has ended by itself or has been stopped. One that had
-  // already exited ended by itself, even if its workers had to be stopped.
-  claim match result {
-    :stopped => Optimizer.has_exited returned false and Optimizer.stop returned _
-    :by_itself(status) => (status is not :timed_out and last Optimizer.wait_for_end returned status)
-      or (Optimizer.has_exited returned true and last Optimizer.stop returned status)
+  // It returns only once the optimizer has ended by itself or has been stopped.
+  claim if last Optimizer.stop returned ending {
+    result == ending
+  } else {
+    result is :by_itself(status)
+      and status is not :timed_out
+      and last Optimizer.wait_for_end returned status
   }
 
   (status, request, alarm) = tasks.race(
@@ -154,9 +142,7 @@ fn Session.supervise(self) -> Ending {
   }
 
   Log.line("asking the optimizer to stop, since {reason.message}")
-  had_exited = @optimizer.has_exited()
-  final_status = @optimizer.stop()
-  if had_exited { :by_itself(final_status) } else { :stopped }
+  @optimizer.stop()
 }
 
 // Copies each layout as soon as it's announced, until the optimizer's output ends. Returns the
