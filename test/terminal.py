@@ -210,6 +210,98 @@ def test_a_whole_run_goes_on_behind_a_stopped_terminal():
     termios.tcflow(device, termios.TCOOFF)  # As Ctrl-S does.
     expect_whole_run_unread(screen, device, lambda: termios.tcflow(device, termios.TCOON))
 
+# It has a worker in its group, one in a group of its own, and a daemon, and it floods the checker.
+FLOODER = """
+offer() { echo $1 > field$1; echo LAYOUT field$1; }
+trap 'touch asked; while [ -e hold-exit ]; do sleep 0.02; done; offer 99; exit' TERM INT HUP USR1
+worker='trap "" TERM INT HUP USR1; echo $$ >> pids; echo $$ > $0; exec sleep 60'
+sh -c "$worker" worker &
+timeout 60 sh -c "$worker" other-group &
+(setsid sh -c "$worker" daemon &)
+until [ -s worker ] && [ -s other-group ] && [ -s daemon ]; do sleep 0.02; done
+echo $$ | tee -a pids > optimizer
+for score in $(seq 11); do offer $score; done
+wait
+"""
+
+FLOODERS = ["optimizer", "worker", "other-group", "daemon"]
+
+def paused():
+    def is_paused(name):
+        try:
+            return ") T " in Path("/proc", Path(name).read_text().strip(), "stat").read_text()
+        except (FileNotFoundError, ProcessLookupError):
+            return False
+
+    return [name for name in FLOODERS if is_paused(name)]
+
+def start_paused(stop_signal="term", grace="1s", reached=FLOODERS):
+    """Returns the wrapper and its keyboard, once the first check has held things up for a pause."""
+    touch("hold-1")
+    command = [*COMMAND[:-3], "--signal", stop_signal, "--grace", grace, "sh", "-c", FLOODER]
+    wrapper, keyboard = start_on_terminal(command)
+    wait_for("checking-1")
+    wait_until(f"{reached} are paused", lambda: paused() == reached)
+    return wrapper, keyboard
+
+def expect_pause_reaches(stop_signal, reached):
+    wrapper, _ = start_paused(stop_signal, reached=reached)
+    time.sleep(0.2)
+    expect(paused(), reached)
+    os.remove("hold-1")
+    wait_until("all go on", lambda: not paused())
+    wrapper.terminate()
+    expect(wrapper.wait(30), -signal.SIGTERM)
+    expect_delivered(*range(1, 12), 99)
+
+def test_a_pause_reaches_all_that_sigterm_would():
+    expect_pause_reaches("term", FLOODERS)
+
+def test_a_pause_reaches_all_that_sigint_would():
+    expect_pause_reaches("int", FLOODERS)
+
+def test_a_pause_reaches_all_that_sighup_would():
+    expect_pause_reaches("hup", FLOODERS)
+
+def test_a_pause_reaches_only_the_group_that_sigusr1_would():
+    expect_pause_reaches("usr1", ["optimizer", "worker"])
+
+def test_a_pause_reaches_only_the_group_that_sigusr2_would():
+    expect_pause_reaches("usr2", ["optimizer", "worker"])
+
+def test_ctrl_c_ends_a_pause_and_a_second_leaves_nothing():
+    touch("hold-exit")
+    wrapper, keyboard = start_paused(grace="1m")
+    os.write(keyboard, CTRL_C)
+    wait_for("asked")
+    time.sleep(0.5)
+    expect(paused(), [])
+    os.write(keyboard, CTRL_C)
+    expect(wrapper.wait(10), -signal.SIGINT)
+    wait_until("nothing is left", lambda: not still_running())
+
+def test_killing_the_wrapper_leaves_nothing_paused():
+    wrapper, _ = start_paused(grace="1m")
+    wrapper.kill()
+    wait_until("nothing is left", lambda: not still_running())
+
+def test_a_failure_during_a_pause_stops_the_optimizer_in_good_order():
+    wrapper, _ = start_paused()
+    os.mkdir("out/best.layout")
+    os.remove("hold-1")
+    expect(wrapper.wait(30), 3)
+    expect(Path("asked").exists(), True)
+    expect(still_running(), [])
+
+def test_workers_go_on_for_their_grace_period_if_the_optimizer_dies_in_a_pause():
+    wrapper, _ = start_paused(grace="2s")
+    os.kill(int(Path("optimizer").read_text()), signal.SIGKILL)
+    wait_until("all go on", lambda: not paused())
+    expect(Path("daemon").read_text().strip() in still_running(), True)
+    os.remove("hold-1")
+    expect(wrapper.wait(30), 3)
+    expect_delivered(*range(1, 12))
+
 top = Path.cwd()
 for name, test in list(globals().items()):
     if name.startswith("test_"):
