@@ -1,5 +1,6 @@
 // These tests run the real main on a simulated machine, with a fake optimizer and checker.
 import csv
+import exec
 import sockets
 import tasks
 import time
@@ -33,9 +34,16 @@ table awaited_signal(step: Str) -> SignalKind? {
   else          => none
 }
 
+// The simulated machine only records the signals that would pause a child and let it go on, so the
+// fake optimizer obeys them itself, between its steps.
+fn is_paused() -> Bool {
+  Exec.signals.last_where(kind => kind is :stop | :cont) is some(:stop)
+}
+
 fn follow_steps(wait_for_signal: fn()) -> u8 {
   var prefix = "LAYOUT ", has_new_names = false
   for index, step in Env.args() {
+    _ = exec.lives.wait_until(test: () => not is_paused())
     if time.parse_duration(step) is some(pause) {
       _ = tasks.sleep(pause)
     } else if step.strip_prefix("exit=") is some(code) {

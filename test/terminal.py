@@ -213,8 +213,9 @@ def test_a_whole_run_goes_on_behind_a_stopped_terminal():
 # It has a worker in its group, one in a group of its own, and a daemon, and it floods the checker.
 FLOODER = """
 offer() { echo $1 > field$1; echo LAYOUT field$1; }
-trap 'touch asked; while [ -e hold-exit ]; do sleep 0.02; done; offer 99; exit' TERM INT HUP USR1
-worker='trap "" TERM INT HUP USR1; echo $$ >> pids; echo $$ > $0; exec sleep 60'
+export signals='TERM INT HUP USR1 USR2'
+trap 'touch asked; while [ -e hold-exit ]; do sleep 0.02; done; offer 99; exit' $signals
+worker='trap "" $signals; echo $$ >> pids; echo $$ > $0; exec sleep 60'
 sh -c "$worker" worker &
 timeout 60 sh -c "$worker" other-group &
 (setsid sh -c "$worker" daemon &)
