@@ -13,10 +13,9 @@
   70s. That gain still counts, and a quick checker would have stopped it before. The two halves of
   rule 5 disagree here, and the wrapper follows the second. The same goes for a gain that's
   announced just before the stop, and whose copy is only finished after it.
-- What should give when layouts come faster than they can be checked? Every one is checked, so at
-  ten for each check, a run that should take a window takes about a hundred, and its copies can fill
-  the disk. `--max-time` doesn't limit the checking. The wrapper could instead pause the optimizer,
-  or skip a layout that repeats an earlier one.
+- Should a pause count toward the window if layouts keep coming all through it, from a process that
+  the signal doesn't reach? It doesn't, since the rest of the optimizer is paused (rule 7). So if
+  that process always outruns the checker, the price never stops it. `--max-time` and Ctrl-C do.
 - Do the breeders' optimizers reuse one file? If one overwrites it at once with a worse layout, the
   better one is lost, and nothing says so. Only a new name for each layout, or having the optimizer
   wait for a reply, would rule that out.
@@ -33,7 +32,10 @@
 4. A layout that's announced while the optimizer is shutting down still counts.
 5. The optimizer isn't stopped for its price while its recent gains are worth more than the wait,
    and it is stopped once they aren't.
-6. Nothing is left running when the wrapper ends, and a crash never leaves me part of a layout.
+6. Nothing is left running or paused when the wrapper ends, even after a failure or a second Ctrl-C,
+   and a crash never leaves me part of a layout.
+7. Time that my optimizer spends paused for the checker never counts against its gains or its grace
+   period.
 
 ## Other rules
 - The results folder has to be new or empty. A run that's cut short leaves its unchecked layouts in
@@ -43,7 +45,10 @@
   with no gain at all.
 - A gain dates from when its layout was copied. The rule never looks past a layout that's waiting to
   be checked, so a slow checker delays the stop, and its backlog waits on the disk.
-- Layouts are checked one at a time, and each is held in memory whole.
+- Layouts are checked one at a time, repeats included, and each is held in memory whole.
+  `--max-time` doesn't limit the checking.
+- A pause is SIGSTOP and then SIGCONT, so it also wakes a process that someone else had stopped.
+  Workers that outlive the optimizer's own process are in their grace period, and aren't paused.
 - A copy keeps its file's extension, for a checker that goes by it.
 - A checker that leaves a process running for more than 2s, or is killed, rejects the layout. One
   that can't be started ends the run.
@@ -64,4 +69,5 @@
   It's then refused only if it changes while it's read.
 - Ctrl-Z pauses only the wrapper. The optimizer runs on until its output backs up, and what it
   announces is copied afterward. All but half a second of a pause is left out of the window and of
-  the history's times, but `--max-time`, `--grace` and `--check-timeout` count it.
+  the history's times, but `--max-time`, `--grace` and `--check-timeout` count it. An optimizer
+  that's paused for the checker stays paused meanwhile, and that time is left out only once.

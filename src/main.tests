@@ -175,8 +175,10 @@ test "a wrong option is refused before anything is made" {
 
 test "a long backlog doesn't hold up the copying" {
   with_tool(() => {
+    // Only in the grace period do all of them wait at once, since nothing is paused then.
+    (options, first) = each(("", "5m:-1"), ("--max-time 2s --grace 2m", "5m:-1 signal"))
     layouts = List.filled_by(100, n => "n:{n}")
-    expect run_command(command("", "5m:-1 {layouts.join(" ")}")).exit_code == 0
+    expect run_command(command(options, "{first} {layouts.join(" ")}")).exit_code == 0
     expect history() == ["best -1"] + List.filled_by(100, n => "best {n} 1")
   })
 }

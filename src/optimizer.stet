@@ -4,13 +4,15 @@ import net
 import system
 import tasks
 import unix
+import ./processes
 
-pub table StopSignal | kind: unix.SignalKind {
-  term               | :term
-  int                | :int
-  hup                | :hup
-  usr1               | :usr1
-  usr2               | :usr2
+// Each goes to the optimizer's process group. The runtime also sends some to the rest of its tree.
+pub table StopSignal | kind: unix.SignalKind | reaches_tree: Bool {
+  term               | :term                 | true
+  int                | :int                  | true
+  hup                | :hup                  | true
+  usr1               | :usr1                 | false
+  usr2               | :usr2                 | false
 }
 
 // Says what went wrong, unless that's an ordinary way to end after this signal.
@@ -97,31 +99,18 @@ pub fn Ending.problem(self) -> LogLine? {
 }
 
 // Whether its own process has exited. What it started may still be running.
-pub fn Optimizer.has_exited(self) -> Bool { is_gone(Exec.pid(@child)) }
+pub fn Optimizer.has_exited(self) -> Bool { processes.is_gone(Exec.pid(@child)) }
 
 // Waits for its own process to exit. Returns false after a cancel or a time limit.
-fn Optimizer.wait_for_exit(self) -> Bool {
+pub fn Optimizer.wait_for_exit(self) -> Bool {
   // If Linux hides the process, only the end of the whole tree can be seen.
-  (saw_exit, tree) =
-    tasks.race(() => watch_process(Exec.pid(@child)), () => Exec.wait_without_reaping(@child))
+  (saw_exit, tree) = tasks.race(
+    () => processes.wait_until_gone(Exec.pid(@child)),
+    () => Exec.wait_without_reaping(@child),
+  )
 
   saw_exit or tree is :exited | :closed
 }
-
-// Returns true once that process is seen to have exited, and otherwise waits to be canceled.
-fn watch_process(pid: Int) -> Bool {
-  if pid > 0 and Machine.process(pid) is :ok(info) and info.start_time is some(start_time) {
-    outcome = ProcessControl.wait_for_exit(pid, start_time)
-    if outcome is not :failed(_) { return outcome is :exited }
-  }
-
-  if is_gone(pid) { return true }
-  _ = tasks.sleep(forever)
-  false
-}
-
-// A child that has been waited for has the pid 0.
-fn is_gone(pid: Int) -> Bool { pid == 0 or Machine.process(pid) is :failed(:missing) }
 
 // Waits until all that it started has gone too, and returns how its own process ended.
 pub fn Optimizer.wait_for_end(self) -> exec.StopResult {
@@ -130,6 +119,22 @@ pub fn Optimizer.wait_for_end(self) -> exec.StopResult {
   }
 
   exec.wait_for_end(@child)
+}
+
+// Pauses the processes that the stop signal would go to, for as long as `wait` takes.
+pub fn Optimizer.pause_during(self, wait: fn()) {
+  _ = Exec.signal(@child, :stop, group: true)
+  paused: List<processes.Paused> = if @plan.signal.reaches_tree {
+    processes.pause_tree(Exec.pid(@child))
+  } else {
+    []
+  }
+
+  wait()
+
+  // Children go first, so that a shell with job control never finds its job stopped.
+  for process in reverse paused { process.resume() }
+  _ = Exec.signal(@child, :cont, group: true)
 }
 
 // Sends the stop signal, and kills whatever is left after the grace period.

@@ -10,6 +10,7 @@ import ./patience { Patience }
 import ./progress { Progress, QueuedLog }
 import ./results { Results }
 import ./stopwatch { Stopwatch }
+import ./workload { Tally, Workload }
 
 // The announcements that are waiting for the checker. Their layouts wait on the disk.
 shared port Backlog = queue.Queue<Announcement> { handle }
@@ -43,7 +44,7 @@ fn stop_requests(take request: queue.Request<StopReason>) -> queue.Response<Stop
 fn ask_to_stop(reason: StopReason) { _ = queue.try_put(stop_requests, reason) }
 
 // Dates the announcements and the stop for the price.
-shared port RunTime = Stopwatch { read }
+shared port RunTime = Stopwatch { read, set_running }
 
 fn elapsed() -> Duration { RunTime.read(Clock.monotonic()) }
 
@@ -58,6 +59,7 @@ pub data Session { optimizer: Optimizer, results: Results, prefix: Text, max_tim
 pub fn Session.run(self, edit judge: Judge) -> Ending {
   with Backlog = queue.Queue<Announcement>.new(Size.largest()),
       StopRequests = queue.Queue<StopReason>.new(1),
+      Workload = Tally.new(),
       RunTime = Stopwatch.new(Clock.monotonic()) {
     tasks.cancel_when(
       () => tasks.uncanceled(forever, () => @run_with_helpers(edit judge)),
@@ -124,10 +126,11 @@ fn Session.supervise(self) -> Ending {
       and last Optimizer.wait_for_end returned status
   }
 
-  (status, request, alarm) = tasks.race(
+  (status, request, alarm, _) = tasks.race(
     () => @optimizer.wait_for_end(),
     () => queue.pop(stop_requests),
     () => tasks.sleep(@max_time),
+    () => @pace_until_grace(),
   )
 
   if status is not :timed_out { return :by_itself(status) }
@@ -143,6 +146,28 @@ fn Session.supervise(self) -> Ending {
 
   Log.line("asking the optimizer to stop, since {reason.message}")
   @optimizer.stop()
+}
+
+// Keeps the optimizer to the checker's pace until a grace period begins, which is at its own exit
+// or at a cancel. It returns only after the cancel, and leaves nothing paused.
+fn Session.pace_until_grace(self) {
+  _ = tasks.race(() => @pace(), () => @optimizer.wait_for_exit())
+  _ = tasks.sleep(forever)
+}
+
+fn Session.pace(self) {
+  var is_first = true
+  while workload.wait_until_behind() and not @optimizer.has_exited() {
+    if is_first {
+      Log.line("the optimizer is paused while the checker catches up")
+    }
+
+    is_first = false
+
+    RunTime.set_running(false, Clock.monotonic())
+    @optimizer.pause_during(() => workload.wait_until_caught_up())
+    RunTime.set_running(true, Clock.monotonic())
+  }
 }
 
 // Copies each layout as soon as it's announced, until the optimizer's output ends. Returns the
@@ -206,6 +231,7 @@ fn Session.pass_on(self, number: Int, name: Str) {
 
   snapshot = @take_snapshot(number, name)
   if not queue.put(backlog, Announcement(number, elapsed(), name, snapshot)) { fail NoAnswer {} }
+  Workload.add()
 }
 
 fn Session.take_snapshot(self, number: Int, name: Str) -> Snapshot {
@@ -295,6 +321,7 @@ fn Session.judge_backlog(self, edit judge: Judge) -> Int {
         count += 1
         if announcement.number != count { panic("the backlog is out of order") }
         judge.consider(announcement, @results)
+        Workload.remove()
       }
       :not_yet => wait_for_backlog(time_left else forever)
       :done => return count

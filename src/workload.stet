@@ -1,0 +1,32 @@
+// Counts the announcements that are waiting for the checker, so that a task can wait on the count.
+import tasks
+
+const max_waiting = 10
+const changed = tasks.Notify.new()
+
+pub shared port Workload = Tally { add, remove, waiting }
+
+pub type Tally { unjudged: Int }
+
+pub fn Tally.new() -> Tally { Tally { unjudged: 0 } }
+
+pub fn Tally.add(edit self) {
+  @unjudged += 1
+  changed.wake_all()
+}
+
+// Call this once an announcement has been judged.
+pub fn Tally.remove(edit self) {
+  @unjudged -= 1
+  changed.wake_all()
+}
+
+// The oldest is being checked, or is just about to be.
+pub fn Tally.waiting(self) -> Int { max(@unjudged - 1, 0) }
+
+// Returns false if the task is canceled.
+pub fn wait_until_behind() -> Bool {
+  changed.wait_until(test: () => Workload.waiting() >= max_waiting) and not tasks.is_canceled()
+}
+
+pub fn wait_until_caught_up() { _ = changed.wait_until(test: () => Workload.waiting() == 0) }
