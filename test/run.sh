@@ -193,6 +193,7 @@ for script in 'wait' 'trap "" TERM; wait' 'trap "kill -9 $$" TERM; wait' \
     expect_exit 0 --price $price --grace $grace \
       sh -c ". ./offer.sh; (trap '' TERM; offer 1; sleep $lasts) & $script"
     [ "$(grep -c 'was killed$' err)" = $kills ] || fail "expected $kills such lines"
+    ! grep -q 'held open' err || fail "no outside process held the output"
     case $script in
       *'kill -9'*) expect_ending 'while stopping, the optimizer was killed by signal 9' ;;
       *'exit 9'*) expect_ending 'while stopping, the optimizer exited with code 9' ;;
