@@ -19,9 +19,6 @@
 - Do the breeders' optimizers reuse one file? If one overwrites it at once with a worse layout, the
   better one is lost, and nothing says so. Only a new name for each layout, or having the optimizer
   wait for a reply, would rule that out.
-- Should the wrapper give up on output that's held open by a process that it can't kill, such as one
-  under sudo or a shared ssh connection? It waits, even past `--max-time`, since more may be
-  announced. A second Ctrl-C ends it.
 - Should a last line with no newline count if the optimizer was killed? It does, so a name that was
   cut short could offer another file. That file still has to pass the checker.
 
@@ -29,7 +26,7 @@
 1. I get the best-scoring layout that passed my checker, and the earliest one if several tie.
 2. What I get is byte for byte what my checker saw, whatever the optimizer did to its file later.
 3. An invalid or half-written layout is never delivered, and never buys the optimizer more time.
-4. A layout that's announced while the optimizer is shutting down still counts.
+4. Every layout that's announced before the grace period ends is considered.
 5. The optimizer isn't stopped for its price while its recent gains are worth more than the wait,
    and it is stopped once they aren't.
 6. Nothing is left running or paused when the wrapper ends, even after a failure or a second Ctrl-C,
@@ -65,6 +62,8 @@
   process did before it was asked to stop, whatever becomes of them.
 - An optimizer that crashes while stopping, and leaves a worker that has to be killed, gets both
   lines. How a worker ends is never mentioned.
+- The wait for output that's held open lasts the grace period, even past `--max-time` or a first
+  Ctrl-C. The process that holds it is left alone.
 - On a network disk, or for another user's file, Linux can't say whether a file is open for writing.
   It's then refused only if it changes while it's read.
 - Ctrl-Z pauses only the wrapper. The optimizer runs on until its output backs up, and what it

@@ -7,6 +7,7 @@ import system
 import ./checker { Checker }
 import ./judge { Judge }
 import ./optimizer { Optimizer, Plan, StopSignal }
+import ./output { Cutoff }
 import ./patience { Period, Price, Terms }
 import ./results { Results }
 import ./session { Session }
@@ -21,7 +22,10 @@ claim never uses Results.save_copy except [Session.take_snapshot]
 claim never uses Results.abandon except [start]
 
 // Announcements have one way to the judge, which the session's claims cover.
-claim never uses net.Conn.next except [Session.collect]
+claim never uses net.Conn.next except [output.read_piece]
+claim never uses output.read_rest except [output.read_piece]
+claim never uses output.read_piece except [Session.collect]
+claim never uses Cutoff.set except [Session.supervise]
 claim never uses Session.take_snapshot except [Session.pass_on]
 claim never uses Session.pass_on except [Session.collect]
 

@@ -34,7 +34,7 @@ fn StopSignal.complaint(self, status: exec.StopResult) -> LogLine? {
 
 pub data Plan { program: Text, arguments: List<Text>, signal: StopSignal, grace: Duration }
 
-pub type Optimizer { plan: Plan, child: exec.Child, pub readonly output: net.Conn }
+pub type Optimizer { pub readonly plan: Plan, child: exec.Child, pub readonly output: net.Conn }
 
 pub data CannotStart { program: Text, reason: Text }
 

@@ -1,11 +1,11 @@
 // One run of the optimizer. Layouts are copied in one task and checked in another, so that a slow
 // checker doesn't give the optimizer time to overwrite a file before it's copied.
-import net
 import queue
 import tasks
 import ./announcements { Listener }
 import ./judge { Announcement, Judge, Snapshot }
 import ./optimizer { Ending, Optimizer }
+import ./output { Cutoff, Deadline }
 import ./patience { Patience }
 import ./progress { Progress, QueuedLog }
 import ./results { Results }
@@ -60,6 +60,7 @@ pub fn Session.run(self, edit judge: Judge) -> Ending {
   with Backlog = queue.Queue<Announcement>.new(Size.largest()),
       StopRequests = queue.Queue<StopReason>.new(1),
       Workload = Tally.new(),
+      Cutoff = Deadline.new(),
       RunTime = Stopwatch.new(Clock.monotonic()) {
     tasks.cancel_when(
       () => tasks.uncanceled(forever, () => @run_with_helpers(edit judge)),
@@ -103,8 +104,8 @@ fn Session.run_to_end(self, edit judge: Judge) -> Ending {
   ending
 }
 
-// The output is read to its end, however the optimizer is stopped, so a layout that's announced
-// during the grace period joins the backlog like any other. Returns the number of announcements.
+// The output is read on, however the optimizer is stopped, so a layout that's announced during the
+// grace period joins the backlog like any other. Returns the number of announcements.
 fn Session.run_optimizer(self) -> (Int, Ending) {
   claim before close_backlog() { Session.collect returned _ and Session.supervise returned _ }
   claim if succeeds {
@@ -126,14 +127,28 @@ fn Session.supervise(self) -> Ending {
       and last Optimizer.wait_for_end returned status
   }
 
-  (status, request, alarm, _) = tasks.race(
+  // The output is only cut off after that, and no sooner than the end of the grace period.
+  claim before Cutoff.set(cutoff) {
+    (Optimizer.stop returned _
+        or (last Optimizer.wait_for_end returned status and status is not :timed_out))
+      and last Session.pace_until_grace returned began
+      and cutoff == began + @optimizer.plan.grace
+  }
+
+  claim Cutoff.set called
+
+  (status, request, alarm, grace_began) = tasks.race(
     () => @optimizer.wait_for_end(),
     () => queue.pop(stop_requests),
     () => tasks.sleep(@max_time),
     () => @pace_until_grace(),
   )
 
-  if status is not :timed_out { return :by_itself(status) }
+  cutoff = grace_began + @optimizer.plan.grace
+  if status is not :timed_out {
+    Cutoff.set(cutoff)
+    return :by_itself(status)
+  }
 
   // With no request and no alarm, another task has failed and canceled this one.
   reason: StopReason = if request is :ok(asked) {
@@ -145,14 +160,18 @@ fn Session.supervise(self) -> Ending {
   }
 
   Log.line("asking the optimizer to stop, since {reason.message}")
-  @optimizer.stop()
+  ending = @optimizer.stop()
+  Cutoff.set(cutoff)
+  ending
 }
 
 // Keeps the optimizer to the checker's pace until a grace period begins, which is at its own exit
-// or at a cancel. It returns only after the cancel, and leaves nothing paused.
-fn Session.pace_until_grace(self) {
+// or at a cancel. It returns when that was, but only after the cancel, and leaves nothing paused.
+fn Session.pace_until_grace(self) -> MonotonicTime {
   _ = tasks.race(() => @pace(), () => @optimizer.wait_for_exit())
+  began = Clock.monotonic()
   _ = tasks.sleep(forever)
+  began
 }
 
 fn Session.pace(self) {
@@ -170,15 +189,15 @@ fn Session.pace(self) {
   }
 }
 
-// Copies each layout as soon as it's announced, until the optimizer's output ends. Returns the
-// number of announcements.
+// Copies each layout as soon as it's announced, until the optimizer's output ends or is cut off.
+// Returns the number of announcements.
 fn Session.collect(self) -> Int {
   // The listener is given each piece of output.
-  claim before Listener.hear(_, output, is_last) {
-    last net.Conn.next returned chunk
-      and output == (chunk else [])
-      and is_last == (chunk is none)
-      and net.Conn.next.calls.size == Listener.hear.calls.size + 1
+  claim before Listener.hear(_, bytes, is_last) {
+    last output.read_piece returned piece
+      and bytes == piece.bytes
+      and is_last == piece.is_last
+      and output.read_piece.calls.size == Listener.hear.calls.size + 1
   }
 
   // The nth announcement that's passed on has the number n, and is the nth that was heard.
@@ -188,10 +207,11 @@ fn Session.collect(self) -> Int {
       and listener.heard.get(number - 1) == name
   }
 
-  // It returns only at the end of the output, once all that was heard has been passed on.
+  // It returns only after the last piece, once all that was heard has been passed on.
   claim if succeeds {
-    last net.Conn.next returned none
-      and Listener.hear.calls.size == net.Conn.next.calls.size
+    last output.read_piece returned piece
+      and piece.is_last
+      and Listener.hear.calls.size == output.read_piece.calls.size
       and last Listener.hear(listener, _, _) returned _
       and result == listener.heard.size
       and result == Session.pass_on.calls.size
@@ -202,8 +222,8 @@ fn Session.collect(self) -> Int {
   loop {
     invariant count == listener.heard.size and count == Session.pass_on.calls.size
 
-    chunk = @optimizer.output.next()
-    names = listener.hear(chunk else [], is_last: chunk is none)
+    piece = output.read_piece(@optimizer.output)
+    names = listener.hear(piece.bytes, piece.is_last)
     for name in names {
       invariant count == Session.pass_on.calls.size
 
@@ -211,7 +231,8 @@ fn Session.collect(self) -> Int {
       @pass_on(count, name)
     }
 
-    @results.add_output(chunk else return count)
+    if not piece.bytes.is_empty() { @results.add_output(piece.bytes) }
+    if piece.is_last { return count }
   }
 }
 
