@@ -1,26 +1,9 @@
 # Notes
 
 ## Open questions about the spec
-- SPEC.md doesn't say how an optimizer announces a layout, how a checker answers, or how the price
-  is stated. README.md gives what was chosen.
-- Only the checker knows what a whole layout looks like. The wrapper refuses a file that it can see
-  is being written, but one that was closed halfway looks finished. Is the breeders' checker strict
-  about missing plots? It has to be.
-- Should there be a time limit if no layout is ever valid? There's no rate to weigh then, so the
-  wrapper waits, unless `--max-time` is given.
-- Should a late gain call off a stop that a slow checker delayed? If the stop fell due at 60s but
-  that's only known at 120s, the optimizer is stopped then, even if it announced a large gain at
-  70s. That gain still counts, and a quick checker would have stopped it before. The two halves of
-  rule 5 disagree here, and the wrapper follows the second. The same goes for a gain that's
-  announced just before the stop, and whose copy is only finished after it.
 - Should a pause count toward the window if layouts keep coming all through it, from a process that
   the signal doesn't reach? It doesn't, since the rest of the optimizer is paused (rule 7). So if
   that process always outruns the checker, the price never stops it. `--max-time` and Ctrl-C do.
-- Do the breeders' optimizers reuse one file? If one overwrites it at once with a worse layout, the
-  better one is lost, and nothing says so. Only a new name for each layout, or having the optimizer
-  wait for a reply, would rule that out.
-- Should a last line with no newline count if the optimizer was killed? It does, so a name that was
-  cut short could offer another file. That file still has to pass the checker.
 
 ## Rules that must always hold
 1. I get the best-scoring layout that passed my checker, and the earliest one if several tie.
@@ -28,7 +11,8 @@
 3. An invalid or half-written layout is never delivered, and never buys the optimizer more time.
 4. Every layout that's announced before the grace period ends is considered.
 5. The optimizer isn't stopped for its price while its recent gains are worth more than the wait,
-   and it is stopped once they aren't.
+   and it is stopped once they aren't. A late gain counts, but doesn't call off a stop that had
+   already fallen due.
 6. Nothing is left running or paused when the wrapper ends, even after a failure or a second Ctrl-C,
    and a crash never leaves me part of a layout.
 7. Time that my optimizer spends paused for the checker never counts against its gains or its grace
@@ -40,8 +24,9 @@
 - Scores are exact decimals, with up to 400 digits on each side of the point.
 - A gain that exactly equals the price isn't worth the wait, so a price of 0 stops after a window
   with no gain at all.
-- A gain dates from when its layout was copied. The rule never looks past a layout that's waiting to
-  be checked, so a slow checker delays the stop, and its backlog waits on the disk.
+- A gain dates from when its layout was copied, so it's late if the copy is finished after the stop
+  fell due. The rule never looks past a layout that's waiting to be checked, so a slow checker delays
+  the stop, and its backlog waits on the disk.
 - Layouts are checked one at a time, repeats included, and each is held in memory whole.
   `--max-time` doesn't limit the checking.
 - A pause is SIGSTOP and then SIGCONT, so it also wakes a process that someone else had stopped.
@@ -55,6 +40,8 @@
 - An announcement has to begin its line, so one that follows a progress bar or a color code is
   missed. Its name is trimmed, and a relative one starts from the wrapper's working folder. A last
   line with no newline counts, and a line of over 64 KB doesn't.
+- That last line counts even if the optimizer was killed or its output was cut off, so a name that
+  was cut short could offer another file. That file still has to pass the checker.
 - The optimizer's standard output is a terminal if one can be opened, so it needn't flush. Its
   standard input is empty, and its standard error is the wrapper's.
 - If the optimizer ends by itself, what it left running gets the grace period and is then killed.
