@@ -25,8 +25,8 @@
 - A gain that exactly equals the price isn't worth the wait, so a price of 0 stops after a window
   with no gain at all.
 - A gain dates from when its layout was copied, so it's late if the copy is finished after the stop
-  fell due. The rule never looks past a layout that's waiting to be checked, so a slow checker delays
-  the stop, and its backlog waits on the disk.
+  fell due. The rule never looks past a layout that's waiting to be checked, so a slow checker
+  delays the stop, and its backlog waits on the disk.
 - Layouts are checked one at a time, repeats included, and each is held in memory whole.
   `--max-time` doesn't limit the checking.
 - A pause is SIGSTOP and then SIGCONT, so it also wakes a process that someone else had stopped.
@@ -45,8 +45,8 @@
 - The optimizer's standard output is a terminal if one can be opened, so it needn't flush. Its
   standard input is empty, and its standard error is the wrapper's.
 - If the optimizer ends by itself, what it left running gets the grace period and is then killed.
-  A stop that falls due meanwhile goes to those workers as usual. The optimizer has failed if its own
-  process did before it was asked to stop, whatever becomes of them.
+  A stop that falls due meanwhile goes to those workers as usual. The optimizer has failed if its
+  own process did before it was asked to stop, whatever becomes of them.
 - An optimizer that crashes while stopping, and leaves a worker that has to be killed, gets both
   lines. How a worker ends is never mentioned.
 - The wait for output that's held open lasts the grace period, even past `--max-time` or a first

@@ -280,6 +280,7 @@ fn lines_with(text: Str, words: Str) -> List<Text> {
 }
 
 test "any answer to the stop signal is mentioned, except 0 and that signal's own code" {
+  set_time_limit(120s)  // It has 35 cases, and each is also run with damaged inputs.
   (name, number) = each(("hup", 1), ("int", 2), ("usr1", 10), ("usr2", 12), ("term", 15))
   code = each(0, number, 127 + number, 128 + number, 137, 143, 255)
   with_tool(() => {
