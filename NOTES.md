@@ -1,9 +1,10 @@
 # Notes
 
 ## Open questions about the spec
-- Should a pause count toward the window if layouts keep coming all through it, from a process that
-  the signal doesn't reach? It doesn't, since the rest of the optimizer is paused (rule 7). So if
-  that process always outruns the checker, the price never stops it. `--max-time` and Ctrl-C do.
+- Does a file from before the run count if it arrives inside a folder that's moved into place? The
+  ticket says both that such a folder's files count as just saved, and that an old file never does.
+  It counts, as a renamed file would, unless it was already there under that name when the run
+  began. So moving a watched folder away and back offers none of its old files.
 
 ## Rules that must always hold
 1. I get the best-scoring layout that passed my checker, and the earliest one if several tie.
@@ -17,6 +18,10 @@
    and a crash never leaves me part of a layout.
 7. Time that my optimizer spends paused for the checker never counts against its gains or its grace
    period.
+8. With `--watch`, the last version of every matching file that my optimizer saved before the grace
+   period ended is considered, if the file is still there.
+9. A file left from before the run, one that's still open for writing, or one of the wrapper's own
+   is never taken for a saved layout.
 
 ## Other rules
 - The results folder has to be new or empty. A run that's cut short leaves its unchecked layouts in
@@ -57,3 +62,20 @@
   announces is copied afterward. All but half a second of a pause is left out of the window and of
   the history's times, but `--max-time`, `--grace` and `--check-timeout` count it. An optimizer
   that's paused for the checker stays paused meanwhile, and that time is left out only once.
+- The wait before "no layout has been announced yet" leaves out Ctrl-Z, as the window does. A
+  rejected announcement ends the silence, and a skipped save doesn't.
+
+## Other rules for `--watch`
+- As in a shell, a name that begins with a dot only matches a pattern whose last part does, so
+  `*.csv` doesn't match `.csv`.
+- If several patterns match a file, the first one names it in the history.
+- An old file that's opened for writing and closed with no change isn't saved again. `touch` does
+  save it.
+- Making a link isn't a save. A link that's renamed to a matching name, or is in a folder when that
+  appears, stands for the file that it leads to. Pipes and devices are ignored.
+- A saved file that can't be read gets a rejected row. One that was skipped, and vanishes before
+  it's closed, gets none.
+- A file that's saved twice before it's copied takes the place of its later save.
+- A file in the place of a pattern's folder, or of one above it, is a folder that can't be watched.
+  If that happens during the run, or the folder comes to lead into the results, watching has failed.
+- A refused pattern may leave a new, empty results folder.
