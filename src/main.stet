@@ -125,6 +125,7 @@ fn start(options: Options) -> Session {
     results,
     prefix: options.prefix,
     max_time: options.max_time else forever,
+    max_silence: min(options.terms().window, 1m),
   }
 }
 

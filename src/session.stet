@@ -1,6 +1,7 @@
 // One run of the optimizer. Layouts are copied in one task and checked in another, so that a slow
 // checker doesn't give the optimizer time to overwrite a file before it's copied.
 import queue
+import system
 import tasks
 import ./announcements { Listener }
 import ./judge { Announcement, Judge, Snapshot }
@@ -52,7 +53,13 @@ fn keep_time() {
   while tasks.sleep(stopwatch.tick) is :woke { _ = elapsed() }
 }
 
-pub data Session { optimizer: Optimizer, results: Results, prefix: Text, max_time: Duration }
+pub data Session {
+  optimizer: Optimizer,
+  results: Results,
+  prefix: Text,
+  max_time: Duration,
+  max_silence: Duration,  // The user is told if the first announcement takes longer.
+}
 
 // Returns once the optimizer has ended and everything that it announced has been judged. A cancel
 // only asks the optimizer to stop, and the rest goes on as usual.
@@ -69,15 +76,33 @@ pub fn Session.run(self, edit judge: Judge) -> Ending {
   }
 }
 
-// One task keeps the time and another writes the log, for as long as the run lasts.
+// Other tasks keep the time, write the log and report a silence, for as long as the run lasts.
 fn Session.run_with_helpers(self, edit judge: Judge) -> Ending {
   with Progress = progress.new_queue() {
     tasks.cancel_when(
       () => with Log = QueuedLog {} { @run_to_end(edit judge) },
       () => {
-        _ = tasks.all(() => keep_time(), () => progress.show_lines())
+        _ = tasks.all(
+          () => keep_time(),
+          () => progress.show_lines(),
+          () => with Log = QueuedLog {} { @report_silence() },
+        )
       },
     )
+  }
+}
+
+fn Session.report_silence(self) {
+  // A sleep goes on during Ctrl-Z, when announcements lie unread, so the stopwatch decides.
+  while not Workload.has_had_any() {
+    time_left = @max_silence - elapsed()
+    if time_left <= 0s {
+      awaited = "a line that begins with \"{@prefix}\""
+      Log.line(system.unquoted_line("no layout has been announced yet: waiting for {awaited}"))
+      return
+    }
+
+    if tasks.sleep(time_left) is not :woke { return }
   }
 }
 

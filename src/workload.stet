@@ -4,14 +4,15 @@ import tasks
 const max_waiting = 10
 const changed = tasks.Notify.new()
 
-pub shared port Workload = Tally { add, remove, waiting }
+pub shared port Workload = Tally { add, remove, waiting, has_had_any }
 
-pub type Tally { unjudged: Int }
+pub type Tally { unjudged: Int, is_new: Bool = true }
 
 pub fn Tally.new() -> Tally { Tally { unjudged: 0 } }
 
 pub fn Tally.add(edit self) {
   @unjudged += 1
+  @is_new = false
   changed.wake_all()
 }
 
@@ -23,6 +24,8 @@ pub fn Tally.remove(edit self) {
 
 // The oldest is being checked, or is just about to be.
 pub fn Tally.waiting(self) -> Int { max(@unjudged - 1, 0) }
+
+pub fn Tally.has_had_any(self) -> Bool { not @is_new }
 
 // Returns false if the task is canceled.
 pub fn wait_until_behind() -> Bool {
