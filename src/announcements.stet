@@ -8,15 +8,15 @@ import system
 const max_line_bytes = 1 << 16
 
 pub type Listener {
-  prefix: List<u8>,
+  prefix: Text?,  // With none, no line is an announcement.
   lines: streams.LineReader,
   pub readonly heard: ProofOnly<List<Text>> = proof_only([]),  // Every name so far, in order.
 }
 
-pub fn Listener.new(prefix: Str) -> Listener {
+pub fn Listener.new(prefix: Text?) -> Listener {
   claim result.heard.size == 0
 
-  Listener { prefix: copy prefix.bytes, lines: streams.LineReader.new(max_line_bytes) }
+  Listener { prefix, lines: streams.LineReader.new(max_line_bytes) }
 }
 
 // Takes the next piece of output, and returns the file names in the lines that it completes.
@@ -24,10 +24,11 @@ pub fn Listener.hear(edit self, take output: List<u8>, is_last: Bool) -> List<Te
   claim @heard == old @heard + result
 
   var names = List<Text>()
+  prefix = @prefix else return names
   loop {
     has_line = @lines.next_from_buffer(edit output, is_last) catch _ { continue }  // It's too long.
     if not has_line { return names }
-    if @lines.line().strip_prefix(@prefix) is some(name) {
+    if @lines.line().strip_prefix(prefix) is some(name) {
       decoded = system.decode_file_name(name.trim())
       @heard = proof_only(@heard + [decoded])
       names.push(decoded)

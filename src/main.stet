@@ -5,32 +5,36 @@ import net
 import sockets
 import system
 import ./checker { Checker }
+import ./folders { Folders }
 import ./judge { Judge }
 import ./optimizer { Optimizer, Plan, StopSignal }
 import ./output { Cutoff }
 import ./patience { Period, Price, Terms }
+import ./pattern { Pattern }
 import ./results { Results }
-import ./session { Session }
+import ./session { Session, Source }
 
-// The judge's claims cover every check and delivery, and take_snapshot's cover every copy.
+// The judge's claims cover every check and delivery, and the session's cover every copy.
 claim never uses Results.deliver except [Judge.consider]
 claim never uses Checker.check except [Judge.consider]
 claim never uses Results.remove_copy except [Judge.consider]
-claim never uses Results.save_copy except [Session.take_snapshot]
+claim never uses Results.save_copy except [Session.take_snapshot, Session.pass_on_save]
 
 // The history is never removed once the optimizer is running.
 claim never uses Results.abandon except [start]
 
-// Announcements have one way to the judge, which the session's claims cover.
+// Each kind of announcement has one way to the judge, which the session's claims cover.
 claim never uses net.Conn.next except [output.read_piece]
 claim never uses output.read_rest except [output.read_piece]
 claim never uses output.read_piece except [Session.collect]
 claim never uses Cutoff.set except [Session.supervise]
 claim never uses Session.take_snapshot except [Session.pass_on]
 claim never uses Session.pass_on except [Session.collect]
+claim never uses Session.pass_on_save except [Session.collect_saves]
 
 claim never uses session.backlog except [
   Session.pass_on,
+  Session.pass_on_save,
   Session.judge_backlog,
   session.close_backlog,
 ]
@@ -57,10 +61,11 @@ data Options {
   signal: StopSignal = :term,    // how to ask it to stop
   grace: Period = 30s,           // how long it then has before it's killed
   out: cli.File,                 // a new or empty folder for the results
-  prefix: Text = "LAYOUT ",      // what comes before a file's name in an announcement
+  prefix: Text?,                 // what comes before an announced file ("LAYOUT " by default)
+  watch: List<Pattern>,          // take each matching file when it's saved, such as 'run/*.csv'
   optimizer: cli.Setting,
   arguments: cli.Rest,
-}
+} where prefix is none or watch.is_empty(), "--watch can't be used with --prefix"
 
 Options is cli.Cli {
   check as "--check PROGRAM"
@@ -72,6 +77,7 @@ Options is cli.Cli {
   signal as "--signal"
   grace as "--grace TIME"
   out as "--out FOLDER"
+  watch as "--watch PATTERN"
   optimizer as "OPTIMIZER"
   arguments as "ARGUMENT"
 }
@@ -100,6 +106,10 @@ fn Options.terms(self) -> Terms {
   }
 }
 
+fn Options.open_source(self) -> Source {
+  if @watch.is_empty() { :printed(@prefix else "LAYOUT ") } else { :saved(Folders.watch(@watch)) }
+}
+
 fn start(options: Options) -> Session {
   // A mistyped program is caught before the folder is made.
   plan = Plan {
@@ -115,7 +125,7 @@ fn start(options: Options) -> Session {
   }
 
   results = Results.create(options.out.path())
-  started = plan.start() catch e {
+  (source, started) = (options.open_source(), plan.start()) catch e {
     results.abandon() catch _ {}  // Why it couldn't start is the failure to report.
     fail e
   }
@@ -123,7 +133,7 @@ fn start(options: Options) -> Session {
   Session {
     optimizer: started,
     results,
-    prefix: options.prefix,
+    source,
     max_time: options.max_time else forever,
     max_silence: min(options.terms().window, 1m),
   }

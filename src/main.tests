@@ -6,7 +6,7 @@ import tasks
 import time
 import unix { SignalKind }
 import server/scenarios {
-  CommandResult, read_file, run_command, set_disk_fault, start_command, wait,
+  CommandResult, read_file, run_command, set_disk_fault, start_command, wait, write_file,
 }
 
 with scenarios
@@ -15,6 +15,7 @@ with scenarios
 // how it announces. `signal` waits for SIGTERM, or `signal=NAME` for another, and any other signal
 // kills it. `missing` announces a file that isn't there. Any other word is a layout, which it
 // writes over the last one and announces. After `new-names`, each layout gets a file of its own.
+// `FILE<LAYOUT` saves a file and prints nothing.
 fn fake_optimizer() -> u8 {
   awaited = Env.args().filter_map(step => awaited_signal(step))
   if awaited.is_empty() {
@@ -54,6 +55,8 @@ fn follow_steps(wait_for_signal: fn()) -> u8 {
       has_new_names = true
     } else if step == "missing" {
       Console.print("{prefix}missing.csv")
+    } else if step.cut('<') is (name, some(layout)) {
+      save_quietly(name, layout) catch _ { return 1 }
     } else if awaited_signal(step) is not none {
       wait_for_signal()
     } else {
@@ -68,6 +71,11 @@ fn follow_steps(wait_for_signal: fn()) -> u8 {
 fn announce(prefix: Str, name: Str, layout: Str) {
   io.save("./{name}", layout)
   Console.print("{prefix}{name}")
+  _ = tasks.sleep(1s)
+}
+
+fn save_quietly(name: Str, layout: Str) {
+  io.save(Path.inside(".", name) else panic("that's not a path"), layout)
   _ = tasks.sleep(1s)
 }
 
@@ -620,5 +628,76 @@ test "Ctrl-Z isn't taken for a silence" {
     wait(80s)
     process.signal(:cont)
     expect process.wait_for_exit(1m) == 0 and not process.stderr().contains(silence_line)
+  })
+}
+
+// The file that each row of the history names.
+fn history_files() -> List<Text> {
+  rows = csv.rows(read_file("out/history.csv") else "", ',') catch e { panic("{e}") }
+  rows[1..].map(row => row[5])
+}
+
+test "--watch takes each save of a matching file once, in order, and printed lines are only logged" {
+  with_tool(() => {
+    write_file("run/old.csv", "old:99")
+    options = "--watch ./run/?.csv --watch run/*.csv --watch top"
+    steps = "run/b.csv<b:1 top<t:5 printed:99 run/.h.csv<h:99 run/a.txt<a:99 run/long.csv<l:5"
+    run = run_command(command(options, "{steps} run/b.csv<half"))
+    expect run.exit_code == 0 and run.stdout == "out/best.layout: layout 2, which scores 5\n"
+    expect history() == ["best 1", "best 5 4", "no gain 5", "rejected"]
+    expect history_files() == ["./run/b.csv", "top", "run/long.csv", "./run/b.csv"]
+    expect read_file("out/optimizer.log") == "LAYOUT field.csv\n"
+  })
+}
+
+test "saves are weighed like any other layout, and one from the grace period counts" {
+  with_tool(() => {
+    expect seconds_to_run("--watch f --window 10s", "f<a:1 4s f<b:5 signal 2s f<c:9") == 18
+    expect read_file("out/best.layout") == "c:9"
+  })
+}
+
+test "a save after the optimizer has gone doesn't count, though a check is still running" {
+  with_tool(() => {
+    process = start_command(command("--watch f --check-arg 20s", "f<a:1"))
+    wait(1100ms)
+    write_file("f", "late:9")
+    expect process.wait_for_exit(1m) == 0
+    expect history() == ["best 1"]
+  })
+}
+
+test "an optimizer that saves faster than the checker checks is paused" {
+  with_tool(() => {
+    steps = List.filled_by(14, n => "f<n:{n}").join(" ")
+    process = start_command(command("--watch f --window 2s", "f<30s:-1 {steps} 1h"))
+    wait(29s)
+    expect read_file("f") == "n:9"
+    expect process.wait_for_exit(1m) == 0
+    expect history().size == 15 and process.stderr().contains(pause_line)
+  })
+}
+
+test "a silence names the patterns" {
+  with_tool(() => {
+    run = run_command(command("--watch f --watch *.txt --window 2s", "a:9 5s f<b:1"))
+    expect lines_with(run.stderr, silence_line)
+      == ["{silence_line} a file to be saved as f or *.txt"]
+  })
+}
+
+test "a wrong --watch is refused before the optimizer starts" {
+  with_tool(() => {
+    write_file("file", "")
+    (options, reason) = each(
+      ("--watch f --prefix LAYOUT", "--watch can't be used with --prefix"),
+      ("--watch f --watch run/", "must end in a file's name"),
+      ("--watch=", "must end in a file's name"),
+      ("--watch f --watch file/*", "can't watch file/*: it isn't a folder"),
+    )
+
+    run = run_command(command(options, "f<a:1"))
+    expect run.exit_code == 2 and run.stderr.contains(reason)
+    expect read_file("out/history.csv") is none and read_file("f") is none
   })
 }

@@ -21,6 +21,9 @@ pub fn Deadline.set(edit self, at: MonotonicTime) {
   changed.wake_all()
 }
 
+pub fn is_optimizer_gone() -> Bool { Cutoff.time() is not none }
+pub fn wait_until_optimizer_gone() { _ = changed.wait_until(test: () => is_optimizer_gone()) }
+
 pub data Piece { bytes: List<u8>, is_last: Bool }
 
 pub fn read_piece(output: net.Conn) -> Piece {
@@ -53,7 +56,7 @@ pub fn read_piece(output: net.Conn) -> Piece {
 fn is_past_cutoff() -> Bool { Cutoff.time() is some(at) and at <= Clock.monotonic() }
 
 fn wait_for_cutoff() {
-  _ = changed.wait_until(test: () => Cutoff.time() is not none)
+  wait_until_optimizer_gone()
   if Cutoff.time() is some(at) { _ = tasks.sleep(at - Clock.monotonic()) }
 }
 

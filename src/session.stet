@@ -4,12 +4,14 @@ import queue
 import system
 import tasks
 import ./announcements { Listener }
+import ./folders { Folders }
 import ./judge { Announcement, Judge, Snapshot }
 import ./optimizer { Ending, Optimizer }
 import ./output { Cutoff, Deadline }
 import ./patience { Patience }
 import ./progress { Progress, QueuedLog }
-import ./results { Results }
+import ./results { Results, is_copy_of }
+import ./saves { Contents, Save, Saves }
 import ./stopwatch { Stopwatch }
 import ./workload { Tally, Workload }
 
@@ -53,10 +55,24 @@ fn keep_time() {
   while tasks.sleep(stopwatch.tick) is :woke { _ = elapsed() }
 }
 
+// How the optimizer announces a layout: by printing its file's name, or just by saving it.
+pub type Source = printed(prefix: Text) | saved(Folders)
+
+fn Source.prefix(self) -> Text? {
+  if self is :printed(prefix) { prefix } else { none }
+}
+
+fn Source.awaited(self) -> Text {
+  match self {
+    :printed(prefix) => "a line that begins with \"{prefix}\""
+    :saved(folders) => "a file to be saved as {folders.patterns()}"
+  }
+}
+
 pub data Session {
   optimizer: Optimizer,
   results: Results,
-  prefix: Text,
+  source: Source,
   max_time: Duration,
   max_silence: Duration,  // The user is told if the first announcement takes longer.
 }
@@ -97,7 +113,7 @@ fn Session.report_silence(self) {
   while not Workload.has_had_any() {
     time_left = @max_silence - elapsed()
     if time_left <= 0s {
-      awaited = "a line that begins with \"{@prefix}\""
+      awaited = @source.awaited()
       Log.line(system.unquoted_line("no layout has been announced yet: waiting for {awaited}"))
       return
     }
@@ -116,7 +132,10 @@ fn stop_when_canceled() {
 fn Session.run_to_end(self, edit judge: Judge) -> Ending {
   // The judge was given as many announcements as were heard.
   claim if succeeds {
-    any Session.collect(_) returned heard { Session.judge_backlog returned heard }
+    last Session.collect returned printed
+      and last Session.collect_saves returned saved
+      and last Session.judge_backlog returned count
+      and count == printed + saved
   }
 
   claim before Results.finish(_) {
@@ -132,14 +151,21 @@ fn Session.run_to_end(self, edit judge: Judge) -> Ending {
 // The output is read on, however the optimizer is stopped, so a layout that's announced during the
 // grace period joins the backlog like any other. Returns the number of announcements.
 fn Session.run_optimizer(self) -> (Int, Ending) {
-  claim before close_backlog() { Session.collect returned _ and Session.supervise returned _ }
-  claim if succeeds {
-    last Session.collect returned count and count == result.0 and Session.collect.calls.size == 1
+  claim before close_backlog() {
+    Session.collect returned _ and Session.collect_saves returned _ and Session.supervise returned _
   }
 
-  (heard, ending) = tasks.all(() => @collect(), () => @supervise())
+  claim if succeeds {
+    last Session.collect returned printed
+      and last Session.collect_saves returned saved
+      and printed + saved == result.0
+      and Session.collect.calls.size == 1
+      and Session.collect_saves.calls.size == 1
+  }
+
+  (printed, saved, ending) = tasks.all(() => @collect(), () => @collect_saves(), () => @supervise())
   close_backlog()
-  (heard, ending)
+  (printed + saved, ending)
 }
 
 fn Session.supervise(self) -> Ending {
@@ -243,7 +269,7 @@ fn Session.collect(self) -> Int {
       and Session.pass_on never failed
   }
 
-  var listener = Listener.new(@prefix), count = 0
+  var listener = Listener.new(@source.prefix()), count = 0
   loop {
     invariant count == listener.heard.size and count == Session.pass_on.calls.size
 
@@ -275,7 +301,12 @@ fn Session.pass_on(self, number: Int, name: Str) {
     queue.put<Announcement>.calls.size == 1 and queue.put<Announcement> returned true
   }
 
-  snapshot = @take_snapshot(number, name)
+  join_backlog(number, name, @take_snapshot(number, name))
+}
+
+fn join_backlog(number: Int, name: Str, snapshot: Snapshot) {
+  proved require if snapshot is :copied(copy_name) { is_copy_of(copy_name.bytes, number) }
+
   if not queue.put(backlog, Announcement(number, elapsed(), name, snapshot)) { fail NoAnswer {} }
   Workload.add()
 }
@@ -302,6 +333,28 @@ fn Session.take_snapshot(self, number: Int, name: Str) -> Snapshot {
   }
 
   :copied(@results.save_copy(number, name, layout))
+}
+
+// Copies each layout as soon as it's saved, until the optimizer and all that it started are gone.
+// Returns the number of announcements.
+fn Session.collect_saves(self) -> Int {
+  :saved(folders) = @source else return 0
+  var saves = Saves.new(folders), count = 0
+  while saves.next() is some(save) {
+    count += 1
+    @pass_on_save(count, save)
+  }
+
+  count
+}
+
+fn Session.pass_on_save(self, number: Int, save: Save) {
+  snapshot: Snapshot = match save.contents {
+    :layout(layout) => :copied(@results.save_copy(number, save.name, layout))
+    :unreadable(reason) => :refused(reason)
+  }
+
+  join_backlog(number, save.name, snapshot)
 }
 
 // Returns the number of announcements that it judged.
