@@ -701,3 +701,12 @@ test "a wrong --watch is refused before the optimizer starts" {
     expect read_file("out/history.csv") is none and read_file("f") is none
   })
 }
+
+test "a save is skipped if it repeats the last copy under its name, and only then" {
+  with_tool(() => {
+    steps = "f<a:1 f<a:1 g<a:1 f<half f<half f<a:1"
+    expect run_command(command("--watch ?", steps)).exit_code == 0
+    expect history() == ["best 1", "no gain 1", "rejected", "no gain 1"]
+    expect history_files() == ["f", "g", "f", "f"]
+  })
+}

@@ -1,13 +1,31 @@
 // Reads each file that's saved in the watched folders, for as long as the optimizer is there.
+import sha256
 import tasks
 import ./announcements
 import ./folders { Folders }
 import ./output
 
+// How often to look again at what Linux doesn't report.
+const look_interval = 20ms
+
+// Linux reports a close just before it's done, so the file may seem open for a moment longer.
+const settle_time = 1ms
+const settle_tries = 5
+
 pub data Save { name: Text, contents: Contents }
 pub type Contents = layout(List<u8>) | unreadable(reason: Text)
 
-pub type Saves { folders: Folders, unread: Deque<Text> = Deque(), has_had_last_look: Bool = false }
+data Unread { name: Text, was_skipped: Bool = false }
+
+pub type Saves {
+  folders: Folders,
+  unread: Deque<Unread> = Deque(),
+  // These were still being written. Each is tried again, in case its close has been reported
+  // already.
+  skipped: List<Text> = [],
+  last_copies: Map<Text, [u8; 32]> = Map(),  // The digest of the last copy under each name.
+  has_had_last_look: Bool = false,
+}
 
 pub fn Saves.new(take folders: Folders) -> Saves { Saves { folders } }
 
@@ -16,8 +34,8 @@ pub fn Saves.next(edit self) -> Save? {
   while tasks.yield_now() {
     // The last look doesn't wait for the unread files, or it would find saves that came too late.
     if not @has_had_last_look and (@unread.is_empty() or output.is_optimizer_gone()) { @look() }
-    if @unread.pop_front() is some(name) {
-      if read_save(name) is some(contents) { return Save { name, contents } }
+    if @unread.pop_front() is some(file) {
+      if @read(file) is some(contents) { return Save { name: file.name, contents } }
     } else if @has_had_last_look {
       return none
     }
@@ -28,16 +46,51 @@ pub fn Saves.next(edit self) -> Save? {
 
 fn Saves.look(edit self) {
   @has_had_last_look = output.is_optimizer_gone()
-  for name in @folders.saved_names(() => output.wait_until_optimizer_gone()) {
-    @unread.push_back(name)
-  }
+  saved = @folders.saved_names(() => {
+    tasks.limit_waits(look_interval, () => output.wait_until_optimizer_gone())
+  })
+
+  // Only a file's last version can be read, so it takes the place of its last save.
+  var files = @skipped.map(name => Unread { name, was_skipped: true })
+  for file in @unread { files.push(file) }
+  files += saved.map(name => Unread { name })
+  @skipped.clear()
+  @unread = last_of_each(files)
 }
 
-fn read_save(name: Str) -> Contents? {
-  layout = announcements.read_finished(name) catch e {
+fn last_of_each(files: [Unread]) -> Deque<Unread> {
+  var kept = Deque<Unread>(), names = Set<Text>()
+  for file in reverse files {
+    if not names.has(file.name) { kept.push_front(file) }
+    names.add(file.name)
+  }
+
+  kept
+}
+
+// Returns none if the save doesn't count.
+fn Saves.read(edit self, file: Unread) -> Contents? {
+  layout = read_settled(file) catch e {
+    if e.reason is :changed { @skipped.push(file.name) }
     if e.reason is :changed | :is_folder | :not_file { return none }
+    if e.reason is :missing | :not_folder and file.was_skipped { return none }
     return :unreadable(e.unquoted())
   }
 
+  digest = sha256.sha256(layout)
+  if @last_copies.get(file.name) == digest { return none }
+  @last_copies[file.name] = digest
   :layout(layout)
+}
+
+fn read_settled(file: Unread) -> List<u8> {
+  var tries_left = if file.was_skipped { 0 } else { settle_tries }
+  loop {
+    return announcements.read_finished(file.name) catch e {
+      if e.reason is not :changed or tries_left == 0 { fail e }
+      tries_left -= 1
+      _ = tasks.sleep(settle_time)
+      continue
+    }
+  }
 }

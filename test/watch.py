@@ -1,0 +1,100 @@
+#!/usr/bin/env python3
+"""Runs the built program, $PROGRAM, with --watch, on the real disk and with real processes."""
+import csv, os, subprocess, sys, tempfile
+from pathlib import Path
+
+# Each optimizer is a shell script that can call these. `freeze` stops the wrapper as Ctrl-Z does,
+# `thaw` lets it go on, and `rows N` waits until the history has that many.
+HELPERS = """
+set -e
+until [ -s .pid ]; do sleep 0.01; done
+freeze() {
+  kill -STOP $(cat .pid)
+  until grep -q '^State:.T' /proc/$(cat .pid)/status; do sleep 0.01; done
+}
+thaw() { kill -CONT $(cat .pid); }
+rows() { until [ $(wc -l < out/history.csv) -gt $1 ]; do sleep 0.01; done; }
+"""
+
+def expect(actual, expected):
+    assert actual == expected, f"expected {expected!r}, but got {actual!r}"
+
+class Run:
+    """A whole run in a new folder, which `setup` prepares. A layout's last line is its score."""
+
+    def __init__(self, patterns, optimizer, setup="", options="--price 0/1h", code=0):
+        self.folder = Path(tempfile.mkdtemp(dir="."))
+        subprocess.run(["sh", "-ec", setup], cwd=self.folder, check=True)
+        command = [os.environ["PROGRAM"], "--check", "cat", "--out", "out", *options.split()]
+        for pattern in patterns.split():
+            command += ["--watch", pattern]
+        command += ["--max-time", "60s", "sh", "-c", HELPERS + optimizer]
+        pipes = dict(stdout=subprocess.PIPE, stderr=subprocess.PIPE, text=True)
+        wrapper = subprocess.Popen(command, cwd=self.folder, **pipes)
+        try:
+            (self.folder / ".pid").write_text(str(wrapper.pid))
+            self.printed, self.err = wrapper.communicate(timeout=120)
+        finally:
+            wrapper.kill()
+        assert wrapper.returncode == code, f"it exited with {wrapper.returncode}: {self.err}"
+        assert "time is up" not in self.err, self.err
+
+    def history(self):
+        """Each row's file, and its score or why it was rejected."""
+        with open(self.folder / "out/history.csv") as file:
+            return [f"{row['file']} {row['score'] or row['reason']}" for row in csv.DictReader(file)]
+
+def test_a_close_or_a_rename_is_a_save_and_nothing_else_is():
+    run = Run("run/iter?.csv run/*.csv", setup="mkdir run; echo 99 > run/old.csv", optimizer="""
+        echo 4 > run/iter1.csv
+        echo 90 > run/.hidden.csv; echo 91 > run/notes.txt
+        mkdir run/sub.csv; echo 92 > run/sub.csv/b.csv; mv run/sub.csv run/moved.csv
+        mkfifo run/pipe.csv; : <> run/pipe.csv
+        chmod 600 run/old.csv; cat run/old.csv; echo LAYOUT run/old.csv
+        echo 7 > run/z.tmp; mv run/z.tmp run/z.csv
+        echo 7 > run/a.csv""")
+    expect(run.history(), ["run/iter1.csv 4", "run/z.csv 7", "run/a.csv 7"])
+    expect(run.printed, "out/best.layout: layout 2, which scores 7\n")
+
+def test_a_file_that_is_open_waits_for_its_last_close():
+    run = Run("*.csv", """
+        exec 3>> slow.csv 4>> gone.csv
+        echo 99 >> slow.csv; echo 98 >> gone.csv
+        echo 2 > quick.csv; rows 1
+        rm gone.csv; sleep 0.1
+        echo 6 >&3; exec 3>&-""")
+    expect(run.history(), ["quick.csv 2", "slow.csv 6"])
+
+def test_a_skipped_file_is_taken_even_if_its_last_close_is_not_reported():
+    run = Run("f g", """
+        mkdir other; exec 3> other/f; ln other/f f
+        echo 9 >> f; echo 1 > g; rows 1
+        exec 3>&-; rows 2""")
+    expect(run.history(), ["g 1", "f 9"])
+
+def test_no_save_is_lost_to_a_close_that_is_reported_early():
+    # On ext4, closing a file that was emptied and written again starts a write to the disk.
+    run = Run("f", "for n in $(seq 100); do seq 20000 -1 $n > f; rows $n; done")
+    expect(run.history(), [f"f {n}" for n in range(1, 101)])
+
+def test_saves_during_ctrl_z_keep_their_order_across_folders():
+    run = Run("a/* b/*", setup="mkdir a b", optimizer="""
+        freeze
+        echo 1 > a/again; echo 5 > b/z; echo 5 > a/y; echo 9 > b/gone; echo 5 > a/again
+        rm b/gone
+        thaw""")
+    vanished = "b/gone b/gone: no such file or folder"
+    expect(run.history(), ["b/z 5", "a/y 5", vanished, "a/again 5"])
+
+def test_watching_outlasts_the_output_and_the_optimizers_own_process():
+    run = Run("f", options="--price 0/500ms", optimizer="""
+        exec > /dev/null
+        trap '(sleep 0.3; echo 9 > f) & exit 0' TERM
+        echo 5 > f
+        while :; do sleep 0.05 || true; done""")
+    expect(run.history(), ["f 5", "f 9"])
+
+for name, test in list(globals().items()):
+    if name.startswith("test_"):
+        print(name, file=sys.stderr)
+        test()
