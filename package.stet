@@ -6,5 +6,5 @@ limits src/main.stet
   may edit $--out
   may run $--check *, $1 *
   only src/results may use files except files.read
-  only src/announcements, src/folders may use system.any_path
+  only src/announcements, src/folders, src/places may use system.any_path
   only src/checker, src/optimizer may use exec.any_program

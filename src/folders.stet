@@ -5,11 +5,12 @@ import system
 import tasks
 import unix
 import ./pattern { Pattern }
+import ./places
 
 // These hold more changes than Linux queues, so they only stop a writer that keeps adding some.
 const max_reads = 256
 
-pub type Folders { watcher: unix.WatcherId, folders: List<Folder> }
+pub type Folders { watcher: unix.WatcherId, folders: List<Folder>, results: Path }
 
 // Patterns whose folders are the same one have the same `id`.
 type Folder { pattern: Pattern, id: Int? = none }
@@ -21,15 +22,19 @@ pub CannotWatch is Shown {
 }
 
 // Call this just before the optimizer starts. The watcher stays open until the program ends.
-pub fn Folders.watch(patterns: [Pattern]) -> Folders {
+pub fn Folders.watch(patterns: [Pattern], results: Path) -> Folders {
   watcher = match Watch.open() {
     :ok(opened) => opened.into_id()
     :failed(reason) => fail CannotWatch { patterns: listed(patterns), reason: "{reason}" }
   }
 
   var folders = patterns.map(pattern => Folder { pattern })
-  for edit folder in folders { folder.start_watching(watcher) }
-  Folders { watcher, folders }
+  for edit folder in folders {
+    folder.require_outside(results)
+    folder.start_watching(watcher)
+  }
+
+  Folders { watcher, folders, results }
 }
 
 fn listed(patterns: [Pattern]) -> Text { patterns.map(pattern => "{pattern}").join(" or ") }
@@ -43,6 +48,14 @@ fn Folder.path(self) -> Path {
 
 fn Folder.cannot_watch(self, reason: Str) -> CannotWatch {
   CannotWatch { patterns: "{@pattern}", reason }
+}
+
+fn Folder.require_outside(self, results: Path) {
+  is_inside = places.is_within(@pattern.folder, results) catch e {
+    fail @cannot_watch(e.unquoted())
+  }
+
+  if is_inside { fail @cannot_watch("it's in the results folder") }
 }
 
 fn Folder.start_watching(edit self, watcher: unix.WatcherId) {
@@ -86,3 +99,6 @@ fn Folders.name_of(self, id: Int, file_name: Str) -> Text? {
   first = try @folders.first_where(folder => folder.id == id and folder.pattern.matches(file_name))
   first.pattern.folder + file_name
 }
+
+// A link in a watched folder may lead to one of the wrapper's own files.
+pub fn Folders.is_in_results(self, name: Str) -> Bool { places.is_within(name, @results) }

@@ -107,7 +107,8 @@ fn Options.terms(self) -> Terms {
 }
 
 fn Options.open_source(self) -> Source {
-  if @watch.is_empty() { :printed(@prefix else "LAYOUT ") } else { :saved(Folders.watch(@watch)) }
+  if @watch.is_empty() { return :printed(@prefix else "LAYOUT ") }
+  :saved(Folders.watch(@watch, results: @out.path()))
 }
 
 fn start(options: Options) -> Session {

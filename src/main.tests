@@ -694,6 +694,9 @@ test "a wrong --watch is refused before the optimizer starts" {
       ("--watch f --watch run/", "must end in a file's name"),
       ("--watch=", "must end in a file's name"),
       ("--watch f --watch file/*", "can't watch file/*: it isn't a folder"),
+      ("--watch out/best.layout", "it's in the results folder"),
+      ("--watch ./run/../out/copies/*", "it's in the results folder"),
+      ("--watch /here/out/later/*", "it's in the results folder"),
     )
 
     run = run_command(command(options, "f<a:1"))

@@ -70,7 +70,10 @@ fn last_of_each(files: [Unread]) -> Deque<Unread> {
 
 // Returns none if the save doesn't count.
 fn Saves.read(edit self, file: Unread) -> Contents? {
-  layout = read_settled(file) catch e {
+  layout = {
+    if @folders.is_in_results(file.name) { return none }
+    read_settled(file)
+  } catch e {
     if e.reason is :changed { @skipped.push(file.name) }
     if e.reason is :changed | :is_folder | :not_file { return none }
     if e.reason is :missing | :not_folder and file.was_skipped { return none }

@@ -94,6 +94,20 @@ def test_watching_outlasts_the_output_and_the_optimizers_own_process():
         while :; do sleep 0.05 || true; done""")
     expect(run.history(), ["f 5", "f 9"])
 
+def test_a_folder_in_the_results_or_that_cannot_be_watched_is_refused():
+    setup = "mkdir run; ln -s out link; ln -s out/later dangling; ln -s loop loop; : > file"
+    for folder in ["./run/../out", "link", "dangling", "/proc/self/cwd/out", "loop", "file"]:
+        run = Run(f"f {folder}/*", ": > started", setup, code=2)
+        assert f"can't watch {folder}/*" in run.err, run.err
+        expect(list(run.folder.glob("out/*")) + list(run.folder.glob("started")), [])
+
+def test_a_link_stands_for_its_file_unless_that_is_the_wrappers_own():
+    run = Run("*", """
+        echo 5 > .new; ln -s .new .link; mv .link latest; rows 1
+        ln -s out/best.layout .link; mv .link own
+        echo 6 > f""")
+    expect(run.history(), ["latest 5", "f 6"])
+
 for name, test in list(globals().items()):
     if name.startswith("test_"):
         print(name, file=sys.stderr)

@@ -1,0 +1,50 @@
+// Works out where a path leads, even if part of it doesn't exist yet.
+import file_details
+import io
+import system
+
+const max_links = 40  // This is Linux's limit.
+
+// Returns the absolute path with every link followed, including one that leads to nothing so far.
+pub fn resolve(path: Str) -> Text {
+  var real: Text = if path.starts_with("/") { "" } else { io.real_path(".").trim_suffix("/") }
+  var names = names_last_first(path), links = 0
+  while names.pop() is some(name) {
+    if name == ".." {
+      real = parent(real)
+    } else if link_target("{real}/{name}") is some(target) {
+      links += 1
+      if links > max_links { fail io.error(system.any_path(path), :invalid) }
+      if target.starts_with("/") { real = "" }
+      names += names_last_first(target)
+    } else {
+      real += "/{name}"
+    }
+  }
+
+  real
+}
+
+// Whether the path is that folder or lies inside it, however either is spelled.
+pub fn is_within(path: Str, folder: Path) -> Bool {
+  var above = resolve(path)
+  while not io.is_same_file(system.any_path("{above}/"), folder) {
+    if above.is_empty() { return false }
+    above = parent(above)
+  }
+
+  true
+}
+
+// The root is written as "".
+fn parent(real: Str) -> Text { real[..real.find_last('/') else 0] }
+
+fn names_last_first(path: Str) -> List<Text> {
+  path.split('/').filter(name => name != "" and name != ".").map(name => "{name}").reversed()
+}
+
+fn link_target(path: Str) -> Text? {
+  place = system.any_path(path)
+  if file_details.metadata(place, follow: false)?.kind is not some(:link) { return none }
+  system.decode_file_name(file_details.link_target(place))
+}
