@@ -1,6 +1,7 @@
 // Watches the patterns' folders, and says which files were saved there.
 //
 // One watcher of Linux's serves every folder, so that it reports all the saves in order.
+import io
 import system
 import tasks
 import unix
@@ -10,10 +11,21 @@ import ./places
 // These hold more changes than Linux queues, so they only stop a writer that keeps adding some.
 const max_reads = 256
 
-pub type Folders { watcher: unix.WatcherId, folders: List<Folder>, results: Path }
+pub type Folders {
+  watcher: unix.WatcherId,
+  folders: List<Folder>,
+  results: Path,
+  // The matching files from before the run that haven't been seen to change, by their real paths.
+  leftovers: Map<Text, io.Stat>,
+}
+
+type Folder { pattern: Pattern, watched: Watched? = none }
 
 // Patterns whose folders are the same one have the same `id`.
-type Folder { pattern: Pattern, id: Int? = none }
+data Watched { id: Int, real_path: Text }
+
+// A file as a listing found it.
+data Listed { name: Text, stat: io.Stat }
 
 pub data CannotWatch { patterns: Text, reason: Text }
 
@@ -25,21 +37,22 @@ pub CannotWatch is Shown {
 pub fn Folders.watch(patterns: [Pattern], results: Path) -> Folders {
   watcher = match Watch.open() {
     :ok(opened) => opened.into_id()
-    :failed(reason) => fail CannotWatch { patterns: listed(patterns), reason: "{reason}" }
+    :failed(reason) => fail CannotWatch { patterns: names_of(patterns), reason: "{reason}" }
   }
 
-  var folders = patterns.map(pattern => Folder { pattern })
+  var folders = patterns.map(pattern => Folder { pattern }), leftovers = Map<Text, io.Stat>()
   for edit folder in folders {
     folder.require_outside(results)
     folder.start_watching(watcher)
+    for file in folder.list() { leftovers[places.resolve(file.name)] = file.stat }
   }
 
-  Folders { watcher, folders, results }
+  Folders { watcher, folders, results, leftovers }
 }
 
-fn listed(patterns: [Pattern]) -> Text { patterns.map(pattern => "{pattern}").join(" or ") }
+fn names_of(patterns: [Pattern]) -> Text { patterns.map(pattern => "{pattern}").join(" or ") }
 
-pub fn Folders.patterns(self) -> Text { listed(@folders.map(folder => folder.pattern)) }
+pub fn Folders.patterns(self) -> Text { names_of(@folders.map(folder => folder.pattern)) }
 
 // The last slash makes Linux refuse a file that isn't a folder.
 fn Folder.path(self) -> Path {
@@ -60,9 +73,27 @@ fn Folder.require_outside(self, results: Path) {
 
 fn Folder.start_watching(edit self, watcher: unix.WatcherId) {
   match Watch.add(watcher, @path()) {
-    :ok(id) => @id = id
+    :ok(id) => @watched = Watched { id, real_path: places.resolve(@pattern.folder) }
     :failed(reason) => fail @cannot_watch("{reason}")
   }
+}
+
+// Returns the matching files that are in the folder now.
+fn Folder.list(self) -> List<Listed> {
+  file_names = io.list_names(@path()) catch e { fail @cannot_watch("{e.reason}") }
+  var files = List<Listed>()
+  for file_name in file_names {
+    if not @pattern.matches(file_name) { continue }
+    name = @pattern.folder + file_name
+    stat = io.stat(system.any_path(name)) catch e {
+      if e.reason is :invalid | :denied { continue }  // It's a link that can't be followed.
+      fail @cannot_watch(e.unquoted())
+    }
+
+    if stat is some(found) and found.kind is :file { files.push(Listed { name, stat: found }) }
+  }
+
+  files
 }
 
 // Returns the files that were saved since the last call, in order. If nothing has changed, it waits
@@ -77,11 +108,23 @@ pub fn Folders.saved_names(edit self, wait: concurrent fn()) -> List<Text> {
 
   var names = List<Text>()
   for change in changes {
-    if change.is_folder or change.kind is not :closed_after_write | :moved_here { continue }
-    if @name_of(change.id, system.decode_file_name(change.name)) is some(name) { names.push(name) }
+    if @note(change) is some(name) { names.push(name) }
   }
 
   names
+}
+
+// Returns the file's name if the change is a save.
+fn Folders.note(edit self, change: unix.Change) -> Text? {
+  if change.is_folder { return none }
+  file_name = system.decode_file_name(change.name)
+  folder = try @first_to_match(change.id, file_name)
+  if change.kind is :written | :moved_here and folder.watched is some(watched) {
+    _ = @leftovers.swap_remove("{watched.real_path}/{file_name}")
+  }
+
+  if change.kind is not :closed_after_write | :moved_here { return none }
+  folder.pattern.folder + file_name
 }
 
 fn Folders.read_changes(self, wait: concurrent fn()) -> List<unix.Change> {
@@ -95,9 +138,14 @@ fn Folders.read_changes(self, wait: concurrent fn()) -> List<unix.Change> {
 }
 
 // A file is named by the first pattern that matches it, so it has one name however many do.
-fn Folders.name_of(self, id: Int, file_name: Str) -> Text? {
-  first = try @folders.first_where(folder => folder.id == id and folder.pattern.matches(file_name))
-  first.pattern.folder + file_name
+fn Folders.first_to_match(self, id: Int, file_name: Str) -> Folder? {
+  @folders.first_where(folder => folder.watched?.id == id and folder.pattern.matches(file_name))
+}
+
+// Linux also reports a close when nothing was written, as when Fortran has only read a file.
+pub fn Folders.is_leftover(self, name: Str) -> Bool {
+  stat = @leftovers.get(places.resolve(name)) else return false
+  io.stat(system.any_path(name)) == stat
 }
 
 // A link in a watched folder may lead to one of the wrapper's own files.

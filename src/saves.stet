@@ -71,7 +71,7 @@ fn last_of_each(files: [Unread]) -> Deque<Unread> {
 // Returns none if the save doesn't count.
 fn Saves.read(edit self, file: Unread) -> Contents? {
   layout = {
-    if @folders.is_in_results(file.name) { return none }
+    if @folders.is_in_results(file.name) or @folders.is_leftover(file.name) { return none }
     read_settled(file)
   } catch e {
     if e.reason is :changed { @skipped.push(file.name) }

@@ -108,6 +108,16 @@ def test_a_link_stands_for_its_file_unless_that_is_the_wrappers_own():
         echo 6 > f""")
     expect(run.history(), ["latest 5", "f 6"])
 
+def test_an_old_file_only_counts_once_it_is_saved_again():
+    setup = "for name in read linked same copied moved; do echo 7 > $name.csv; done"
+    run = Run("*.csv", setup=setup, optimizer="""
+        : <> read.csv; : >> read.csv
+        ln -s linked.csv link; mv link link.csv
+        echo 7 > same.csv
+        echo 8 > new; touch -r copied.csv new; cp -p new copied.csv
+        mv moved.csv away; mv away moved.csv""")
+    expect(run.history(), ["same.csv 7", "copied.csv 8", "moved.csv 7"])
+
 for name, test in list(globals().items()):
     if name.startswith("test_"):
         print(name, file=sys.stderr)
