@@ -19,13 +19,13 @@ pub type Folders {
   leftovers: Map<Text, io.Stat>,
 }
 
-type Folder { pattern: Pattern, watched: Watched? = none }
+type Folder { pattern: Pattern, watched: Watched? = none }  // A missing folder isn't watched.
 
 // Patterns whose folders are the same one have the same `id`.
-data Watched { id: Int, real_path: Text }
+data Watched { id: Int, real_path: Text, stat: io.Stat? }
 
 // A file as a listing found it.
-data Listed { name: Text, stat: io.Stat }
+data Listed { name: Text, file_name: Text, stat: io.Stat }
 
 pub data CannotWatch { patterns: Text, reason: Text }
 
@@ -71,16 +71,38 @@ fn Folder.require_outside(self, results: Path) {
   if is_inside { fail @cannot_watch("it's in the results folder") }
 }
 
+fn Folder.stat(self) -> io.Stat? {
+  io.stat(@path()) catch e { fail @cannot_watch("{e.reason}") }
+}
+
+// Does nothing if the folder isn't there.
 fn Folder.start_watching(edit self, watcher: unix.WatcherId) {
-  match Watch.add(watcher, @path()) {
-    :ok(id) => @watched = Watched { id, real_path: places.resolve(@pattern.folder) }
+  // This comes first, so a folder that takes its place meanwhile is noticed at the next look.
+  stat_before = @stat()
+  id = match Watch.add(watcher, @path()) {
+    :ok(id) => id
+    :failed(:missing) => return
+    :failed(:full) => fail @cannot_watch("the system's limit on watches has been reached")
     :failed(reason) => fail @cannot_watch("{reason}")
   }
+
+  real_path = places.resolve(@pattern.folder) catch e { fail @cannot_watch(e.unquoted()) }
+  @watched = Watched { id, real_path, stat: stat_before }
+}
+
+// Linux says nothing if a folder above this one is moved, or a link on the way is changed.
+fn Folder.has_moved(self) -> Bool {
+  watched = @watched else return false
+  not (@stat() is some(now) and watched.stat is some(before) and now.is_same_file(before))
 }
 
 // Returns the matching files that are in the folder now.
 fn Folder.list(self) -> List<Listed> {
-  file_names = io.list_names(@path()) catch e { fail @cannot_watch("{e.reason}") }
+  file_names = io.list_names(@path()) catch e {
+    if e.reason is :missing { return [] }
+    fail @cannot_watch("{e.reason}")
+  }
+
   var files = List<Listed>()
   for file_name in file_names {
     if not @pattern.matches(file_name) { continue }
@@ -90,7 +112,9 @@ fn Folder.list(self) -> List<Listed> {
       fail @cannot_watch(e.unquoted())
     }
 
-    if stat is some(found) and found.kind is :file { files.push(Listed { name, stat: found }) }
+    if stat is some(found) and found.kind is :file {
+      files.push(Listed { name, file_name, stat: found })
+    }
   }
 
   files
@@ -108,10 +132,68 @@ pub fn Folders.saved_names(edit self, wait: concurrent fn()) -> List<Text> {
 
   var names = List<Text>()
   for change in changes {
+    if change.kind is :watch_ended { @stop_watching(folder => folder.watched?.id == change.id) }
     if @note(change) is some(name) { names.push(name) }
   }
 
-  names
+  @stop_watching(folder => folder.has_moved())
+  merge(names, @watch_new_folders())
+}
+
+fn Folders.stop_watching<E>(edit self, test: fn(Folder) -> Bool fails E) {
+  for index in 0..@folders.size {
+    if not test(@folders[index]) { continue }
+    id = (@folders[index].watched.take() else continue).id
+
+    // This fails if Linux has ended the watch itself.
+    if not @folders.any(folder => folder.watched?.id == id) { _ = Watch.remove(@watcher, id) }
+  }
+}
+
+// Starts watching each folder that has appeared, and returns the matching files in them.
+fn Folders.watch_new_folders(edit self) -> Map<Text, system.FileTime> {
+  var appeared = List<Folder>()
+  for edit folder in @folders {
+    if folder.watched is not none { continue }
+    folder.start_watching(@watcher)
+    if folder.watched is not none { appeared.push(folder) }
+  }
+
+  // They're listed once they're watched, so no save falls in between.
+  var found = Map<Text, system.FileTime>()
+  for folder in appeared {
+    folder.require_outside(@results)
+    for file in folder.list() {
+      if folder.watched is some(watched)
+          and @first_to_match(watched.id, file.file_name) is some(first) {
+        found[first.pattern.folder + file.file_name] = file.stat.modified
+      }
+    }
+  }
+
+  found
+}
+
+// Nothing says when the files that were found were saved, so they go by their times and names.
+fn merge(reported: [Text], found: Map<Text, system.FileTime>) -> List<Text> {
+  var rest = Deque.of(found.map((name, modified) => (modified, name)).sorted())
+  var names = List<Text>()
+  for name in reported {
+    if found.has(name) { continue }
+    while rest.first() is some(next) and modified_time(name) is some(time) and next < (time, name) {
+      names.push(next.1)
+      rest.pop_front()
+    }
+
+    names.push(name)
+  }
+
+  names + rest.map(((_, name)) => name)
+}
+
+// If this can't be found out, the file's row in the history will say why.
+fn modified_time(name: Str) -> system.FileTime? {
+  (io.stat(system.any_path(name)) catch _ { none })?.modified
 }
 
 // Returns the file's name if the change is a save.

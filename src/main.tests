@@ -15,7 +15,7 @@ with scenarios
 // how it announces. `signal` waits for SIGTERM, or `signal=NAME` for another, and any other signal
 // kills it. `missing` announces a file that isn't there. Any other word is a layout, which it
 // writes over the last one and announces. After `new-names`, each layout gets a file of its own.
-// `FILE<LAYOUT` saves a file and prints nothing.
+// `FILE<LAYOUT` saves a file, in a new folder if need be, and prints nothing.
 fn fake_optimizer() -> u8 {
   awaited = Env.args().filter_map(step => awaited_signal(step))
   if awaited.is_empty() {
@@ -75,7 +75,8 @@ fn announce(prefix: Str, name: Str, layout: Str) {
 }
 
 fn save_quietly(name: Str, layout: Str) {
-  io.save(Path.inside(".", name) else panic("that's not a path"), layout)
+  if name.cut_last('/') is (folder, some(_)) { io.make_folders(system.any_path(folder)) }
+  io.save(system.any_path(name), layout)
   _ = tasks.sleep(1s)
 }
 
@@ -694,6 +695,7 @@ test "a wrong --watch is refused before the optimizer starts" {
       ("--watch f --watch run/", "must end in a file's name"),
       ("--watch=", "must end in a file's name"),
       ("--watch f --watch file/*", "can't watch file/*: it isn't a folder"),
+      ("--watch file/later/*", "can't watch file/later/*: it isn't a folder"),
       ("--watch out/best.layout", "it's in the results folder"),
       ("--watch ./run/../out/copies/*", "it's in the results folder"),
       ("--watch /here/out/later/*", "it's in the results folder"),
@@ -711,5 +713,25 @@ test "a save is skipped if it repeats the last copy under its name, and only the
     expect run_command(command("--watch ?", steps)).exit_code == 0
     expect history() == ["best 1", "no gain 1", "rejected", "no gain 1"]
     expect history_files() == ["f", "g", "f", "f"]
+  })
+}
+
+test "a pattern's folder needn't exist yet" {
+  with_tool(() => {
+    expect run_command(command("--watch a/b/*", "2s a/b/f<a:1 a/b/f<b:2")).exit_code == 0
+    expect history() == ["best 1", "best 2 1"]
+  })
+}
+
+test "if a folder can't be watched once it appears, the optimizer is stopped and the best stays" {
+  with_tool(() => {
+    process = start_command(command("--watch f --watch later/*", "f<a:1 1h"))
+    wait(2s)
+    scenarios.main_host().edit_disk(disk => { disk.max_watches = 1 })
+    write_file("later/g", "b:2")
+    expect process.wait_for_exit(1s) == 3
+    expect process.stderr().contains("asking the optimizer to stop, since the run can't go on")
+    expect process.stderr().contains("can't watch later/*: the system's limit on watches")
+    expect read_file("out/best.layout") == "a:1"
   })
 }

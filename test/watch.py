@@ -118,6 +118,38 @@ def test_an_old_file_only_counts_once_it_is_saved_again():
         mv moved.csv away; mv away moved.csv""")
     expect(run.history(), ["same.csv 7", "copied.csv 8", "moved.csv 7"])
 
+def test_a_folder_may_come_and_go():
+    run = Run("res/today/*.csv", """
+        put() { echo $1 > new; mkdir -p res/today; mv new res/today/d.csv; }
+        put 1; rows 1
+        rm -r res; put 2; rows 2
+        mv res/today res/old; put 3; rows 3
+        mv res old; put 4; rows 4
+        echo 99 > old/today/d.csv; echo 99 > old/old/d.csv
+        mkdir -p other/today; rm -r res; ln -s other res; put 5; rows 5
+        mkdir -p third/today; ln -sfn third res; put 6; rows 6
+        rm res; put 7""")
+    expect(run.history(), [f"res/today/d.csv {n}" for n in range(1, 8)])
+
+def test_a_new_folders_files_go_by_time_and_then_by_name():
+    run = Run("new/* ./new/* top", """
+        mkdir staged; cd staged
+        for name in a b c d; do echo 5 > $name; done
+        touch -d 2020-01-02 a; touch -d 2020-01-01 b c; touch -d tomorrow d
+        cd ..; freeze; echo 5 > top; mv staged new; thaw""")
+    expect(run.history(), ["new/b 5", "new/c 5", "new/a 5", "top 5", "new/d 5"])
+
+def test_a_folder_that_comes_back_offers_no_old_file():
+    run = Run("run/*", setup="mkdir run; echo 99 > run/old", optimizer="""
+        mv run away; sleep 0.1; echo 1 > away/new; mv away run; rows 1
+        echo 2 > run/new""")
+    expect(run.history(), ["run/new 1", "run/new 2"])
+
+def test_a_folder_that_comes_to_lead_into_the_results_ends_the_run():
+    run = Run("f run/*", "echo 5 > f; rows 1; ln -s out run; sleep 100", code=3)
+    expect(run.history(), ["f 5"])
+    assert "can't watch run/*: it's in the results folder" in run.err, run.err
+
 for name, test in list(globals().items()):
     if name.startswith("test_"):
         print(name, file=sys.stderr)
