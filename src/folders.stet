@@ -7,14 +7,16 @@ import tasks
 import unix
 import ./pattern { Pattern }
 import ./places
+import ./results { Results }
 
-// These hold more changes than Linux queues, so they only stop a writer that keeps adding some.
+// These hold more changes than Linux usually queues, so they only stop a writer that keeps adding
+// some.
 const max_reads = 256
 
 pub type Folders {
   watcher: unix.WatcherId,
   folders: List<Folder>,
-  results: Path,
+  results: Results,
   // The matching files from before the run that haven't been seen to change, by their real paths.
   leftovers: Map<Text, io.Stat>,
 }
@@ -33,16 +35,24 @@ pub CannotWatch is Shown {
   fn text(self) -> LogLine { system.unquoted_line("can't watch {@patterns}: {@reason}") }
 }
 
+fn cannot_watch(patterns: Str, reason: system.FsError) -> CannotWatch {
+  is_limit = reason is :full | :too_many
+  CannotWatch {
+    patterns,
+    reason: if is_limit { "the system's limit on watches has been reached" } else { "{reason}" },
+  }
+}
+
 // Call this just before the optimizer starts. The watcher stays open until the program ends.
-pub fn Folders.watch(patterns: [Pattern], results: Path) -> Folders {
+pub fn Folders.watch(patterns: [Pattern], results: Results) -> Folders {
   watcher = match Watch.open() {
     :ok(opened) => opened.into_id()
-    :failed(reason) => fail CannotWatch { patterns: names_of(patterns), reason: "{reason}" }
+    :failed(reason) => fail cannot_watch(names_of(patterns), reason)
   }
 
   var folders = patterns.map(pattern => Folder { pattern }), leftovers = Map<Text, io.Stat>()
   for edit folder in folders {
-    folder.require_outside(results)
+    folder.require_outside(results.folder)
     folder.start_watching(watcher)
     for file in folder.list() { leftovers[places.resolve(file.name)] = file.stat }
   }
@@ -82,8 +92,7 @@ fn Folder.start_watching(edit self, watcher: unix.WatcherId) {
   id = match Watch.add(watcher, @path()) {
     :ok(id) => id
     :failed(:missing) => return
-    :failed(:full) => fail @cannot_watch("the system's limit on watches has been reached")
-    :failed(reason) => fail @cannot_watch("{reason}")
+    :failed(reason) => fail cannot_watch("{@pattern}", reason)
   }
 
   real_path = places.resolve(@pattern.folder) catch e { fail @cannot_watch(e.unquoted()) }
@@ -120,9 +129,9 @@ fn Folder.list(self) -> List<Listed> {
   files
 }
 
-// Returns the files that were saved since the last call, in order. If nothing has changed, it waits
-// until something does or `wait` returns.
-pub fn Folders.saved_names(edit self, wait: concurrent fn()) -> List<Text> {
+// Returns the files that were saved since the last call, in order, though the latest may be left
+// for the next. If nothing has changed, it waits until something does or `wait` returns.
+pub fn Folders.saved_lately(edit self, wait: concurrent fn()) -> List<Text> {
   var changes = @read_changes(wait)
   for _ in 0..max_reads {
     more = @read_changes(() => { _ = tasks.sleep(0s) })
@@ -130,13 +139,51 @@ pub fn Folders.saved_names(edit self, wait: concurrent fn()) -> List<Text> {
     changes += more
   }
 
+  @saved_names(changes)
+}
+
+// Returns all the files that were saved between the last call and this moment.
+pub fn Folders.saved_until_now(edit self) -> List<Text> {
+  // A read that gives up doesn't show that no changes are left. So make one in the results folder,
+  // and read as far as that.
+  marker = match Watch.add(@watcher, @results.folder) {
+    :ok(id) => id
+    :failed(reason) => fail cannot_watch(@patterns(), reason)
+  }
+
+  @results.add_output([])
+  var changes = List<unix.Change>()
+  while not tasks.is_canceled() {
+    for change in @read_changes(() => { _ = tasks.sleep(forever) }) {
+      changes.push(change)
+      if change.id == marker or change.kind is :events_lost { return @saved_names(changes) }
+    }
+  }
+
+  fail NoAnswer {}
+}
+
+fn Folders.read_changes(self, wait: concurrent fn()) -> List<unix.Change> {
+  (outcome, _) = tasks.race(() => Watch.read(@watcher), () => wait())
+  match take outcome {
+    :ok(changes) => changes
+    :canceled | :timed_out => []
+    :failed(reason) => fail cannot_watch(@patterns(), reason)
+    :malformed => fail cannot_watch(@patterns(), :other)
+  }
+}
+
+// If changes were missed, this may also name a file that wasn't saved again.
+fn Folders.saved_names(edit self, changes: [unix.Change]) -> List<Text> {
   var names = List<Text>()
   for change in changes {
     if change.kind is :watch_ended { @stop_watching(folder => folder.watched?.id == change.id) }
     if @note(change) is some(name) { names.push(name) }
   }
 
-  @stop_watching(folder => folder.has_moved())
+  // If changes were missed, every folder is taken as new, which finds each file's last version.
+  were_missed = changes.any(change => change.kind is :events_lost)
+  @stop_watching(folder => were_missed or folder.has_moved())
   merge(names, @watch_new_folders())
 }
 
@@ -162,7 +209,7 @@ fn Folders.watch_new_folders(edit self) -> Map<Text, system.FileTime> {
   // They're listed once they're watched, so no save falls in between.
   var found = Map<Text, system.FileTime>()
   for folder in appeared {
-    folder.require_outside(@results)
+    folder.require_outside(@results.folder)
     for file in folder.list() {
       if folder.watched is some(watched)
           and @first_to_match(watched.id, file.file_name) is some(first) {
@@ -209,16 +256,6 @@ fn Folders.note(edit self, change: unix.Change) -> Text? {
   folder.pattern.folder + file_name
 }
 
-fn Folders.read_changes(self, wait: concurrent fn()) -> List<unix.Change> {
-  (outcome, _) = tasks.race(() => Watch.read(@watcher), () => wait())
-  match take outcome {
-    :ok(changes) => changes
-    :canceled | :timed_out => []
-    :failed(reason) => fail CannotWatch { patterns: @patterns(), reason: "{reason}" }
-    :malformed => fail CannotWatch { patterns: @patterns(), reason: "the answer was broken" }
-  }
-}
-
 // A file is named by the first pattern that matches it, so it has one name however many do.
 fn Folders.first_to_match(self, id: Int, file_name: Str) -> Folder? {
   @folders.first_where(folder => folder.watched?.id == id and folder.pattern.matches(file_name))
@@ -231,4 +268,4 @@ pub fn Folders.is_leftover(self, name: Str) -> Bool {
 }
 
 // A link in a watched folder may lead to one of the wrapper's own files.
-pub fn Folders.is_in_results(self, name: Str) -> Bool { places.is_within(name, @results) }
+pub fn Folders.is_in_results(self, name: Str) -> Bool { places.is_within(name, @results.folder) }

@@ -106,9 +106,9 @@ fn Options.terms(self) -> Terms {
   }
 }
 
-fn Options.open_source(self) -> Source {
+fn Options.open_source(self, results: Results) -> Source {
   if @watch.is_empty() { return :printed(@prefix else "LAYOUT ") }
-  :saved(Folders.watch(@watch, results: @out.path()))
+  :saved(Folders.watch(@watch, results))
 }
 
 fn start(options: Options) -> Session {
@@ -126,7 +126,7 @@ fn start(options: Options) -> Session {
   }
 
   results = Results.create(options.out.path())
-  (source, started) = (options.open_source(), plan.start()) catch e {
+  (source, started) = (options.open_source(results), plan.start()) catch e {
     results.abandon() catch _ {}  // Why it couldn't start is the failure to report.
     fail e
   }

@@ -662,7 +662,7 @@ test "a save after the optimizer has gone doesn't count, though a check is still
   with_tool(() => {
     process = start_command(command("--watch f --check-arg 20s", "f<a:1"))
     wait(1100ms)
-    write_file("f", "late:9")
+    expect run_command("f<late:9", program: "another").exit_code == 0
     expect process.wait_for_exit(1m) == 0
     expect history() == ["best 1"]
   })
@@ -733,5 +733,61 @@ test "if a folder can't be watched once it appears, the optimizer is stopped and
     expect process.stderr().contains("asking the optimizer to stop, since the run can't go on")
     expect process.stderr().contains("can't watch later/*: the system's limit on watches")
     expect read_file("out/best.layout") == "a:1"
+  })
+}
+
+type FileNumber = Int where 0 <= it <= 3
+type SavesMade = List<(FileNumber, Score?)> where it.size <= 6
+
+test "matches following the saves by hand" (early: SavesMade, late: SavesMade, is_slow: Bool) {
+  names = ["a.csv", "run/a.csv", "run/b.csv", "run/b.txt"]
+  var steps = List<Text>(), last = Map<Text, Text>(), files = List<Text>(), best: (Int, Int)? = none
+  for (file, offer) in early + late {
+    name = names[file]
+    layout = if offer is some(score) { "n:{score}" } else { "half" }
+    steps.push("{name}<{layout}")
+    if name == "run/b.txt" or last.get(name) == layout { continue }
+    last[name] = layout
+    files.push(name)
+    score = offer else continue
+    if best is some((top, _)) and top >= score { continue }
+    best = (score, files.size)
+  }
+
+  steps.insert(early.size, "signal")
+  options = "--max-time 8s --watch *.csv --watch run/*.csv --watch run/a*"
+  with_tool(() => {
+    write_file("old.csv", "old:99")
+    run = run_command(
+      command(if is_slow { "{options} --check-arg 2s" } else { options }, steps.join(" "))
+    )
+
+    expect history_files() == files
+    if best is some((score, number)) {
+      expect run.stdout == "out/best.layout: layout {number}, which scores {score}\n"
+    }
+
+    expect run.exit_code == if best is none { 1 } else { 0 }
+  })
+}
+
+test "however the tasks interleave, each save is judged once and in order" {
+  with_tool(() => {
+    write_file("old", "old:99")
+    steps = "a<a:1 b<half signal c<c:2 d<d:2"
+    options = "--watch * --max-time 2s --grace 5m --check-arg 1s"
+    expect simulate(only: [], () => run_command(command(options, steps))).exit_code == 0
+    expect history() == ["best 1", "rejected", "best 2 1", "no gain 2"]
+    expect read_file("out/best.layout") == "c:2"
+  })
+}
+
+test "whatever fails while watching, an old file is never taken, and no save is quietly lost" {
+  with_tool(() => {
+    write_file("old", "old:99")
+    options = "--watch * --watch run/* --max-time 5s"
+    run = simulate(() => run_command(command(options, "a<a:1 run/b<b:2")))
+    expect read_file("out/best.layout") is none | some("a:1") | some("b:2")
+    if run.exit_code == 0 and read_file("run/b") is not none { expect history_files().has("run/b") }
   })
 }

@@ -4,7 +4,7 @@ import file_details
 import io
 import ./score { Points }
 
-pub type Results { folder: Path }
+pub type Results { pub readonly folder: Path }
 
 // What came of one announcement. The first layout that passes is a best with no gain.
 pub type Outcome = best(score: Points, gain: Points?) | no_gain(score: Points) | rejected(Text)

@@ -46,9 +46,7 @@ pub fn Saves.next(edit self) -> Save? {
 
 fn Saves.look(edit self) {
   @has_had_last_look = output.is_optimizer_gone()
-  saved = @folders.saved_names(() => {
-    tasks.limit_waits(look_interval, () => output.wait_until_optimizer_gone())
-  })
+  saved = if @has_had_last_look { @folders.saved_until_now() } else { @folders.saved_lately(pause) }
 
   // Only a file's last version can be read, so it takes the place of its last save.
   var files = @skipped.map(name => Unread { name, was_skipped: true })
@@ -56,6 +54,10 @@ fn Saves.look(edit self) {
   files += saved.map(name => Unread { name })
   @skipped.clear()
   @unread = last_of_each(files)
+}
+
+fn pause() {
+  tasks.limit_waits(look_interval, () => output.wait_until_optimizer_gone())
 }
 
 fn last_of_each(files: [Unread]) -> Deque<Unread> {

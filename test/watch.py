@@ -4,7 +4,8 @@ import csv, os, subprocess, sys, tempfile
 from pathlib import Path
 
 # Each optimizer is a shell script that can call these. `freeze` stops the wrapper as Ctrl-Z does,
-# `thaw` lets it go on, and `rows N` waits until the history has that many.
+# `thaw` lets it go on, `rows N` waits until the history has that many, and `overflow` makes more
+# changes than Linux will queue for a frozen wrapper.
 HELPERS = """
 set -e
 until [ -s .pid ]; do sleep 0.01; done
@@ -14,6 +15,9 @@ freeze() {
 }
 thaw() { kill -CONT $(cat .pid); }
 rows() { until [ $(wc -l < out/history.csv) -gt $1 ]; do sleep 0.01; done; }
+overflow() {
+  for n in $(seq $(cat /proc/sys/fs/inotify/max_queued_events)); do : >> .a; : >> .b; done
+}
 """
 
 def expect(actual, expected):
@@ -22,10 +26,10 @@ def expect(actual, expected):
 class Run:
     """A whole run in a new folder, which `setup` prepares. A layout's last line is its score."""
 
-    def __init__(self, patterns, optimizer, setup="", options="--price 0/1h", code=0):
+    def __init__(self, patterns, optimizer, setup="", options="--price 0/1h", checker="cat", code=0):
         self.folder = Path(tempfile.mkdtemp(dir="."))
         subprocess.run(["sh", "-ec", setup], cwd=self.folder, check=True)
-        command = [os.environ["PROGRAM"], "--check", "cat", "--out", "out", *options.split()]
+        command = [os.environ["PROGRAM"], *f"--check {checker} --out out {options}".split()]
         for pattern in patterns.split():
             command += ["--watch", pattern]
         command += ["--max-time", "60s", "sh", "-c", HELPERS + optimizer]
@@ -149,6 +153,52 @@ def test_a_folder_that_comes_to_lead_into_the_results_ends_the_run():
     run = Run("f run/*", "echo 5 > f; rows 1; ln -s out run; sleep 100", code=3)
     expect(run.history(), ["f 5"])
     assert "can't watch run/*: it's in the results folder" in run.err, run.err
+
+def test_no_last_version_is_lost_when_linux_drops_changes():
+    setup = "echo 99 > old; echo 99 > chmodded; echo 99 > resaved"
+    run = Run("*", setup=setup, optimizer="""
+        echo 1 > same; echo 2 > changed; rows 2
+        freeze
+        echo 98 > early
+        overflow
+        chmod 600 chmodded; ln -s out/best.layout own; mkdir folder
+        echo 1 > same; echo 3 > changed; echo 4 > resaved; echo 5 > b; echo 5 > a; echo 6 > early
+        touch -d 2020-01-01 changed; touch -d 2020-01-02 resaved; touch -d 2020-01-03 a b
+        exec 3> open; echo 7 >&3
+        thaw; rows 7
+        echo 8 > after; rows 8""")
+    expect(run.history(), [
+        "same 1", "changed 2", "changed 3", "resaved 4", "a 5", "b 5", "early 6", "after 8", "open 7",
+    ])
+
+def test_a_run_that_ends_during_ctrl_z_loses_nothing():
+    # A process that the optimizer didn't start lets the wrapper go on.
+    setup = """timeout 60 sh -c '
+        until [ -e .done ]; do sleep 0.05; done; sleep 0.3; kill -CONT $(cat .pid)' &"""
+    for flood in ["", "overflow"]:
+        run = Run("f", f"freeze; echo 1 > f; {flood}\n echo 2 > f; : > .done", setup)
+        expect(run.history(), ["f 2"])
+
+def test_a_flood_of_last_moment_saves_is_all_checked():
+    run = Run("f* g", options="--price 0/100ms --grace 2m", optimizer="""
+        trap 'for n in $(seq 500); do echo $n > f$n; done; exit 0' TERM
+        echo 0 > g
+        while :; do sleep 0.05 || true; done""")
+    expect(run.history(), ["g 0"] + [f"f{n} {n}" for n in range(1, 501)])
+
+def test_a_file_that_is_rewritten_without_a_break_is_never_taken_half_written():
+    # A whole layout's last line is a score, and no other line is.
+    run = Run("f", """
+        for n in $(seq 3000); do { echo half; echo way; echo $n; } > f; done""")
+    scores = [int(row.removeprefix("f ")) for row in run.history()]
+    expect((scores, scores[-1]), (sorted(set(scores)), 3000))
+
+def test_a_save_after_the_end_does_not_count_though_checks_go_on():
+    # The checker saves a matching file each time, and only starts to once the optimizer has gone.
+    checker = "while [ -e /proc/$(cat .opt) ]; do sleep 0.05; done; sleep 0.5; echo 9 > late; cat $1"
+    setup = f"echo '{checker}' > .check"
+    run = Run("*", "echo $$ > .opt; echo 1 > f; echo 2 > g", setup, checker="sh --check-arg .check")
+    expect(run.history(), ["f 1", "g 2"])
 
 for name, test in list(globals().items()):
     if name.startswith("test_"):
