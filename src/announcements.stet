@@ -8,13 +8,13 @@ import system
 const max_line_bytes = 1 << 16
 
 pub type Listener {
-  prefix: Text?,  // With none, no line is an announcement.
+  pub readonly prefix: Text?,  // With none, no line is an announcement.
   lines: streams.LineReader,
   pub readonly heard: ProofOnly<List<Text>> = proof_only([]),  // Every name so far, in order.
 }
 
 pub fn Listener.new(prefix: Text?) -> Listener {
-  claim result.heard.size == 0
+  claim result.heard.size == 0 and result.prefix == prefix
 
   Listener { prefix, lines: streams.LineReader.new(max_line_bytes) }
 }
@@ -22,6 +22,7 @@ pub fn Listener.new(prefix: Text?) -> Listener {
 // Takes the next piece of output, and returns the file names in the lines that it completes.
 pub fn Listener.hear(edit self, take output: List<u8>, is_last: Bool) -> List<Text> {
   claim @heard == old @heard + result
+  claim @prefix == old @prefix and if @prefix is none { result.is_empty() }
 
   var names = List<Text>()
   prefix = @prefix else return names

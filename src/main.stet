@@ -12,6 +12,7 @@ import ./output { Cutoff }
 import ./patience { Period, Price, Terms }
 import ./pattern { Pattern }
 import ./results { Results }
+import ./saves { Saves }
 import ./session { Session, Source }
 
 // The judge's claims cover every check and delivery, and the session's cover every copy.
@@ -31,6 +32,7 @@ claim never uses Cutoff.set except [Session.supervise]
 claim never uses Session.take_snapshot except [Session.pass_on]
 claim never uses Session.pass_on except [Session.collect]
 claim never uses Session.pass_on_save except [Session.collect_saves]
+claim never uses Saves.next except [Session.collect_saves]
 
 claim never uses session.backlog except [
   Session.pass_on,

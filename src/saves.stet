@@ -31,6 +31,23 @@ pub fn Saves.new(take folders: Folders) -> Saves { Saves { folders } }
 
 // Waits for the next save that counts. Returns none once there will be no more.
 pub fn Saves.next(edit self) -> Save? {
+  // A save holds what was just read under its name.
+  claim if succeeds and result is some(save) {
+    last Saves.read(_, file) returned some(contents)
+      and save.name == file.name
+      and save.contents == contents
+  }
+
+  // One that counts is returned, and isn't passed over for another.
+  claim before Saves.read(_, _) { Saves.read never returned some(_) }
+
+  // It only ends after the last look, with nothing left unread.
+  claim if succeeds and result is none {
+    @has_had_last_look and @unread.is_empty() and Saves.read never returned some(_)
+  }
+
+  claim if old @has_had_last_look { Saves.look never called }
+
   while tasks.yield_now() {
     // The last look doesn't wait for the unread files, or it would find saves that came too late.
     if not @has_had_last_look and (@unread.is_empty() or output.is_optimizer_gone()) { @look() }
@@ -45,6 +62,10 @@ pub fn Saves.next(edit self) -> Save? {
 }
 
 fn Saves.look(edit self) {
+  // The last look begins after the optimizer has gone, and takes in every save until then.
+  claim before Folders.saved_until_now(_) { output.is_optimizer_gone returned true }
+  claim if succeeds and @has_had_last_look { Folders.saved_until_now returned _ }
+
   @has_had_last_look = output.is_optimizer_gone()
   saved = if @has_had_last_look { @folders.saved_until_now() } else { @folders.saved_lately(pause) }
 
@@ -61,6 +82,11 @@ fn pause() {
 }
 
 fn last_of_each(files: [Unread]) -> Deque<Unread> {
+  // No file is forgotten.
+  claim every file in files {
+    any other in result { other.name == file.name }
+  }
+
   var kept = Deque<Unread>(), names = Set<Text>()
   for file in reverse files {
     if not names.has(file.name) { kept.push_front(file) }
@@ -72,6 +98,22 @@ fn last_of_each(files: [Unread]) -> Deque<Unread> {
 
 // Returns none if the save doesn't count.
 fn Saves.read(edit self, file: Unread) -> Contents? {
+  // A file in the results, or one that's unchanged from before the run, is never even read.
+  claim before announcements.read_finished(name) {
+    name == file.name
+      and Folders.is_in_results(_, name) returned false
+      and Folders.is_leftover(_, name) returned false
+  }
+
+  // A layout is what a finished file held.
+  claim if result is some(:layout(layout)) { last announcements.read_finished returned layout }
+
+  // A finished file counts, unless it has the digest of the last copy under its name.
+  claim if last announcements.read_finished returned layout {
+    (result is none) == (old @last_copies.get(file.name) == sha256.sha256(layout))
+      and @last_copies.get(file.name) == sha256.sha256(layout)
+  }
+
   layout = {
     if @folders.is_in_results(file.name) or @folders.is_leftover(file.name) { return none }
     read_settled(file)

@@ -258,6 +258,9 @@ fn Session.collect(self) -> Int {
       and listener.heard.get(number - 1) == name
   }
 
+  // With `--watch`, printed lines announce nothing.
+  claim if @source is :saved(_) { Session.pass_on never called }
+
   // It returns only after the last piece, once all that was heard has been passed on.
   claim if succeeds {
     last output.read_piece returned piece
@@ -338,17 +341,54 @@ fn Session.take_snapshot(self, number: Int, name: Str) -> Snapshot {
 // Copies each layout as soon as it's saved, until the optimizer and all that it started are gone.
 // Returns the number of announcements.
 fn Session.collect_saves(self) -> Int {
+  // The nth save is passed on with the number n, before the next is taken.
+  claim before Session.pass_on_save(_, number, save) {
+    number == Session.pass_on_save.calls.size + 1
+      and number == Saves.next.calls.size
+      and last Saves.next returned some(taken)
+      and identical(taken, save)
+  }
+
+  // It returns only when there will be no more, and all of them have been passed on.
+  claim if succeeds {
+    result == Session.pass_on_save.calls.size
+      and Session.pass_on_save never failed
+      and if @source is :saved(_) {
+        last Saves.next returned none and Saves.next.calls.size == result + 1
+      }
+  }
+
   :saved(folders) = @source else return 0
   var saves = Saves.new(folders), count = 0
-  while saves.next() is some(save) {
+  loop {
+    invariant count == Session.pass_on_save.calls.size and count == Saves.next.calls.size
+
+    save = saves.next() else return count
     count += 1
     @pass_on_save(count, save)
   }
-
-  count
 }
 
 fn Session.pass_on_save(self, number: Int, save: Save) {
+  claim before Results.save_copy(_, copy_number, _, bytes) {
+    copy_number == number and save.contents is :layout(layout) and bytes == layout
+  }
+
+  // The save joins the backlog once, with its own copy if it could be read, or else the run fails.
+  claim before queue.put<Announcement>(_, announcement) {
+    announcement.number == number
+      and announcement.name == save.name
+      and last elapsed returned announcement.at
+      and match announcement.snapshot {
+        :copied(copy_name) => last Results.save_copy returned saved and saved == copy_name
+        :refused(_) => save.contents is :unreadable(_)
+      }
+  }
+
+  claim if succeeds {
+    queue.put<Announcement>.calls.size == 1 and queue.put<Announcement> returned true
+  }
+
   snapshot: Snapshot = match save.contents {
     :layout(layout) => :copied(@results.save_copy(number, save.name, layout))
     :unreadable(reason) => :refused(reason)
