@@ -3,7 +3,7 @@
 ## Open questions about the spec
 - Does a file from before the run count if it arrives inside a folder that's moved into place? The
   ticket says both that such a folder's files count as just saved, and that an old file never does.
-  It counts, as a renamed file would, unless it was already there under that name when the run
+  It counts, as a renamed file would, unless that folder was already being watched when the run
   began. So moving a watched folder away and back offers none of its old files.
 
 ## Rules that must always hold

@@ -6,7 +6,7 @@ import system
 import tasks
 import unix
 import ./pattern { Pattern }
-import ./places
+import ./places { Place }
 import ./results { Results }
 
 // These hold more changes than Linux usually queues, so they only stop a writer that keeps adding
@@ -17,14 +17,14 @@ pub type Folders {
   watcher: unix.WatcherId,
   folders: List<Folder>,
   results: Results,
-  // The matching files from before the run that haven't been seen to change, by their real paths.
-  leftovers: Map<Text, io.Stat>,
+  // The matching files from before the run that haven't been seen to change.
+  leftovers: Map<Place, io.Stat>,
 }
 
 type Folder { pattern: Pattern, watched: Watched? = none }  // A missing folder isn't watched.
 
 // Patterns whose folders are the same one have the same `id`.
-data Watched { id: Int, real_path: Text, stat: io.Stat? }
+data Watched { id: Int, stat: io.Stat? }
 
 // A file as a listing found it.
 data Listed { name: Text, file_name: Text, stat: io.Stat }
@@ -50,11 +50,13 @@ pub fn Folders.watch(patterns: [Pattern], results: Results) -> Folders {
     :failed(reason) => fail cannot_watch(names_of(patterns), reason)
   }
 
-  var folders = patterns.map(pattern => Folder { pattern }), leftovers = Map<Text, io.Stat>()
+  var folders = patterns.map(pattern => Folder { pattern }), leftovers = Map<Place, io.Stat>()
   for edit folder in folders {
     folder.require_outside(results.folder)
     folder.start_watching(watcher)
-    for file in folder.list() { leftovers[places.resolve(file.name)] = file.stat }
+    for file in folder.list() {
+      if Place.of(file.name) is some(place) { leftovers[place] = file.stat }
+    }
   }
 
   Folders { watcher, folders, results, leftovers }
@@ -95,8 +97,7 @@ fn Folder.start_watching(edit self, watcher: unix.WatcherId) {
     :failed(reason) => fail cannot_watch("{@pattern}", reason)
   }
 
-  real_path = places.resolve(@pattern.folder) catch e { fail @cannot_watch(e.unquoted()) }
-  @watched = Watched { id, real_path, stat: stat_before }
+  @watched = Watched { id, stat: stat_before }
 }
 
 // Linux says nothing if a folder above this one is moved, or a link on the way is changed.
@@ -248,8 +249,8 @@ fn Folders.note(edit self, change: unix.Change) -> Text? {
   if change.is_folder { return none }
   file_name = system.decode_file_name(change.name)
   folder = try @first_to_match(change.id, file_name)
-  if change.kind is :written | :moved_here and folder.watched is some(watched) {
-    _ = @leftovers.swap_remove("{watched.real_path}/{file_name}")
+  if change.kind is :written | :moved_here and folder.watched?.stat is some(stat) {
+    _ = @leftovers.swap_remove(Place.new(stat, file_name))
   }
 
   if change.kind is not :closed_after_write | :moved_here { return none }
@@ -263,7 +264,7 @@ fn Folders.first_to_match(self, id: Int, file_name: Str) -> Folder? {
 
 // Linux also reports a close when nothing was written, as when Fortran has only read a file.
 pub fn Folders.is_leftover(self, name: Str) -> Bool {
-  stat = @leftovers.get(places.resolve(name)) else return false
+  stat = @leftovers.get(Place.of(name) else return false) else return false
   io.stat(system.any_path(name)) == stat
 }
 

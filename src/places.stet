@@ -36,6 +36,20 @@ pub fn is_within(path: Str, folder: Path) -> Bool {
   true
 }
 
+// A name in a folder. Unlike a path, it stays the same when the folder is moved.
+pub data Place { device: Int, inode: Int, file_name: Text }
+
+pub fn Place.new(folder: io.Stat, file_name: Str) -> Place {
+  Place { device: folder.device, inode: folder.inode, file_name }
+}
+
+// Returns the place that the path leads to, or none if that's in no folder.
+pub fn Place.of(path: Str) -> Place? {
+  real = resolve(path)
+  (folder, file_name) = real.cut_last('/')
+  Place.new(try io.stat(system.any_path("{folder}/")), try file_name)
+}
+
 // The root is written as "".
 fn parent(real: Str) -> Text { real[..real.find_last('/') else 0] }
 

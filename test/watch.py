@@ -149,6 +149,12 @@ def test_a_folder_that_comes_back_offers_no_old_file():
         echo 2 > run/new""")
     expect(run.history(), ["run/new 1", "run/new 2"])
 
+def test_renaming_the_working_folder_offers_no_old_file():
+    run = Run("*.csv", setup="echo 99 > old.csv", optimizer="""
+        here=$PWD; mv "$here" "$here.new"; sleep 0.1
+        echo 1 > new.csv; rows 1; mv "$here.new" "$here" """)
+    expect(run.history(), ["new.csv 1"])
+
 def test_a_folder_that_comes_to_lead_into_the_results_ends_the_run():
     run = Run("f run/*", "echo 5 > f; rows 1; ln -s out run; sleep 100", code=3)
     expect(run.history(), ["f 5"])
