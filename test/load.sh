@@ -52,6 +52,10 @@ head -c 50000000 /dev/urandom > large
   echo LAYOUT large > printed 2> err
 cmp large out-large/best.layout
 
+"$PROGRAM" --check sh --check-arg -c --check-arg 'echo 1' --out out-saved --price 1/h \
+  --watch saved cp large saved > printed 2> err
+cmp large out-saved/best.layout
+
 # A checker that's stuck printing costs its own layout, and not the machine's memory.
 python3 - <<'END'
 import os, resource, subprocess

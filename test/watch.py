@@ -206,6 +206,28 @@ def test_a_save_after_the_end_does_not_count_though_checks_go_on():
     run = Run("*", "echo $$ > .opt; echo 1 > f; echo 2 > g", setup, checker="sh --check-arg .check")
     expect(run.history(), ["f 1", "g 2"])
 
+def test_one_file_that_is_saved_again_and_again_is_stopped_for_its_price():
+    run = Run("design.csv", setup="echo 99 > design.csv", options="--price 0/3s", optimizer="""
+        echo 3 > design.csv; rows 1
+        echo 3 > design.csv; sleep 0.3
+        echo 50 > other; echo LAYOUT other
+        echo 8 > design.csv; rows 2
+        echo 5 > design.csv; sleep 100""")
+    expect(run.history(), ["design.csv 3", "design.csv 8", "design.csv 5"])
+    assert "worth the wait" in run.err, run.err
+
+def test_a_slow_checker_pauses_the_optimizer():
+    setup = "echo 'sleep 0.3; cat $1' > check"
+    run = Run("f*", setup=setup, options="--price 0/1s", checker="sh --check-arg check", optimizer="""
+        for n in $(seq 14); do echo $n > f$n; done; sleep 100""")
+    expect(run.printed, "out/best.layout: layout 14, which scores 14\n")
+    assert "paused" in run.err, run.err
+
+def test_without_watch_an_optimizer_that_only_saves_is_reported():
+    optimizer = "echo 5 > f.csv; echo saved f.csv; sleep 1.5"
+    run = Run("", optimizer, options="--price 0/500ms", code=1)
+    expect(run.err.count("no layout has been announced yet"), 1)
+
 for name, test in list(globals().items()):
     if name.startswith("test_"):
         print(name, file=sys.stderr)
