@@ -638,7 +638,7 @@ fn history_files() -> List<Text> {
   rows[1..].map(row => row[5])
 }
 
-test "--watch takes each save of a matching file once, in order, and printed lines are only logged" {
+test "--watch takes each matching save once, in order, and printed lines are only logged" {
   with_tool(() => {
     write_file("run/old.csv", "old:99")
     options = "--watch ./run/?.csv --watch run/*.csv --watch top"
@@ -783,6 +783,7 @@ test "however the tasks interleave, each save is judged once and in order" {
 }
 
 test "whatever fails while watching, an old file is never taken, and no save is quietly lost" {
+  set_time_limit(120s)  // Each of its thousands of calls is made to fail in turn.
   with_tool(() => {
     write_file("old", "old:99")
     options = "--watch * --watch run/* --max-time 5s"

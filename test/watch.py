@@ -26,10 +26,10 @@ def expect(actual, expected):
 class Run:
     """A whole run in a new folder, which `setup` prepares. A layout's last line is its score."""
 
-    def __init__(self, patterns, optimizer, setup="", options="--price 0/1h", checker="cat", code=0):
+    def __init__(self, patterns, optimizer, setup="", options="--price 0/1h", check="cat", code=0):
         self.folder = Path(tempfile.mkdtemp(dir="."))
         subprocess.run(["sh", "-ec", setup], cwd=self.folder, check=True)
-        command = [os.environ["PROGRAM"], *f"--check {checker} --out out {options}".split()]
+        command = [os.environ["PROGRAM"], *f"--check {check} --out out {options}".split()]
         for pattern in patterns.split():
             command += ["--watch", pattern]
         command += ["--max-time", "60s", "sh", "-c", HELPERS + optimizer]
@@ -46,7 +46,8 @@ class Run:
     def history(self):
         """Each row's file, and its score or why it was rejected."""
         with open(self.folder / "out/history.csv") as file:
-            return [f"{row['file']} {row['score'] or row['reason']}" for row in csv.DictReader(file)]
+            rows = list(csv.DictReader(file))
+        return [f"{row['file']} {row['score'] or row['reason']}" for row in rows]
 
 def test_a_close_or_a_rename_is_a_save_and_nothing_else_is():
     run = Run("run/iter?.csv run/*.csv", setup="mkdir run; echo 99 > run/old.csv", optimizer="""
@@ -173,9 +174,8 @@ def test_no_last_version_is_lost_when_linux_drops_changes():
         exec 3> open; echo 7 >&3
         thaw; rows 7
         echo 8 > after; rows 8""")
-    expect(run.history(), [
-        "same 1", "changed 2", "changed 3", "resaved 4", "a 5", "b 5", "early 6", "after 8", "open 7",
-    ])
+    found = ["changed 3", "resaved 4", "a 5", "b 5", "early 6"]
+    expect(run.history(), ["same 1", "changed 2", *found, "after 8", "open 7"])
 
 def test_a_run_that_ends_during_ctrl_z_loses_nothing():
     # A process that the optimizer didn't start lets the wrapper go on.
@@ -201,9 +201,10 @@ def test_a_file_that_is_rewritten_without_a_break_is_never_taken_half_written():
 
 def test_a_save_after_the_end_does_not_count_though_checks_go_on():
     # The checker saves a matching file each time, and only starts to once the optimizer has gone.
-    checker = "while [ -e /proc/$(cat .opt) ]; do sleep 0.05; done; sleep 0.5; echo 9 > late; cat $1"
+    checker = """while [ -e /proc/$(cat .opt) ]; do sleep 0.05; done
+        sleep 0.5; echo 9 > late; cat $1"""
     setup = f"echo '{checker}' > .check"
-    run = Run("*", "echo $$ > .opt; echo 1 > f; echo 2 > g", setup, checker="sh --check-arg .check")
+    run = Run("*", "echo $$ > .opt; echo 1 > f; echo 2 > g", setup, check="sh --check-arg .check")
     expect(run.history(), ["f 1", "g 2"])
 
 def test_one_file_that_is_saved_again_and_again_is_stopped_for_its_price():
@@ -218,8 +219,8 @@ def test_one_file_that_is_saved_again_and_again_is_stopped_for_its_price():
 
 def test_a_slow_checker_pauses_the_optimizer():
     setup = "echo 'sleep 0.3; cat $1' > check"
-    run = Run("f*", setup=setup, options="--price 0/1s", checker="sh --check-arg check", optimizer="""
-        for n in $(seq 14); do echo $n > f$n; done; sleep 100""")
+    optimizer = "for n in $(seq 14); do echo $n > f$n; done; sleep 100"
+    run = Run("f*", optimizer, setup, options="--price 0/1s", check="sh --check-arg check")
     expect(run.printed, "out/best.layout: layout 14, which scores 14\n")
     assert "paused" in run.err, run.err
 
