@@ -21,7 +21,12 @@ pub fn Deadline.set(edit self, at: MonotonicTime) {
   changed.wake_all()
 }
 
-pub fn is_optimizer_gone() -> Bool { Cutoff.time() is not none }
+pub fn is_optimizer_gone() -> Bool {
+  claim result == (Cutoff.time returned some(_))
+
+  Cutoff.time() is not none
+}
+
 pub fn wait_until_optimizer_gone() { _ = changed.wait_until(test: () => is_optimizer_gone()) }
 
 pub data Piece { bytes: List<u8>, is_last: Bool }

@@ -27,7 +27,11 @@ pub type Saves {
   has_had_last_look: Bool = false,
 }
 
-pub fn Saves.new(take folders: Folders) -> Saves { Saves { folders } }
+pub fn Saves.new(take folders: Folders) -> Saves {
+  claim not result.has_had_last_look and result.last_copies.is_empty()
+
+  Saves { folders }
+}
 
 // Waits for the next save that counts. Returns none once there will be no more.
 pub fn Saves.next(edit self) -> Save? {
@@ -47,6 +51,9 @@ pub fn Saves.next(edit self) -> Save? {
   }
 
   claim if old @has_had_last_look { Saves.look never called }
+  claim if succeeds and @has_had_last_look and not old @has_had_last_look {
+    Folders.saved_until_now returned _
+  }
 
   while tasks.yield_now() {
     // The last look doesn't wait for the unread files, or it would find saves that came too late.
@@ -112,6 +119,10 @@ fn Saves.read(edit self, file: Unread) -> Contents? {
   claim if last announcements.read_finished returned layout {
     (result is none) == (old @last_copies.get(file.name) == sha256.sha256(layout))
       and @last_copies.get(file.name) == sha256.sha256(layout)
+  }
+
+  claim every other: Text {
+    if other != file.name { @last_copies.get(other) == old @last_copies.get(other) }
   }
 
   layout = {
