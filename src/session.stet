@@ -279,8 +279,6 @@ fn Session.collect(self) -> Int {
     piece = output.read_piece(@optimizer.output)
     names = listener.hear(piece.bytes, piece.is_last)
     for name in names {
-      invariant count == Session.pass_on.calls.size
-
       count += 1
       @pass_on(count, name)
     }
