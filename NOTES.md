@@ -1,10 +1,7 @@
 # Notes
 
 ## Open questions about the spec
-- Does a file from before the run count if it arrives inside a folder that's moved into place? The
-  ticket says both that such a folder's files count as just saved, and that an old file never does.
-  It counts, as a renamed file would, unless that folder was already being watched when the run
-  began. So moving a watched folder away and back offers none of its old files.
+None.
 
 ## Rules that must always hold
 1. I get the best-scoring layout that passed my checker, and the earliest one if several tie.
@@ -22,6 +19,9 @@
    period ended is considered, if the file is still there.
 9. A file left from before the run, one that's still open for writing, or one of the wrapper's own
    is never taken for a saved layout.
+10. With `--save-as FILE`, when the wrapper exits with 0, FILE is byte for byte the same as
+    best.layout.
+11. Whenever I open FILE, even after a crash, I find a whole layout that passed my checker.
 
 ## Other rules
 - The results folder has to be new or empty. A run that's cut short leaves its unchecked layouts in
@@ -71,6 +71,9 @@
 - If several patterns match a file, the first one names it in the history.
 - An old file that's opened for writing and closed with no change isn't saved again. `touch` does
   save it.
+- A file from before the run counts if it arrives inside a folder that's moved into place, as a
+  renamed file would, unless that folder was already being watched when the run began. So moving a
+  watched folder away and back offers none of its old files.
 - Making a link isn't a save. A link that's renamed to a matching name, or is in a folder when that
   appears, stands for the file that it leads to. Pipes and devices are ignored.
 - A saved file that can't be read gets a rejected row. One that was skipped, and vanishes before
@@ -79,3 +82,19 @@
 - A file in the place of a pattern's folder, or of one above it, is a folder that can't be watched.
   If that happens during the run, or the folder comes to lead into the results, watching has failed.
 - A refused pattern may leave a new, empty results folder.
+
+## Other rules for `--save-as`
+- FILE is refused if it's a link, even to nothing, if its folder can't be written, or if it's a name
+  that the run needs: the results folder, or best.layout, history.csv, optimizer.log or copies in it.
+- A folder above the results folder has to exist already too, though `--out` would make it.
+- A refused FILE may leave a new, empty results folder.
+- A new best goes to best.layout, then to the history, and then to FILE. So a crash can leave FILE
+  one gain behind, and a best that FILE couldn't take still has its row.
+- If something else takes FILE's name before the first layout passes, it's left alone, and the run
+  ends with 3. So of two runs with one FILE, only the first to have a layout goes on.
+- After that, a FILE that's changed or removed is saved again at the next gain, or else when the run
+  ends, and so is best.layout. A link in FILE's place is never written through, and its folder is
+  never made again.
+- With `--watch`, a save to FILE is skipped if it can't be read, or holds a layout that the run has
+  already copied, as all of the wrapper's own do. Any other layout that's saved there counts. A
+  hidden file in FILE's folder that's named like one of the wrapper's unfinished saves never does.
