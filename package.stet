@@ -3,8 +3,8 @@ stet 55 sha384:26ddffcae810c9e652173bd82c143449b901fbec22662ef3d37be99e9c436ea6b
 // All that this program may access. If its code needs more, stet check says what to add.
 limits src/main.stet
   may read anything
-  may edit $--out
+  may edit $--out, $--save-as
   may run $--check *, $1 *
-  only src/results may use files except files.read
+  only src/results, src/save_as may use files except files.read
   only src/announcements, src/folders, src/places may use system.any_path
   only src/checker, src/optimizer may use exec.any_program

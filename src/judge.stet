@@ -120,6 +120,12 @@ pub fn Judge.consider(edit self, announcement: Announcement, results: Results) {
   if outcome is :best(_, _) and @contest.best is some(best) { results.deliver(best.layout) }
   results.add_history(announcement.number, announcement.at, announcement.name, outcome)
   if announcement.snapshot is :copied(copy_name) { results.remove_copy(copy_name) }
+
+  // This comes last, so the results folder is up to date even if the user's file can't be.
+  if outcome is :best(_, gain) and @contest.best is some(best) and results.save_as is some(file) {
+    file.save(best.layout, is_first: gain is none)
+  }
+
   report(announcement.number, outcome)
 }
 

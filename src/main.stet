@@ -12,6 +12,7 @@ import ./output { Cutoff }
 import ./patience { Period, Price, Terms }
 import ./pattern { Pattern }
 import ./results { Results }
+import ./save_as { SaveAs }
 import ./saves { Saves }
 import ./session { Session, Source }
 
@@ -63,6 +64,7 @@ data Options {
   signal: StopSignal = :term,    // how to ask it to stop
   grace: Period = 30s,           // how long it then has before it's killed
   out: cli.File,                 // a new or empty folder for the results
+  save_as: cli.File?,            // a new file that gets each best layout too
   prefix: Text?,                 // what comes before an announced file ("LAYOUT " by default)
   watch: List<Pattern>,          // take each matching file when it's saved, such as 'run/*.csv'
   optimizer: cli.Setting,
@@ -79,6 +81,7 @@ Options is cli.Cli {
   signal as "--signal"
   grace as "--grace TIME"
   out as "--out FOLDER"
+  save_as as "--save-as FILE"
   watch as "--watch PATTERN"
   optimizer as "OPTIMIZER"
   arguments as "ARGUMENT"
@@ -127,7 +130,8 @@ fn start(options: Options) -> Session {
     fail optimizer.CannotStart { program: options.check.text(), reason: "{e}" }
   }
 
-  results = Results.create(options.out.path())
+  save_as = options.save_as.map(file => SaveAs { name: file.text(), path: file.path() })
+  results = Results.create(options.out.path(), save_as)
   (source, started) = (options.open_source(results), plan.start()) catch e {
     results.abandon() catch _ {}  // Why it couldn't start is the failure to report.
     fail e
@@ -154,7 +158,7 @@ fn run(options: Options) -> u8 {
   problem = ending.problem()
   if problem is some(message) { Log.line(message) }
   best = judging.contest.best else return Exit.nothing_passed.report("no layout passed the checker")
-  Console.print("{running.results.best_path()}: layout {best.number}, which scores {best.score}")
+  Console.print("{running.results.best_name()}: layout {best.number}, which scores {best.score}")
 
   // A reader that has gone ends the program by SIGPIPE, and a slow one still gets the line.
   if Stdout.flush() is :failed(reason) and reason is not :closed | :busy {

@@ -792,3 +792,78 @@ test "whatever fails while watching, an old file is never taken, and no save is 
     if run.exit_code == 0 and read_file("run/b") is not none { expect history_files().has("run/b") }
   })
 }
+
+test "--save-as gets the best layout too, and the result line names it as it was written" {
+  with_tool(() => {
+    name = each("final.csv", "./final.csv", "out/final.csv")
+    run = run_command(command("--save-as {name}", "a:3 b:7 c:7 half e:5 1h"))
+    expect run.exit_code == 0 and run.stdout == "{name}: layout 2, which scores 7\n"
+    expect read_file(name.trim_prefix("./")) == "b:7" and read_file("out/best.layout") == "b:7"
+    expect history() == ["best 3", "best 7 4", "no gain 7", "rejected", "no gain 5"]
+  })
+}
+
+fn stat_of(path: Path) -> io.Stat? {
+  scenarios.main_host().run_function(() => io.stat(path) catch e { panic("{e}") })
+}
+
+test "--save-as is saved at each gain, even in the grace period, and at nothing else" {
+  with_tool(() => {
+    process = start_command(command("--save-as final", "half 9s a:1 9s b:1 half c:0 signal d:2"))
+    wait(5s)
+    expect read_file("final") is none
+    wait(10s)
+    expect read_file("final") == "a:1"
+    first = stat_of("final")
+    wait(20s)
+    expect history().size == 5 and stat_of("final") == first
+    expect process.wait_for_exit(1m) == 0
+    expect read_file("final") == "d:2"
+  })
+}
+
+test "--save-as isn't made if no layout passes" {
+  with_tool(() => {
+    expect run_command(command("--save-as final", "half")).exit_code == 1
+    expect read_file("final") is none
+  })
+}
+
+test "if --save-as can't be kept up to date, the optimizer is stopped and the results are kept" {
+  with_tool(() => {
+    process = start_command(command("--save-as final", "a:1 9s b:2 1h"))
+    wait(5s)
+    scenarios.remove_file("final")
+    write_file("final/inside", "")
+    expect process.wait_for_exit(6s) == 3
+    expect process.stderr().contains("asking the optimizer to stop, since the run can't go on")
+    expect process.stderr().contains("can't save as final: it's a folder")
+    expect process.stdout() == ""
+    expect read_file("out/best.layout") == "b:2" and history() == ["best 1", "best 2 1"]
+  })
+}
+
+test "of two runs that share --save-as, one gets the file and the other fails" {
+  with_tool(() => {
+    runs = simulate(only: [], () => tasks.map_index(2, i => {
+      run_command(command("--out out{i} --save-as final --watch f{i}", "1m f{i}<a:{i}"))
+    }))
+
+    expect runs.map(run => run.exit_code).sorted() == [0, 3]
+    for i, run in runs {
+      expect read_file("out{i}/best.layout") == "a:{i}"
+      expect (read_file("final") == "a:{i}") == (run.exit_code == 0)
+    }
+  })
+}
+
+test "whatever fails, --save-as is a whole, valid layout, and is best.layout after a success" {
+  with_tool(() => {
+    run = simulate(() => run_command(command("--max-time 5s --save-as final", "a:1 half b:2")))
+    expect read_file("final") is none | some("a:1") | some("b:2")
+    if read_file("final") == "b:2" { expect read_file("out/best.layout") == "b:2" }
+    if run.exit_code == 0 {
+      expect read_file("final") is some(layout) and read_file("out/best.layout") == layout
+    }
+  })
+}

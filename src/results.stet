@@ -1,10 +1,11 @@
-// The folder that a run fills. Nothing else in the program writes a file.
+// The folder that a run fills. Only save_as writes a file anywhere else.
 import csv
 import file_details
 import io
+import ./save_as { SaveAs }
 import ./score { Points }
 
-pub type Results { pub readonly folder: Path }
+pub type Results { pub readonly folder: Path, pub readonly save_as: SaveAs? }
 
 // What came of one announcement. The first layout that passes is a best with no gain.
 pub type Outcome = best(score: Points, gain: Points?) | no_gain(score: Points) | rejected(Text)
@@ -12,14 +13,14 @@ pub type Outcome = best(score: Points, gain: Points?) | no_gain(score: Points) |
 const history_header = "number,seconds,outcome,score,gain,file,reason\n"
 
 // Fails with `not_empty` if the folder has anything in it, so no earlier result is overwritten.
-pub fn Results.create(folder: Path) -> Results {
+pub fn Results.create(folder: Path, save_as: SaveAs? = none) -> Results {
   io.make_folders(folder)
   if not io.list_names(folder).is_empty() { fail io.error(folder, :not_empty) }
 
   // If two runs both found the folder empty, only one of them gets past this.
   io.save_new("{folder}/history.csv", history_header)
   io.make_private_folders("{folder}/copies")
-  Results { folder }
+  Results { folder, save_as }
 }
 
 // Leaves the folder empty again, after a run that couldn't start.
@@ -29,6 +30,9 @@ pub fn Results.abandon(self) {
 }
 
 pub fn Results.best_path(self) -> Path { "{@folder}/best.layout" }
+
+// What the result line calls the best layout.
+pub fn Results.best_name(self) -> Text { @save_as?.name else "{@best_path()}" }
 
 // Where README.md says that the layout is. It's only for the claim, which can't write out a path.
 fn promised_path(folder: Path) -> Path { "{folder}/best.layout" }
