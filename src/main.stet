@@ -132,7 +132,10 @@ fn start(options: Options) -> Session {
 
   save_as = options.save_as.map(file => SaveAs { name: file.text(), path: file.path() })
   results = Results.create(options.out.path(), save_as)
-  (source, started) = (options.open_source(results), plan.start()) catch e {
+  (source, started) = {
+    results.require_save_as_usable()
+    (options.open_source(results), plan.start())
+  } catch e {
     results.abandon() catch _ {}  // Why it couldn't start is the failure to report.
     fail e
   }

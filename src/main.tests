@@ -867,3 +867,37 @@ test "whatever fails, --save-as is a whole, valid layout, and is best.layout aft
     }
   })
 }
+
+test "a --save-as that can't be used is refused before the optimizer starts" {
+  with_tool(() => {
+    write_file("taken", "mine")
+    write_file("folder/inside", "")
+    (name, reason) = each(
+      ("taken", "it already exists"),
+      ("folder", "it already exists"),
+      ("nowhere/final", "its folder is missing"),
+      ("taken/final", "its folder is missing"),
+      ("out/copies/1.csv", "its folder is missing"),
+      ("out", "it already exists"),
+      ("out/copies", "it already exists"),
+      ("out/history.csv", "it already exists"),
+      ("out/best.layout", "the results need that name"),
+      ("folder/../out/optimizer.log", "the results need that name"),
+      ("final/", "the path or the operation is invalid"),
+    )
+
+    expect run_command(command("--save-as {name}", "a:1"))
+      == CommandResult { exit_code: 2, stderr: "good-enough: can't save as {name}: {reason}\n" }
+    expect read_file("field.csv") is none and read_file("taken") == "mine"
+
+    // Only an empty results folder would be accepted.
+    expect run_command(command("", "a:1")).exit_code == 0
+  })
+}
+
+test "the folder of --save-as has to be there already, even if --out would make it" {
+  with_tool(() => {
+    expect run_command(command("--out new/out --save-as new/final", "a:1")).exit_code == 2
+    expect stat_of("new") is none
+  })
+}

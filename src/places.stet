@@ -36,6 +36,19 @@ pub fn is_within(path: Str, folder: Path) -> Bool {
   true
 }
 
+// Whether the paths lead to one name in one folder, whether or not anything is there.
+pub fn is_same(first: Str, second: Str) -> Bool {
+  if resolve(first) == resolve(second) { return true }
+
+  // A folder may be mounted in two places.
+  Place.of(first) is some(place) and Place.of(second) == place
+}
+
+// Returns the path of the folder that the path leads into.
+pub fn folder_of(path: Str) -> Text { "{parent(resolve(path))}/" }
+
+pub fn is_folder(path: Str) -> Bool { io.stat(system.any_path(path))?.kind is some(:folder) }
+
 // A name in a folder. Unlike a path, it stays the same when the folder is moved.
 pub data Place { device: Int, inode: Int, file_name: Text }
 

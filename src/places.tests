@@ -37,3 +37,9 @@ test "a loop of links is refused" {
   make_tree()
   expect is_within("loop", "out") fails io.Error { reason: :invalid, .. }
 }
+
+test "two spellings of a name are the same, though nothing is there" {
+  make_tree()
+  expect is_same("out/later", each("/here/out/later", "absolute/later", "run/dangling"))
+  expect not is_same("out/later", each("out/late", "outer/later", "later", "missing/later"))
+}

@@ -14,6 +14,7 @@ const history_header = "number,seconds,outcome,score,gain,file,reason\n"
 
 // Fails with `not_empty` if the folder has anything in it, so no earlier result is overwritten.
 pub fn Results.create(folder: Path, save_as: SaveAs? = none) -> Results {
+  if save_as is some(file) { file.require_folder(folder) }
   io.make_folders(folder)
   if not io.list_names(folder).is_empty() { fail io.error(folder, :not_empty) }
 
@@ -21,6 +22,10 @@ pub fn Results.create(folder: Path, save_as: SaveAs? = none) -> Results {
   io.save_new("{folder}/history.csv", history_header)
   io.make_private_folders("{folder}/copies")
   Results { folder, save_as }
+}
+
+pub fn Results.require_save_as_usable(self) {
+  if @save_as is some(file) { file.require_usable([@best_path(), @log_path()]) }
 }
 
 // Leaves the folder empty again, after a run that couldn't start.
@@ -89,9 +94,9 @@ pub fn Results.remove_copy(self, copy_name: Str) {
 // Call this once every copy has been checked.
 pub fn Results.finish(self) { io.remove_tree("{@folder}/copies") }
 
-pub fn Results.add_output(self, output: [u8]) {
-  file_details.append("{@folder}/optimizer.log", output, 0o666)
-}
+fn Results.log_path(self) -> Path { "{@folder}/optimizer.log" }
+
+pub fn Results.add_output(self, output: [u8]) { file_details.append(@log_path(), output, 0o666) }
 
 pub fn Results.add_history(self, number: Int, at: Duration, name: Str, outcome: Outcome) {
   io.append_lines("{@folder}/history.csv", history_row(number, at, name, outcome))

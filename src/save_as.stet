@@ -1,6 +1,7 @@
 // The file that `--save-as` names, which gets each new best layout too.
 import io
 import system
+import ./places
 
 // `name` is as the user wrote it.
 pub data SaveAs { name: Text, path: Path }
@@ -12,6 +13,35 @@ pub CannotSave is Shown {
 }
 
 fn SaveAs.cannot_save(self, reason: Str) -> CannotSave { CannotSave { name: @name, reason } }
+
+// Call this before the results folder is made, since that also makes the folders above it.
+pub fn SaveAs.require_folder(self, results: Path) {
+  {
+    folder = places.folder_of(@name)
+    if not places.is_folder(folder) and not places.is_same(folder, "{results}") {
+      fail @cannot_save("its folder is missing")
+    }
+  } catch io.Error(e) {
+    fail @cannot_save("{e.reason}")
+  }
+}
+
+data OnlyATrial {}
+
+// Call this once the results folder is made. `reserved` are the files that will appear there.
+pub fn SaveAs.require_usable(self, reserved: [Path]) {
+  {
+    if io.exists(@path) { fail io.error(@path, :exists) }
+    for path in reserved {
+      if places.is_same(@name, "{path}") { fail @cannot_save("the results need that name") }
+    }
+
+    // A save that's called off shows whether one would work, and never makes the file.
+    io.save_with(@path, _ => { fail OnlyATrial {} }) catch OnlyATrial(_) {}
+  } catch io.Error(e) {
+    fail @cannot_save("{e.reason}")
+  }
+}
 
 // Until the first layout, anything that has the name is someone else's, so it's left alone.
 pub fn SaveAs.save(self, layout: [u8], is_first: Bool) {

@@ -1,0 +1,99 @@
+#!/usr/bin/env python3
+"""Runs the built program, $PROGRAM, with --save-as, on the real disk and with real processes."""
+import csv, os, subprocess, sys, tempfile
+from pathlib import Path
+
+# A whole layout has its score on its first line, and a line that says "end".
+CHECKER = 'grep -qx end "$0" && head -n 1 "$0"'
+
+# Each optimizer is a shell script that can call these. `put FILE SCORE` saves a layout, `offer`
+# announces it too, and `await FILE SCORE` waits until the file has that score.
+HELPERS = """
+set -e
+put() { printf '%s\\n%s\\nend\\n' "$2" "$1" > "$1"; }
+offer() { put "$@"; echo "LAYOUT $1"; }
+await() { until [ "$(head -n 1 "$1" 2> /dev/null)" = "$2" ]; do sleep 0.01; done; }
+"""
+
+def expect(actual, expected):
+    assert actual == expected, f"expected {expected!r}, but got {actual!r}"
+
+class Run:
+    """A whole run, in a new folder that `setup` prepares or in the folder of an earlier run."""
+
+    def __init__(self, name, optimizer, setup="", options="", out="out", code=0, after=None):
+        self.folder = after.folder if after else Path(tempfile.mkdtemp(dir="."))
+        subprocess.run(["sh", "-ec", setup], cwd=self.folder, check=True)
+        command = [os.environ["PROGRAM"], "--check", "sh", "--check-arg", "-c", "--check-arg"]
+        command += [CHECKER, "--out", out, "--price", "0/1h", "--max-time", "60s", *options.split()]
+        command += ["--save-as", name, "sh", "-c", HELPERS + optimizer]
+        ended = subprocess.run(command, cwd=self.folder, capture_output=True, text=True, timeout=120)
+        self.printed, self.err = ended.stdout, ended.stderr
+        assert ended.returncode == code, f"it exited with {ended.returncode}: {self.err}"
+        assert "time is up" not in self.err, self.err
+        if code == 0:
+            expect(self.read(name), self.read(f"{out}/best.layout"))
+
+    def read(self, name):
+        return (self.folder / name).read_text()
+
+    def names(self, folder="."):
+        return sorted(path.name for path in (self.folder / folder).glob("*"))
+
+    def history(self):
+        """Each row's file, and its score or why it was rejected."""
+        rows = csv.DictReader(self.read("out/history.csv").splitlines())
+        return [f"{row['file']} {row['score'] or row['reason']}" for row in rows]
+
+def test_the_best_is_saved_and_a_second_run_leaves_it_alone():
+    optimizer = """offer a.csv 3; offer b.csv 7; offer c.csv 7
+        echo 9 > d.csv; echo LAYOUT d.csv; offer e.csv 5; sleep 100"""
+    run = Run("final.csv", optimizer, options="--window 2s")
+    expect(run.printed, "final.csv: layout 2, which scores 7\n")
+    expect(run.names(), ["a.csv", "b.csv", "c.csv", "d.csv", "e.csv", "final.csv", "out"])
+    again = Run("final.csv", optimizer, out="out2", code=2, after=run)
+    expect(again.err, "good-enough: can't save as final.csv: it already exists\n")
+    expect((again.read("final.csv"), again.names("out2")), (run.read("b.csv"), []))
+
+def test_it_can_be_in_the_results_folder_and_be_read_during_the_run():
+    run = Run("out/field plan.csv", options="--minimize", optimizer="""
+        offer a.csv 40; await 'out/field plan.csv' 40; offer b.csv 25""")
+    expect(run.printed, "out/field plan.csv: layout 2, which scores 25\n")
+    expect(run.names("out"), ["best.layout", "field plan.csv", "history.csv", "optimizer.log"])
+
+def test_any_spelling_works_and_is_printed_as_it_was_written():
+    setup = "mkdir keep; ln -s keep link; ln -s out later"
+    absolute = os.path.abspath("elsewhere.csv")
+    for name in ["keep//f", "link/f", "later/f", "out/../f", absolute, 'é "f"', "f" * 255]:
+        run = Run(name, "offer a 1; offer b 2", setup)
+        expect(run.printed, f"{name}: layout 2, which scores 2\n")
+
+def test_a_name_that_cannot_be_used_is_refused():
+    setup = "ln -s nothing dangling; ln -s loop loop; ln -s out later; mkfifo pipe"
+    names = ["nowhere/final.csv", "nowhere/../f", "dangling", "loop", "loop/f", "pipe", "/dev/null"]
+    for name in names + ["later/best.layout", "later/history.csv", "f/.", "f" * 256, "/proc/f"]:
+        run = Run(name, ": > started", setup, code=2)
+        assert f"can't save as {name}: " in run.err, run.err
+        expect((run.printed, run.names("out"), "started" in run.names()), ("", [], False))
+
+def test_a_name_that_is_lost_later_ends_the_run():
+    losses = ["mv keep kept; echo 'not a folder' > keep", "rm -r keep", "ln -sf ../a keep/final.csv"]
+    for loss in losses:
+        optimizer = f"offer a 1; await keep/final.csv 1; {loss}; offer b 2; sleep 100"
+        run = Run("keep/final.csv", optimizer, "mkdir keep", code=3)
+        assert "can't save as keep/final.csv: " in run.err, run.err
+        expect((run.printed, run.history()), ("", ["a 1", "b 2"]))
+        expect((run.read("out/best.layout"), run.read("a")), ("2\nb\nend\n", "1\na\nend\n"))
+
+def test_a_folder_that_is_made_again_gets_the_next_gain():
+    Run("keep/f", "offer a 1; await keep/f 1; rm -r keep; mkdir keep; offer b 2", "mkdir keep")
+
+def test_a_file_that_takes_the_name_first_is_left_alone():
+    run = Run("final", "echo mine > final; offer a 1; sleep 100", code=3)
+    assert "can't save as final: it already exists" in run.err, run.err
+    expect((run.read("final"), run.read("out/best.layout")), ("mine\n", run.read("a")))
+
+for name, test in list(globals().items()):
+    if name.startswith("test_"):
+        print(name, file=sys.stderr)
+        test()
