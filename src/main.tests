@@ -822,6 +822,16 @@ test "--save-as is saved at each gain, even in the grace period, and at nothing 
   })
 }
 
+test "the end of the run leaves an up-to-date --save-as alone" {
+  with_tool(() => {
+    process = start_command(command("--save-as final", "a:1 9s"))
+    wait(5s)
+    saved = stat_of("final")
+    expect process.wait_for_exit(1m) == 0
+    expect saved is not none and stat_of("final") == saved
+  })
+}
+
 test "--save-as isn't made if no layout passes" {
   with_tool(() => {
     expect run_command(command("--save-as final", "half")).exit_code == 1
@@ -899,5 +909,19 @@ test "the folder of --save-as has to be there already, even if --out would make 
   with_tool(() => {
     expect run_command(command("--out new/out --save-as new/final", "a:1")).exit_code == 2
     expect stat_of("new") is none
+  })
+}
+
+test "with --save-as, a result that's changed or removed after the last gain is put back" {
+  with_tool(() => {
+    process = start_command(command("--save-as final", "a:1 b:2 signal"))
+    wait(10s)
+    name = each("final", "out/best.layout")
+    change = each("removed", "", "b:3", "b:2 and more")
+    if change == "removed" { scenarios.remove_file(name) } else { write_file(name, change) }
+    is_interrupted = each(false, true)
+    if is_interrupted { process.signal(:int) }
+    expect process.wait_for_exit(1m) == if is_interrupted { 130 } else { 0 }
+    expect read_file("final") == "b:2" and read_file("out/best.layout") == "b:2"
   })
 }

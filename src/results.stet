@@ -54,6 +54,19 @@ pub fn Results.deliver(self, layout: [u8]) {
   io.save(@best_path(), layout)
 }
 
+// With `--save-as`, puts the best layout back wherever it was changed or removed since its gain.
+pub fn Results.restore(self, layout: [u8]) {
+  file = @save_as else return
+  if not holds(@best_path(), layout) { io.save(@best_path(), layout) }
+  if not holds(file.path, layout) { file.save(layout, is_first: false) }
+}
+
+fn holds(path: Path, layout: [u8]) -> Bool {
+  // Whatever keeps it from being read, saving it again will either mend that or report it.
+  found = file_details.open_regular_file(path).read_all(layout.size) catch _ { return false }
+  found == layout
+}
+
 // Saves a private copy of the file that was announced as `name`, and returns the copy's name.
 pub fn Results.save_copy(self, number: Int, name: Str, layout: [u8]) -> Text {
   // It saves those bytes under a name that has the announcement's number, and nothing else.

@@ -145,6 +145,7 @@ fn Session.run_to_end(self, edit judge: Judge) -> Ending {
   (judged, (heard, ending)) = tasks.all(() => @judge_backlog(edit judge), () => @run_optimizer())
   if judged != heard { panic("the backlog lost an announcement") }
   @results.finish()
+  if judge.contest.best is some(best) { @results.restore(best.layout) }
   ending
 }
 

@@ -88,6 +88,16 @@ def test_a_name_that_is_lost_later_ends_the_run():
 def test_a_folder_that_is_made_again_gets_the_next_gain():
     Run("keep/f", "offer a 1; await keep/f 1; rm -r keep; mkdir keep; offer b 2", "mkdir keep")
 
+def test_a_change_after_the_last_gain_is_undone_or_reported():
+    start = "offer a 1; await keep/f 1"
+    for change in ["rm keep/f", "echo 9 >> keep/f", "truncate -s 100G keep/f", "mv keep/f moved"]:
+        run = Run("keep/f", f"{start}; {change}", "mkdir keep")
+        expect(run.read("keep/f"), run.read("a"))
+    for change in ["rm -r keep", "rm keep/f; mkfifo keep/f", "ln -sf /dev/zero keep/f"]:
+        run = Run("keep/f", f"{start}; {change}", "mkdir keep", code=3)
+        assert "can't save as keep/f: " in run.err, run.err
+        expect((run.printed, run.read("out/best.layout")), ("", run.read("a")))
+
 def test_a_file_that_takes_the_name_first_is_left_alone():
     run = Run("final", "echo mine > final; offer a 1; sleep 100", code=3)
     assert "can't save as final: it already exists" in run.err, run.err
