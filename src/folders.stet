@@ -270,3 +270,11 @@ pub fn Folders.is_leftover(self, name: Str) -> Bool {
 
 // A link in a watched folder may lead to one of the wrapper's own files.
 pub fn Folders.is_in_results(self, name: Str) -> Bool { places.is_within(name, @results.folder) }
+
+pub fn Folders.is_save_as(self, name: Str) -> Bool {
+  @results.save_as is some(file) and file.is_at(name)
+}
+
+pub fn Folders.is_draft(self, name: Str) -> Bool {
+  @results.save_as is some(file) and file.has_draft_at(name)
+}

@@ -925,3 +925,30 @@ test "with --save-as, a result that's changed or removed after the last gain is 
     expect read_file("final") == "b:2" and read_file("out/best.layout") == "b:2"
   })
 }
+
+test "--watch never takes --save-as for a save, however it's spelled" {
+  with_tool(() => {
+    options = "--watch *.csv --save-as {each("final.csv", "./final.csv", "/here/out/../final.csv")}"
+    expect run_command(command(options, "a.csv<a:1 b.csv<b:2 c.csv<b:2")).exit_code == 0
+    expect history_files() == ["a.csv", "b.csv", "c.csv"]
+    expect read_file("final.csv") == "b:2"
+  })
+}
+
+test "a new layout that the optimizer saves over --save-as is still considered" {
+  with_tool(() => {
+    (layout, best) = each(("c:3", "c:3"), ("c:1", "b:2"), ("half", "b:2"))
+    run = run_command(command("--watch * --save-as final", "a<a:1 b<b:2 final<{layout}"))
+    expect run.exit_code == 0 and history_files() == ["a", "b", "final"]
+    expect read_file("final") == best and read_file("out/best.layout") == best
+  })
+}
+
+test "however the tasks interleave, --watch takes every save but those of --save-as" {
+  with_tool(() => {
+    options = "--watch * --save-as final --check-arg 1s"
+    run = simulate(only: [], () => run_command(command(options, "a<a:1 b<b:2 c<c:3 2s")))
+    expect run.exit_code == 0 and history_files() == ["a", "b", "c"]
+    expect read_file("final") == "c:3"
+  })
+}

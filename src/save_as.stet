@@ -1,4 +1,5 @@
 // The file that `--save-as` names, which gets each new best layout too.
+import file_trees
 import io
 import system
 import ./places
@@ -54,4 +55,24 @@ pub fn SaveAs.save(self, layout: [u8], is_first: Bool) {
   } catch e {
     fail @cannot_save("{e.reason}")
   }
+}
+
+// Whether a watched name leads to this file.
+pub fn SaveAs.is_at(self, name: Str) -> Bool { is_same_if_reachable(name, @name) }
+
+// Whether a watched name is that of a hidden file that a save writes first, and then renames.
+pub fn SaveAs.has_draft_at(self, name: Str) -> Bool {
+  (folder, file_name) = split(name)
+  file_trees.is_unfinished(file_name) and is_same_if_reachable(folder, split(@name).0)
+}
+
+// Returns the folder as it was written, and the last part.
+fn split(path: Str) -> (Str, Str) {
+  start = path.find_last('/').map(slash => slash + 1) else 0
+  (path[..start], path[start..])
+}
+
+// If the user's folder is out of reach, that's for the next save to report, and costs no layout.
+fn is_same_if_reachable(watched: Str, own: Str) -> Bool {
+  places.is_same(watched, own) catch io.Error { reason: :invalid | :denied, .. } { false }
 }

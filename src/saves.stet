@@ -24,11 +24,14 @@ pub type Saves {
   // already.
   skipped: List<Text> = [],
   last_copies: Map<Text, [u8; 32]> = Map(),  // The digest of the last copy under each name.
+  all_copies: Set<[u8; 32]> = Set(),         // The digest of every copy so far.
   has_had_last_look: Bool = false,
 }
 
 pub fn Saves.new(take folders: Folders) -> Saves {
-  claim not result.has_had_last_look and result.last_copies.is_empty()
+  claim not result.has_had_last_look
+    and result.last_copies.is_empty()
+    and result.all_copies.is_empty()
 
   Saves { folders }
 }
@@ -105,32 +108,47 @@ fn last_of_each(files: [Unread]) -> Deque<Unread> {
 
 // Returns none if the save doesn't count.
 fn Saves.read(edit self, file: Unread) -> Contents? {
-  // A file in the results, or one that's unchanged from before the run, is never even read.
+  // A file in the results, a draft of `--save-as` or an unchanged old file is never even read.
   claim before announcements.read_finished(name) {
     name == file.name
       and Folders.is_in_results(_, name) returned false
+      and Folders.is_draft(_, name) returned false
       and Folders.is_leftover(_, name) returned false
   }
 
   // A layout is what a finished file held.
   claim if result is some(:layout(layout)) { last announcements.read_finished returned layout }
 
-  // A finished file counts, unless it has the digest of the last copy under its name.
+  // A finished file counts, unless it has the digest of the last copy under its name, or it's the
+  // `--save-as` file and has that of any copy.
   claim if last announcements.read_finished returned layout {
-    (result is none) == (old @last_copies.get(file.name) == sha256.sha256(layout))
+    (result is none)
+        == (old @last_copies.get(file.name) == sha256.sha256(layout)
+          or (Folders.is_save_as(_, file.name) returned true
+            and (old @all_copies).has(sha256.sha256(layout))))
       and @last_copies.get(file.name) == sha256.sha256(layout)
+  }
+
+  // Those are the digests of just the layouts that counted.
+  claim every digest: [u8; 32] {
+    @all_copies.has(digest)
+      == ((old @all_copies).has(digest)
+        or (result is some(:layout(layout)) and digest == sha256.sha256(layout)))
   }
 
   claim every other: Text {
     if other != file.name { @last_copies.get(other) == old @last_copies.get(other) }
   }
 
+  var is_save_as = false
   layout = {
-    if @folders.is_in_results(file.name) or @folders.is_leftover(file.name) { return none }
+    if @folders.is_in_results(file.name) or @folders.is_draft(file.name) { return none }
+    if @folders.is_leftover(file.name) { return none }
+    is_save_as = @folders.is_save_as(file.name)
     read_settled(file)
   } catch e {
     if e.reason is :changed { @skipped.push(file.name) }
-    if e.reason is :changed | :is_folder | :not_file { return none }
+    if is_save_as or e.reason is :changed | :is_folder | :not_file { return none }
     if e.reason is :missing | :not_folder and file.was_skipped { return none }
     return :unreadable(e.unquoted())
   }
@@ -138,6 +156,10 @@ fn Saves.read(edit self, file: Unread) -> Contents? {
   digest = sha256.sha256(layout)
   if @last_copies.get(file.name) == digest { return none }
   @last_copies[file.name] = digest
+
+  // The wrapper only saves a layout that it has copied, so any other there is the optimizer's.
+  if is_save_as and @all_copies.has(digest) { return none }
+  @all_copies.add(digest)
   :layout(layout)
 }
 

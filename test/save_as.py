@@ -103,6 +103,27 @@ def test_a_file_that_takes_the_name_first_is_left_alone():
     assert "can't save as final: it already exists" in run.err, run.err
     expect((run.read("final"), run.read("out/best.layout")), ("mine\n", run.read("a")))
 
+def test_a_watched_save_in_the_grace_period_counts():
+    run = Run("./final.csv", "echo 9 > a; echo LAYOUT a", code=1)
+    expect(run.names(), ["a", "out"])
+    options = "--watch run/*.csv --window 1s"
+    run = Run("./final.csv", setup="rm -r out; mkdir run", options=options, after=run, optimizer="""
+        trap 'put run/2.csv 6; exit 0' TERM
+        put run/1.csv 4; sleep 100 & wait""")
+    expect(run.printed, "./final.csv: layout 2, which scores 6\n")
+
+def test_watching_takes_neither_the_file_nor_its_drafts_nor_a_link_to_it():
+    setup = "mkdir run; ln -s run link"
+    run = Run("link/final", setup=setup, options="--watch run/* --watch run/.*", optimizer="""
+        for n in $(seq 30); do put run/.$n $n; await run/final $n; done
+        ln -s final latest; mv latest run; put run/final.new 31; await run/final 31""")
+    expect(run.history(), [f"run/.{n} {n}" for n in range(1, 31)] + ["run/final.new 31"])
+
+def test_a_folder_that_is_out_of_reach_costs_no_watched_layout():
+    optimizer = "put a 1; await keep/f 1; rm -r keep; ln -s keep keep; put b 2; sleep 100"
+    run = Run("keep/f", optimizer, "mkdir keep", "--watch ?", code=3)
+    expect((run.history(), run.read("out/best.layout")), (["a 1", "b 2"], run.read("b")))
+
 for name, test in list(globals().items()):
     if name.startswith("test_"):
         print(name, file=sys.stderr)
