@@ -4,6 +4,7 @@ import ./checker { Checker, Verdict }
 import ./contest { Candidate, Contest }
 import ./patience { Milestone, Patience, Terms }
 import ./results { Outcome, Results, is_copy_of }
+import ./save_as { SaveAs }
 
 // `number` counts from 1, `at` is the time since the run began, and `name` is the optimizer's file.
 pub type Announcement {
@@ -62,6 +63,21 @@ pub fn Judge.consider(edit self, announcement: Announcement, results: Results) {
   // Each new best is delivered.
   claim if succeeds {
     after Contest.enter(_, _) returned true { Results.deliver returned _ }
+  }
+
+  // The `--save-as` file gets each new best too, and nothing else.
+  claim if succeeds and results.save_as is not none {
+    (SaveAs.save returned _) == (Results.deliver returned _)
+  }
+
+  // It comes after best.layout and the history, and the first one replaces nothing.
+  claim before SaveAs.save(used, layout, is_first) {
+    results.save_as is some(named)
+      and identical(used, named)
+      and last Results.deliver(_, delivered) returned _
+      and layout == delivered
+      and Results.add_history returned _
+      and is_first == (old @contest.best is none)
   }
 
   // Each announcement gets one row in the history, which calls it a best only once it's delivered.

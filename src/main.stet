@@ -22,6 +22,10 @@ claim never uses Checker.check except [Judge.consider]
 claim never uses Results.remove_copy except [Judge.consider]
 claim never uses Results.save_copy except [Session.take_snapshot, Session.pass_on_save]
 
+// The `--save-as` file only gets a new best, or the final one again.
+claim never uses SaveAs.save except [Judge.consider, Results.restore]
+claim never uses Results.restore except [Session.run_to_end]
+
 // The history is never removed once the optimizer is running.
 claim never uses Results.abandon except [start]
 

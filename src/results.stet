@@ -56,12 +56,47 @@ pub fn Results.deliver(self, layout: [u8]) {
 
 // With `--save-as`, puts the best layout back wherever it was changed or removed since its gain.
 pub fn Results.restore(self, layout: [u8]) {
+  // It succeeds only if each of the two files was found to hold the layout, or was saved again.
+  claim if succeeds and @save_as is some(named) {
+    any holds(path, bytes) returned is_held {
+      path.bytes == named.path.bytes and bytes == layout and (is_held or SaveAs.save returned _)
+    }
+  }
+
+  claim if succeeds and @save_as is not none {
+    any holds(path, bytes) returned is_held {
+      path.bytes == promised_path(@folder).bytes
+        and bytes == layout
+        and (is_held or any io.save(saved, _, _) returned _ { saved.bytes == path.bytes })
+    }
+  }
+
+  // Nothing else is saved, and nothing at all without `--save-as`.
+  claim before SaveAs.save(used, bytes, _) {
+    @save_as is some(named) and identical(used, named) and bytes == layout
+  }
+
+  claim before io.save(path, bytes, durable) {
+    @save_as is some(named)
+      and (path.bytes == promised_path(@folder).bytes or path.bytes == named.path.bytes)
+      and bytes == layout
+      and durable
+  }
+
+  claim never uses files except [files.read, io.save, SaveAs.save]
+
   file = @save_as else return
   if not holds(@best_path(), layout) { io.save(@best_path(), layout) }
   if not holds(file.path, layout) { file.save(layout, is_first: false) }
 }
 
 fn holds(path: Path, layout: [u8]) -> Bool {
+  claim if result {
+    last file_details.open_regular_file(opened) returned _
+      and opened.bytes == path.bytes
+      and last io.File.read_all returned layout
+  }
+
   // Whatever keeps it from being read, saving it again will either mend that or report it.
   found = file_details.open_regular_file(path).read_all(layout.size) catch _ { return false }
   found == layout

@@ -46,6 +46,15 @@ pub fn SaveAs.require_usable(self, reserved: [Path]) {
 
 // Until the first layout, anything that has the name is someone else's, so it's left alone.
 pub fn SaveAs.save(self, layout: [u8], is_first: Bool) {
+  // The layout goes to that file by a save that a crash can't tear, and no other file is touched.
+  claim before io.save_new(path, bytes, _) { path.bytes == @path.bytes and bytes == layout }
+  claim before io.save(path, bytes, durable) {
+    path.bytes == @path.bytes and bytes == layout and durable and not is_first
+  }
+
+  claim if succeeds { io.save_new returned _ or io.save returned _ }
+  claim never uses files except [files.read, io.save_new, io.save]
+
   {
     if is_first { return io.save_new(@path, layout) }
 

@@ -142,6 +142,15 @@ fn Session.run_to_end(self, edit judge: Judge) -> Ending {
     Session.judge_backlog returned _ and Session.run_optimizer returned _
   }
 
+  // Once all is judged, the results are made to hold the best layout, and never another.
+  claim before Results.restore(_, layout) {
+    last Session.judge_backlog(_, final) returned _
+      and final.contest.best is some(best)
+      and layout == best.layout
+  }
+
+  claim if succeeds and judge.contest.best is not none { Results.restore returned _ }
+
   (judged, (heard, ending)) = tasks.all(() => @judge_backlog(edit judge), () => @run_optimizer())
   if judged != heard { panic("the backlog lost an announcement") }
   @results.finish()
