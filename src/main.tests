@@ -1,6 +1,7 @@
 // These tests run the real main on a simulated machine, with a fake optimizer and checker.
 import csv
 import exec
+import file_details
 import sockets
 import tasks
 import time
@@ -882,12 +883,17 @@ test "a --save-as that can't be used is refused before the optimizer starts" {
   with_tool(() => {
     write_file("taken", "mine")
     write_file("folder/inside", "")
+    scenarios.main_host().run_function(() => {
+      file_details.make_folder("locked", 0o555) catch e { panic("{e}") }
+    })
+
     (name, reason) = each(
       ("taken", "it already exists"),
       ("folder", "it already exists"),
       ("nowhere/final", "its folder is missing"),
       ("taken/final", "its folder is missing"),
       ("out/copies/1.csv", "its folder is missing"),
+      ("locked/final", "access is denied"),
       ("out", "it already exists"),
       ("out/copies", "it already exists"),
       ("out/history.csv", "it already exists"),

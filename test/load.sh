@@ -56,6 +56,13 @@ cmp large out-large/best.layout
   --watch saved cp large saved > printed 2> err
 cmp large out-saved/best.layout
 
+# The large layout also goes to a name of the user's, which is in a watched folder.
+"$PROGRAM" --check sh --check-arg -c --check-arg 'echo 1' --out out-named --price 1/h \
+  --watch '*.big' --save-as final.big sh -c 'cp large first.big
+    until [ -e final.big ]; do sleep 0.05; done' > printed 2> err
+cmp large final.big
+[ "$(wc -l < out-named/history.csv)" = 2 ]
+
 # A checker that's stuck printing costs its own layout, and not the machine's memory.
 python3 - <<'END'
 import os, resource, subprocess

@@ -18,16 +18,19 @@ await() { until [ "$(head -n 1 "$1" 2> /dev/null)" = "$2" ]; do sleep 0.01; done
 def expect(actual, expected):
     assert actual == expected, f"expected {expected!r}, but got {actual!r}"
 
+def wrapper(name, optimizer, options="", out="out"):
+    command = [os.environ["PROGRAM"], "--check", "sh", "--check-arg", "-c", "--check-arg", CHECKER]
+    command += ["--out", out, "--price", "0/1h", "--max-time", "60s", *options.split()]
+    return command + ["--save-as", name, "sh", "-c", HELPERS + optimizer]
+
 class Run:
     """A whole run, in a new folder that `setup` prepares or in the folder of an earlier run."""
 
     def __init__(self, name, optimizer, setup="", options="", out="out", code=0, after=None):
         self.folder = after.folder if after else Path(tempfile.mkdtemp(dir="."))
         subprocess.run(["sh", "-ec", setup], cwd=self.folder, check=True)
-        command = [os.environ["PROGRAM"], "--check", "sh", "--check-arg", "-c", "--check-arg"]
-        command += [CHECKER, "--out", out, "--price", "0/1h", "--max-time", "60s", *options.split()]
-        command += ["--save-as", name, "sh", "-c", HELPERS + optimizer]
-        ended = subprocess.run(command, cwd=self.folder, capture_output=True, text=True, timeout=120)
+        command = wrapper(name, optimizer, options, out)
+        ended = subprocess.run(command, cwd=self.folder, capture_output=True, text=True, timeout=90)
         self.printed, self.err = ended.stdout, ended.stderr
         assert ended.returncode == code, f"it exited with {ended.returncode}: {self.err}"
         assert "time is up" not in self.err, self.err
@@ -77,8 +80,7 @@ def test_a_name_that_cannot_be_used_is_refused():
         expect((run.printed, run.names("out"), "started" in run.names()), ("", [], False))
 
 def test_a_name_that_is_lost_later_ends_the_run():
-    losses = ["mv keep kept; echo 'not a folder' > keep", "rm -r keep", "ln -sf ../a keep/final.csv"]
-    for loss in losses:
+    for loss in ["mv keep kept; echo no folder > keep", "rm -r keep", "ln -sf ../a keep/final.csv"]:
         optimizer = f"offer a 1; await keep/final.csv 1; {loss}; offer b 2; sleep 100"
         run = Run("keep/final.csv", optimizer, "mkdir keep", code=3)
         assert "can't save as keep/final.csv: " in run.err, run.err
@@ -102,6 +104,38 @@ def test_a_file_that_takes_the_name_first_is_left_alone():
     run = Run("final", "echo mine > final; offer a 1; sleep 100", code=3)
     assert "can't save as final: it already exists" in run.err, run.err
     expect((run.read("final"), run.read("out/best.layout")), ("mine\n", run.read("a")))
+
+def test_a_reader_and_a_crash_only_ever_find_a_whole_layout():
+    # Each layout is 2 MB, and the kill comes as soon as a save is seen to have begun.
+    optimizer = """for n in $(seq 1000); do
+        { echo $n; head -c 2000000 /dev/zero; echo; echo end; } > new
+        mv new f; echo LAYOUT f; done"""
+    for gains in range(1, 11):
+        folder = Path(tempfile.mkdtemp(dir="."))
+        command = wrapper("final", optimizer)
+        process = subprocess.Popen(command, cwd=folder, stderr=subprocess.DEVNULL)
+        try:
+            scores = set()
+            while len(scores) < gains:
+                assert process.poll() is None, "it ended by itself"
+                if scores or (folder / "final").exists():
+                    scores.add(whole_score(folder / "final"))
+            while not list(folder.glob(".final*")) and process.poll() is None:
+                pass
+        finally:
+            process.kill()
+            process.wait()
+        best = whole_score(folder / "out/best.layout")
+        assert max(scores) <= whole_score(folder / "final") <= best
+
+def whole_score(path):
+    score, rest = path.read_bytes().split(b"\n", 1)
+    assert rest == bytes(2000000) + b"\nend\n", f"{path} has only {len(rest)} bytes"
+    return int(score)
+
+def test_the_working_folder_may_be_renamed():
+    Run("f", """offer a 1; await f 1; here=$PWD; mv "$here" "$here.new"
+        offer b 2; await f 2; mv "$here.new" "$here" """)
 
 def test_a_watched_save_in_the_grace_period_counts():
     run = Run("./final.csv", "echo 9 > a; echo LAYOUT a", code=1)
