@@ -85,16 +85,18 @@ None.
 
 ## Other rules for `--save-as`
 - FILE is refused if it's a link, even to nothing, if its folder can't be written, or if it's a name
-  that the run needs: the results folder, or best.layout, history.csv, optimizer.log or copies in it.
+  that the run needs: the results folder, or its best.layout, history.csv, optimizer.log or copies.
 - A folder above the results folder has to exist already too, though `--out` would make it.
 - A refused FILE may leave a new, empty results folder.
 - A new best goes to best.layout, then to the history, and then to FILE. So a crash can leave FILE
-  one gain behind, and a best that FILE couldn't take still has its row.
+  one gain behind, and a best that FILE couldn't take still has its row. As after any disk failure,
+  no later layout is checked.
 - If something else takes FILE's name before the first layout passes, it's left alone, and the run
   ends with 3. So of two runs with one FILE, only the first to have a layout goes on.
 - After that, a FILE that's changed or removed is saved again at the next gain, or else when the run
   ends, and so is best.layout. A link in FILE's place is never written through, and its folder is
   never made again.
+- The result line has a stand-in character for each byte of FILE that isn't UTF-8.
 - With `--watch`, a save to FILE is skipped if it can't be read, or holds a layout that the run has
   already copied, as all of the wrapper's own do. Any other layout that's saved there counts. A
   hidden file in FILE's folder that's named like one of the wrapper's unfinished saves never does.
