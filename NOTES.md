@@ -22,10 +22,15 @@ None.
 10. With `--save-as FILE`, when the wrapper exits with 0, FILE is byte for byte the same as
     best.layout.
 11. Whenever I open FILE, even after a crash, I find a whole layout that passed my checker.
+12. A run never changes another run's results. Once its results folder is removed, moved or emptied,
+    it changes nothing under that name, and fails by its next layout or its end.
 
 ## Other rules
 - The results folder has to be new or empty. A run that's cut short leaves its unchecked layouts in
   copies/ there. An optimizer that can't start leaves the folder empty.
+- The folder counts as emptied once both its history.csv and its copies/ are gone or replaced. A
+  loss is noticed at the next write there, which any output of the optimizer's causes. A folder
+  that's moved away and back before then isn't lost.
 - Scores are exact decimals, with up to 400 digits on each side of the point.
 - A gain that exactly equals the price isn't worth the wait, so a price of 0 stops after a window
   with no gain at all.

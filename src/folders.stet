@@ -8,6 +8,7 @@ import unix
 import ./pattern { Pattern }
 import ./places { Place }
 import ./results { Results }
+import ./save_as { SaveAs }
 
 // These hold more changes than Linux usually queues, so they only stop a writer that keeps adding
 // some.
@@ -16,7 +17,8 @@ const max_reads = 256
 pub type Folders {
   watcher: unix.WatcherId,
   folders: List<Folder>,
-  results: Results,
+  results: Path,
+  save_as: SaveAs?,
   // The matching files from before the run that haven't been seen to change.
   leftovers: Map<Place, io.Stat>,
 }
@@ -59,7 +61,7 @@ pub fn Folders.watch(patterns: [Pattern], results: Results) -> Folders {
     }
   }
 
-  Folders { watcher, folders, results, leftovers }
+  Folders { watcher, folders, results: results.folder, save_as: results.save_as, leftovers }
 }
 
 fn names_of(patterns: [Pattern]) -> Text { patterns.map(pattern => "{pattern}").join(" or ") }
@@ -144,15 +146,15 @@ pub fn Folders.saved_lately(edit self, wait: concurrent fn()) -> List<Text> {
 }
 
 // Returns all the files that were saved between the last call and this moment.
-pub fn Folders.saved_until_now(edit self) -> List<Text> {
+pub fn Folders.saved_until_now(edit self, results: Results) -> List<Text> {
   // A read that gives up doesn't show that no changes are left. So make one in the results folder,
   // and read as far as that.
-  marker = match Watch.add(@watcher, @results.folder) {
+  marker = match Watch.add(@watcher, @results) {
     :ok(id) => id
     :failed(reason) => fail cannot_watch(@patterns(), reason)
   }
 
-  @results.add_output([])
+  results.add_output([])
   var changes = List<unix.Change>()
   while not tasks.is_canceled() {
     for change in @read_changes(() => { _ = tasks.sleep(forever) }) {
@@ -210,7 +212,7 @@ fn Folders.watch_new_folders(edit self) -> Map<Text, system.FileTime> {
   // They're listed once they're watched, so no save falls in between.
   var found = Map<Text, system.FileTime>()
   for folder in appeared {
-    folder.require_outside(@results.folder)
+    folder.require_outside(@results)
     for file in folder.list() {
       if folder.watched is some(watched)
           and @first_to_match(watched.id, file.file_name) is some(first) {
@@ -269,12 +271,10 @@ pub fn Folders.is_leftover(self, name: Str) -> Bool {
 }
 
 // A link in a watched folder may lead to one of the wrapper's own files.
-pub fn Folders.is_in_results(self, name: Str) -> Bool { places.is_within(name, @results.folder) }
+pub fn Folders.is_in_results(self, name: Str) -> Bool { places.is_within(name, @results) }
 
-pub fn Folders.is_save_as(self, name: Str) -> Bool {
-  @results.save_as is some(file) and file.is_at(name)
-}
+pub fn Folders.is_save_as(self, name: Str) -> Bool { @save_as is some(file) and file.is_at(name) }
 
 pub fn Folders.is_draft(self, name: Str) -> Bool {
-  @results.save_as is some(file) and file.has_draft_at(name)
+  @save_as is some(file) and file.has_draft_at(name)
 }

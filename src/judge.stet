@@ -71,7 +71,7 @@ pub fn Judge.consider(edit self, announcement: Announcement, results: Results) {
   }
 
   // It comes after best.layout and the history, and the first one replaces nothing.
-  claim before SaveAs.save(used, layout, is_first) {
+  claim before SaveAs.save(used, _, layout, is_first) {
     results.save_as is some(named)
       and identical(used, named)
       and last Results.deliver(_, delivered) returned _
@@ -120,6 +120,7 @@ pub fn Judge.consider(edit self, announcement: Announcement, results: Results) {
   // The user's checker, goal and price never change.
   claim identical(@checker, old @checker) and identical(@patience.terms, old @patience.terms)
 
+  results.own.require_own()  // The checker goes by the folder's name.
   verdict: Verdict = match announcement.snapshot {
     :copied(copy_name) => @checker.check(results.copy_path(copy_name))
     :refused(reason) => :rejected(reason)
@@ -139,7 +140,7 @@ pub fn Judge.consider(edit self, announcement: Announcement, results: Results) {
 
   // This comes last, so the results folder is up to date even if the user's file can't be.
   if outcome is :best(_, gain) and @contest.best is some(best) and results.save_as is some(file) {
-    file.save(best.layout, is_first: gain is none)
+    file.save(results.own, best.layout, is_first: gain is none)
   }
 
   report(announcement.number, outcome)

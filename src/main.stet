@@ -9,6 +9,7 @@ import ./folders { Folders }
 import ./judge { Judge }
 import ./optimizer { Optimizer, Plan, StopSignal }
 import ./output { Cutoff }
+import ./own_folder { OwnFolder }
 import ./patience { Period, Price, Terms }
 import ./pattern { Pattern }
 import ./results { Results }
@@ -17,7 +18,7 @@ import ./saves { Saves }
 import ./session { Session, Source }
 
 // The judge's claims cover every check and delivery, and the session's cover every copy.
-claim never uses Results.deliver except [Judge.consider]
+claim never uses Results.deliver except [Judge.consider, Results.restore]
 claim never uses Checker.check except [Judge.consider]
 claim never uses Results.remove_copy except [Judge.consider]
 claim never uses Results.save_copy except [Session.take_snapshot, Session.pass_on_save]
@@ -25,6 +26,12 @@ claim never uses Results.save_copy except [Session.take_snapshot, Session.pass_o
 // The `--save-as` file only gets a new best, or the final one again.
 claim never uses SaveAs.save except [Judge.consider, Results.restore]
 claim never uses Results.restore except [Session.run_to_end]
+
+// Nothing else saves or removes a file in the results folder.
+claim never uses OwnFolder.save except [Results.deliver, SaveAs.save]
+claim never uses OwnFolder.save_copy except [Results.save_copy]
+claim never uses OwnFolder.remove_copy except [Results.remove_copy]
+claim never uses OwnFolder.remove except [Results.abandon, Results.finish]
 
 // The history is never removed once the optimizer is running.
 claim never uses Results.abandon except [start]

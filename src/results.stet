@@ -1,27 +1,26 @@
-// The folder that a run fills. Only save_as writes a file anywhere else.
+// What a run puts in its folder. Only save_as writes a file anywhere else.
 import csv
 import file_details
 import io
+import ./own_folder { OwnFolder }
 import ./save_as { SaveAs }
 import ./score { Points }
 
-pub type Results { pub readonly folder: Path, pub readonly save_as: SaveAs? }
+// Every change goes through `own`. `folder` is only its name, which may come to be another run's.
+pub type Results {
+  pub readonly folder: Path,
+  pub readonly save_as: SaveAs?,
+  pub readonly own: OwnFolder,
+}
 
 // What came of one announcement. The first layout that passes is a best with no gain.
 pub type Outcome = best(score: Points, gain: Points?) | no_gain(score: Points) | rejected(Text)
 
 const history_header = "number,seconds,outcome,score,gain,file,reason\n"
 
-// Fails with `not_empty` if the folder has anything in it, so no earlier result is overwritten.
 pub fn Results.create(folder: Path, save_as: SaveAs? = none) -> Results {
   if save_as is some(file) { file.require_folder(folder) }
-  io.make_folders(folder)
-  if not io.list_names(folder).is_empty() { fail io.error(folder, :not_empty) }
-
-  // If two runs both found the folder empty, only one of them gets past this.
-  io.save_new("{folder}/history.csv", history_header)
-  io.make_private_folders("{folder}/copies")
-  Results { folder, save_as }
+  Results { folder, save_as, own: OwnFolder.create(folder, history_header) }
 }
 
 pub fn Results.require_save_as_usable(self) {
@@ -30,8 +29,8 @@ pub fn Results.require_save_as_usable(self) {
 
 // Leaves the folder empty again, after a run that couldn't start.
 pub fn Results.abandon(self) {
-  io.remove("{@folder}/copies")
-  io.remove("{@folder}/history.csv")
+  @own.remove("copies")
+  @own.remove("history.csv")
 }
 
 pub fn Results.best_path(self) -> Path { "{@folder}/best.layout" }
@@ -44,14 +43,11 @@ fn promised_path(folder: Path) -> Path { "{folder}/best.layout" }
 
 pub fn Results.deliver(self, layout: [u8]) {
   // The layout goes to best.layout by a save that a crash can't tear, and no other file is touched.
-  claim before io.save(path, bytes, durable) {
-    path.bytes == promised_path(@folder).bytes and bytes == layout and durable
-  }
+  claim before OwnFolder.save(_, name, bytes, _) { name == "best.layout" and bytes == layout }
+  claim if succeeds { OwnFolder.save returned _ }
+  claim never uses files except [OwnFolder.save]
 
-  claim if succeeds { io.save returned _ }
-  claim never uses files except [io.save]
-
-  io.save(@best_path(), layout)
+  @own.save("best.layout", layout)
 }
 
 // With `--save-as`, puts the best layout back wherever it was changed or removed since its gain.
@@ -67,27 +63,21 @@ pub fn Results.restore(self, layout: [u8]) {
     any holds(path, bytes) returned is_held {
       path.bytes == promised_path(@folder).bytes
         and bytes == layout
-        and (is_held or any io.save(saved, _, _) returned _ { saved.bytes == path.bytes })
+        and (is_held or Results.deliver returned _)
     }
   }
 
   // Nothing else is saved, and nothing at all without `--save-as`.
-  claim before SaveAs.save(used, bytes, _) {
+  claim before SaveAs.save(used, _, bytes, _) {
     @save_as is some(named) and identical(used, named) and bytes == layout
   }
 
-  claim before io.save(path, bytes, durable) {
-    @save_as is some(named)
-      and (path.bytes == promised_path(@folder).bytes or path.bytes == named.path.bytes)
-      and bytes == layout
-      and durable
-  }
-
-  claim never uses files except [files.read, io.save, SaveAs.save]
+  claim before Results.deliver(_, bytes) { @save_as is not none and bytes == layout }
+  claim never uses files except [files.read, Results.deliver, SaveAs.save]
 
   file = @save_as else return
-  if not holds(@best_path(), layout) { io.save(@best_path(), layout) }
-  if not holds(file.path, layout) { file.save(layout, is_first: false) }
+  if not holds(@best_path(), layout) { @deliver(layout) }
+  if not holds(file.path, layout) { file.save(@own, layout, is_first: false) }
 }
 
 fn holds(path: Path, layout: [u8]) -> Bool {
@@ -105,17 +95,18 @@ fn holds(path: Path, layout: [u8]) -> Bool {
 // Saves a private copy of the file that was announced as `name`, and returns the copy's name.
 pub fn Results.save_copy(self, number: Int, name: Str, layout: [u8]) -> Text {
   // It saves those bytes under a name that has the announcement's number, and nothing else.
-  claim if succeeds { is_copy_of(result.bytes, number) and io.save.calls.size == 1 }
   claim if succeeds {
-    any io.save(path, bytes, _) returned _ {
-      path.bytes == @copy_path(result).bytes and bytes == layout
-    }
+    is_copy_of(result.bytes, number) and OwnFolder.save_copy.calls.size == 1
   }
 
-  claim never uses files except [io.save]
+  claim if succeeds {
+    any OwnFolder.save_copy(_, saved, bytes) returned _ { saved == result and bytes == layout }
+  }
+
+  claim never uses files except [OwnFolder.save_copy]
 
   copy_name = "{number}{extension(name)}"
-  io.save(@copy_path(copy_name), layout, durable: false)
+  @own.save_copy(copy_name, layout)
   copy_name
 }
 
@@ -134,20 +125,21 @@ pub proof fn a_copy_has_one_owner(copy_name: [u8], first: Int, second: Int) {
 
 pub fn Results.copy_path(self, copy_name: Str) -> Path { "{@folder}/copies/{copy_name}" }
 
-// The checker may have put a folder in the copy's place.
-pub fn Results.remove_copy(self, copy_name: Str) {
-  io.remove_tree(@copy_path(copy_name), durable: false)
-}
+pub fn Results.remove_copy(self, copy_name: Str) { @own.remove_copy(copy_name) }
 
-// Call this once every copy has been checked.
-pub fn Results.finish(self) { io.remove_tree("{@folder}/copies") }
+// Call this last, once every copy has been checked.
+pub fn Results.finish(self) {
+  claim if succeeds { OwnFolder.require_own returned _ }
+
+  @own.remove("copies")
+}
 
 fn Results.log_path(self) -> Path { "{@folder}/optimizer.log" }
 
-pub fn Results.add_output(self, output: [u8]) { file_details.append(@log_path(), output, 0o666) }
+pub fn Results.add_output(self, output: [u8]) { @own.append("optimizer.log", output) }
 
 pub fn Results.add_history(self, number: Int, at: Duration, name: Str, outcome: Outcome) {
-  io.append_lines("{@folder}/history.csv", history_row(number, at, name, outcome))
+  @own.add_to_history(history_row(number, at, name, outcome))
 }
 
 fn history_row(number: Int, at: Duration, name: Str, outcome: Outcome) -> Text {

@@ -2,6 +2,7 @@
 import file_trees
 import io
 import system
+import ./own_folder { OwnFolder }
 import ./places
 
 // `name` is as the user wrote it.
@@ -45,23 +46,34 @@ pub fn SaveAs.require_usable(self, reserved: [Path]) {
 }
 
 // Until the first layout, anything that has the name is someone else's, so it's left alone.
-pub fn SaveAs.save(self, layout: [u8], is_first: Bool) {
+pub fn SaveAs.save(self, own: OwnFolder, layout: [u8], is_first: Bool) {
   // The layout goes to that file by a save that a crash can't tear, and no other file is touched.
   claim before io.save_new(path, bytes, _) { path.bytes == @path.bytes and bytes == layout }
   claim before io.save(path, bytes, durable) {
     path.bytes == @path.bytes and bytes == layout and durable and not is_first
   }
 
-  claim if succeeds { io.save_new returned _ or io.save returned _ }
-  claim never uses files except [files.read, io.save_new, io.save]
+  claim before OwnFolder.save(_, name, bytes, is_new) {
+    name == split(@name).1 and bytes == layout and is_new == is_first
+  }
+
+  claim if succeeds {
+    io.save_new returned _ or io.save returned _ or OwnFolder.save returned _
+  }
+
+  claim never uses files except [files.read, io.save_new, io.save, OwnFolder.save]
 
   {
-    if is_first { return io.save_new(@path, layout) }
-
     // A save would follow the link, and overwrite some other file.
-    if io.stat_no_follow(@path)?.kind is some(:link) { fail io.error(@path, :link) }
-    io.save(@path, layout)
-  } catch e {
+    if not is_first and io.stat_no_follow(@path)?.kind is some(:link) {
+      fail io.error(@path, :link)
+    }
+
+    (folder, file_name) = split(@name)
+    if places.is_same(folder, "{own.path}") { return own.save(file_name, layout, is_new: is_first) }
+    own.require_own()
+    if is_first { io.save_new(@path, layout) } else { io.save(@path, layout) }
+  } catch io.Error(e) {
     fail @cannot_save("{e.reason}")
   }
 }

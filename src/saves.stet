@@ -4,6 +4,7 @@ import tasks
 import ./announcements
 import ./folders { Folders }
 import ./output
+import ./results { Results }
 
 // How often to look again at what Linux doesn't report.
 const look_interval = 20ms
@@ -19,6 +20,7 @@ data Unread { name: Text, was_skipped: Bool = false }
 
 pub type Saves {
   folders: Folders,
+  results: read Results,
   unread: Deque<Unread> = Deque(),
   // These were still being written. Each is tried again, in case its close has been reported
   // already.
@@ -28,12 +30,12 @@ pub type Saves {
   has_had_last_look: Bool = false,
 }
 
-pub fn Saves.new(take folders: Folders) -> Saves {
+pub fn Saves.new(take folders: Folders, results: Results) -> Saves {
   claim not result.has_had_last_look
     and result.last_copies.is_empty()
     and result.all_copies.is_empty()
 
-  Saves { folders }
+  Saves { folders, results }
 }
 
 // Waits for the next save that counts. Returns none once there will be no more.
@@ -73,11 +75,15 @@ pub fn Saves.next(edit self) -> Save? {
 
 fn Saves.look(edit self) {
   // The last look begins after the optimizer has gone, and takes in every save until then.
-  claim before Folders.saved_until_now(_) { output.is_optimizer_gone returned true }
+  claim before Folders.saved_until_now(_, _) { output.is_optimizer_gone returned true }
   claim if succeeds and @has_had_last_look { Folders.saved_until_now returned _ }
 
   @has_had_last_look = output.is_optimizer_gone()
-  saved = if @has_had_last_look { @folders.saved_until_now() } else { @folders.saved_lately(pause) }
+  saved = if @has_had_last_look {
+    @folders.saved_until_now(@results)
+  } else {
+    @folders.saved_lately(pause)
+  }
 
   // Only a file's last version can be read, so it takes the place of its last save.
   var files = @skipped.map(name => Unread { name, was_skipped: true })

@@ -88,7 +88,10 @@ pub fn Session.run(self, edit judge: Judge) -> Ending {
     tasks.cancel_when(
       () => tasks.uncanceled(forever, () => @run_with_helpers(edit judge)),
       () => stop_when_canceled(),
-    )
+    ) catch e {
+      @results.own.require_own()  // If the folder was lost, that's the failure to report.
+      fail e
+    }
   }
 }
 
@@ -138,6 +141,7 @@ fn Session.run_to_end(self, edit judge: Judge) -> Ending {
       and count == printed + saved
   }
 
+  claim if succeeds { Results.finish returned _ }
   claim before Results.finish(_) {
     Session.judge_backlog returned _ and Session.run_optimizer returned _
   }
@@ -153,8 +157,8 @@ fn Session.run_to_end(self, edit judge: Judge) -> Ending {
 
   (judged, (heard, ending)) = tasks.all(() => @judge_backlog(edit judge), () => @run_optimizer())
   if judged != heard { panic("the backlog lost an announcement") }
-  @results.finish()
   if judge.contest.best is some(best) { @results.restore(best.layout) }
+  @results.finish()
   ending
 }
 
@@ -367,7 +371,7 @@ fn Session.collect_saves(self) -> Int {
   }
 
   :saved(folders) = @source else return 0
-  var saves = Saves.new(folders), count = 0
+  var saves = Saves.new(folders, @results), count = 0
   loop {
     invariant count == Session.pass_on_save.calls.size and count == Saves.next.calls.size
 

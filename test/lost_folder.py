@@ -1,6 +1,6 @@
 #!/usr/bin/env python3
 """Runs the built program, $PROGRAM, while its results folder is taken away and used again."""
-import os, subprocess, sys, tempfile, time
+import os, random, signal, subprocess, sys, tempfile, time
 from pathlib import Path
 
 # `offer FILE SCORE` announces a layout, and `await FILE` waits until there's such a file.
@@ -61,6 +61,24 @@ def test_a_folder_that_is_gone_or_empty_stays_so():
                 code, printed, err = finish(run)
                 expect((code, printed, contents(), Path("trial").exists()), (3, "", {}, is_left))
                 assert "trial" in err, err
+
+def test_a_run_that_is_suspended_in_the_middle_of_a_write_does_not_finish_it():
+    gains = "n=1; while :; do n=$((n + 1)); offer f$n $n; done"
+    chatter = "while :; do echo hello; done"
+    takeover = """find trial -mindepth 1 -delete; mkdir trial/copies
+        for name in best.layout final history.csv optimizer.log; do echo other > trial/$name; done"""
+    for then in [gains, chatter] * 20:
+        run = start_first(then, "--save-as trial/final --grace 50ms")
+        Path("go").touch()
+        time.sleep(0.03 + random.random() * 0.02)
+        run.send_signal(signal.SIGSTOP)
+        try:
+            os.waitid(os.P_PID, run.pid, os.WSTOPPED)
+            subprocess.run(["sh", "-ec", takeover], check=True)
+            before = contents()
+        finally:
+            run.send_signal(signal.SIGCONT)
+        expect((finish(run)[:2], contents()), ((3, ""), before))
 
 def test_losing_only_a_part_of_it_does_not_end_the_run():
     losses = ["rm trial/best.layout", "rm trial/history.csv", "rm trial/optimizer.log"]
