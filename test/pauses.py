@@ -1,10 +1,10 @@
 #!/usr/bin/env python3
 """Runs the built program, $PROGRAM, with process trees that have to go on after each pause."""
-import os, subprocess, sys, tempfile
+import random, shlex, subprocess, sys, tempfile
 from concurrent.futures import ThreadPoolExecutor
 from pathlib import Path
 
-def expect_all_gains(count, step, launcher="", options="", check="0", is_paused=True):
+def expect_all_gains(count, step, launcher="", options="", check="0"):
     """The optimizer runs `step` before each of its gains, and a check takes `check` seconds."""
     folder = Path(tempfile.mkdtemp(dir="."))
     (folder / "opt.sh").write_text(
@@ -17,7 +17,7 @@ def expect_all_gains(count, step, launcher="", options="", check="0", is_paused=
     case = f"{options} {launcher} with `{step}`: {ended.stdout} {ended.stderr[-200:]}"
     assert ended.stdout == f"out/best.layout: layout {count}, which scores {count}\n", case
     assert ended.returncode == 0 and "asking the optimizer" not in ended.stderr, case
-    assert not is_paused or "is paused" in ended.stderr, case
+    assert "is paused" in ended.stderr, case
 
 def run_together(cases):
     with ThreadPoolExecutor(4) as pool:
@@ -29,6 +29,47 @@ def test_an_optimizer_under_script_goes_on():
 
 def test_a_program_that_is_just_leaving_the_group_goes_on():
     run_together([dict(count=1500, step="timeout 60 true", options="--signal usr1")] * 4)
+
+# Like su and sudo, it stops itself when it hears that its child has stopped, but it takes its time.
+MIRROR = """
+import os, signal, subprocess, sys, time
+signal.pthread_sigmask(signal.SIG_BLOCK, [signal.SIGCHLD])
+child = subprocess.Popen(sys.argv[3:])
+while child.poll() is None:
+    time.sleep(float(sys.argv[1]))
+    news = signal.sigtimedwait([signal.SIGCHLD], 0.05)
+    if news and news.si_code == os.CLD_STOPPED:
+        time.sleep(float(sys.argv[2]))
+        os.kill(os.getpid(), signal.SIGSTOP)
+        child.send_signal(signal.SIGCONT)
+"""
+
+def mirror(before_hearing, before_stopping):
+    start = shlex.join(["python3", "-c", MIRROR, str(before_hearing), str(before_stopping)])
+    return lambda command: f"{start} {command}"
+
+LAUNCHERS = [
+    lambda command: shlex.join(["script", "-qefc", command, "/dev/null"]),
+    lambda command: f"timeout 600 {command}",
+    lambda command: f"setsid --wait {command}",
+    lambda command: shlex.join(["sh", "-c", f"{command} | cat"]),
+    mirror(0, 0),
+    mirror(0.3, 0),
+    mirror(0, 0.3),
+]
+
+STEPS = ["true", "timeout 60 true", "setsid --wait true", "seq 100", "(timeout 60 true &)"]
+
+def test_any_tree_of_processes_goes_on_and_reaches_its_last_layout():
+    draw, cases = random.Random(1), []
+    for _ in range(24):
+        launcher = "sh opt.sh"
+        for wrap in draw.choices(LAUNCHERS, k=draw.randint(0, 3)):
+            launcher = wrap(launcher)
+        step = f"{draw.choice(STEPS)}; sleep 0.002"
+        options = f"--signal {draw.choice(['term', 'int', 'usr1', 'usr2'])}"
+        cases.append(dict(count=80, step=step, launcher=launcher, options=options, check="0.02"))
+    run_together(cases)
 
 for name, test in list(globals().items()):
     if name.startswith("test_"):
