@@ -14,7 +14,7 @@ None.
 6. Nothing is left running or paused when the wrapper ends, even after a failure or a second Ctrl-C,
    and a crash never leaves me part of a layout.
 7. Time that my optimizer spends paused for the checker never counts against its gains or its grace
-   period.
+   period. When a pause ends, my whole optimizer runs again.
 8. With `--watch`, the last version of every matching file that my optimizer saved before the grace
    period ended is considered, if the file is still there.
 9. A file left from before the run, one that's still open for writing, or one of the wrapper's own
@@ -39,8 +39,11 @@ None.
   delays the stop, and its backlog waits on the disk.
 - Layouts are checked one at a time, repeats included, and each is held in memory whole.
   `--max-time` doesn't limit the checking.
-- A pause is SIGSTOP and then SIGCONT, so it also wakes a process that someone else had stopped.
-  Workers that outlive the optimizer's own process are in their grace period, and aren't paused.
+- A pause is SIGSTOP and then SIGCONT. With any `--signal`, SIGCONT goes to all that the optimizer
+  started, so it also wakes a process that someone else had stopped. Workers that outlive the
+  optimizer's own process are in their grace period, and aren't paused.
+- A process with children is woken again if it stops soon after a pause, whoever stopped it. That
+  lasts until it has no SIGCHLD waiting, and for two seconds more.
 - A copy keeps its file's extension, for a checker that goes by it.
 - A checker that leaves a process running for more than 2s, or is killed, rejects the layout. One
   that can't be started ends the run.

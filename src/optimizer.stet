@@ -4,7 +4,8 @@ import net
 import system
 import tasks
 import unix
-import ./processes
+import ./processes { Member, Tree }
+import ./waker { Waker }
 
 // Each goes to the optimizer's process group. The runtime also sends some to the rest of its tree.
 pub table StopSignal | kind: unix.SignalKind | reaches_tree: Bool {
@@ -123,18 +124,24 @@ pub fn Optimizer.wait_for_end(self) -> exec.StopResult {
 
 // Pauses the processes that the stop signal would go to, for as long as `wait` takes.
 pub fn Optimizer.pause_during(self, wait: fn()) {
+  tree = Tree.of(Exec.pid(@child))
+  Waker.begin_pause()
   _ = Exec.signal(@child, :stop, group: true)
-  paused: List<processes.Paused> = if @plan.signal.reaches_tree {
-    processes.pause_tree(Exec.pid(@child))
-  } else {
-    []
-  }
+  paused: List<Member> = if @plan.signal.reaches_tree { tree.pause() } else { [] }
 
   wait()
 
+  // A process that was leaving the group is stopped outside it, so the whole tree is woken.
+  found = tasks.uncanceled(forever, () => tree.members())
+  paused_pids = Set.of(paused.map(member => member.pid))
+  members = paused + found.filter(member => not paused_pids.has(member.pid))
+
   // Children go first, so that a shell with job control never finds its job stopped.
-  for process in reverse paused { process.resume() }
+  for member in reverse members { member.resume() }
   _ = Exec.signal(@child, :cont, group: true)
+
+  parents = Set.of(members.map(member => member.parent))
+  Waker.end_pause(members.filter(member => parents.has(member.pid)))
 }
 
 // Sends the stop signal, and kills whatever is left after the grace period.

@@ -19,38 +19,76 @@ pub fn wait_until_gone(pid: Int) -> Bool {
 pub fn is_gone(pid: Int) -> Bool { pid == 0 or Machine.process(pid) is :failed(:missing) }
 
 // With its start time, a pid names one process even after it has been reused.
-pub type Paused { pid: Int, start_time: Int } where pid > 1
+pub data Member { pid: Int, start_time: Int, parent: Int } where pid > 1
 
-pub fn Paused.resume(self) { _ = ProcessControl.signal_exact(@pid, @start_time, :cont) }
+pub fn Member.resume(self) { _ = ProcessControl.signal_exact(@pid, @start_time, :cont) }
 
-// Pauses all that it can of a child's tree, and returns those processes, with parents first.
-pub fn pause_tree(child: Int) -> List<Paused> {
-  root = tracker_of(child) else return []
-  var paused = List<Paused>(), pids = Set<Int>()
+// `has_news` means that a SIGCHLD is waiting for it.
+pub data State { is_stopped: Bool = false, has_news: Bool = false }
+
+pub fn Member.state(self) -> State {
+  status = io.read("/proc/{@pid}/status") catch _ { return State {} }  // It has ended.
+  waiting = field(status.utf8_lossy(), "ShdPnd:").last_bytes(8).parse_digits(16)
+  State {
+    is_stopped: field(status.utf8_lossy(), "State:").starts_with("T"),
+    has_news: waiting is some(bits) and (bits >> (unix.SignalKind.chld.number - 1)) & 1 == 1,
+  }
+}
+
+fn field(status: Str, label: Str) -> Text {
+  for line in status.lines() {
+    if line.strip_prefix(label) is some(value) { return value.trim() }
+  }
+
+  ""
+}
+
+// A child and all that it started. The runtime puts a process between this program and a tree,
+// which adopts the tree's orphans.
+pub type Tree { tracker: Int? }
+
+// Call this while the child is still there.
+pub fn Tree.of(child: Int) -> Tree {
+  // If the tracker was killed, the child has some other parent, whose processes aren't ours.
+  if parent_of(child) is some(tracker) and parent_of(tracker) == Process.pid() {
+    return Tree { tracker }
+  }
+
+  Tree { tracker: none }
+}
+
+// Returns the processes that are in the tree now, with parents first.
+pub fn Tree.members(self) -> List<Member> {
+  var members = List<Member>()
+  @visit(member => members.push(member))
+  members
+}
+
+// Pauses all that it can, and returns those processes, with parents first.
+pub fn Tree.pause(self) -> List<Member> {
+  var paused = List<Member>(), pids = Set<Int>()
   loop {
     count = paused.size
-    var parents: List<Int> = [root]
-    while parents.pop() is some(parent) {
-      for pid in children_of(parent) {
-        parents.push(pid)
-        if not pids.has(pid) and pause(pid, parent) is some(process) {
-          pids.add(pid)
-          paused.push(process)
-        }
-      }
-    }
+    @visit(member => {
+      if pids.has(member.pid) { return }
+      if ProcessControl.signal_exact(member.pid, member.start_time, :stop) is not :done { return }
+      pids.add(member.pid)
+      paused.push(member)
+    })
 
     // One that was still running may have started another, so look until there's nothing new.
     if paused.size == count { return paused }
   }
 }
 
-// The runtime puts a process between this program and a tree, which adopts the tree's orphans.
-fn tracker_of(child: Int) -> Int? {
-  tracker = try parent_of(child)
-
-  // If it was killed, the child has some other parent, whose processes aren't ours to pause.
-  if parent_of(tracker) == Process.pid() { tracker } else { none }
+fn Tree.visit(self, f: fn(Member)) {
+  var parents: List<Int> = [@tracker else return]
+  while parents.pop() is some(parent) {
+    for pid in children_of(parent) {
+      parents.push(pid)
+      if child_of(parent, pid) is some(member) { f(member) }
+    }
+  }
 }
 
 fn parent_of(pid: Int) -> Int? {
@@ -69,11 +107,9 @@ fn children_of(pid: Int) -> List<Int> {
   children
 }
 
-fn pause(pid: Int, parent: Int) -> Paused? {
+fn child_of(parent: Int, pid: Int) -> Member? {
   if pid <= 1 { return none }
   :ok(info) = Machine.process(pid) else return none
   if info.parent != parent { return none }  // The pid may have been reused since it was listed.
-  start_time = try info.start_time
-  if ProcessControl.signal_exact(pid, start_time, :stop) is not :done { return none }
-  Paused { pid, start_time }
+  Member { pid, start_time: try info.start_time, parent }
 }

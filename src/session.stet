@@ -13,6 +13,7 @@ import ./progress { Progress, QueuedLog }
 import ./results { Results, is_copy_of }
 import ./saves { Contents, Save, Saves }
 import ./stopwatch { Stopwatch }
+import ./waker { Waker, Watchlist }
 import ./workload { Tally, Workload }
 
 // The announcements that are waiting for the checker. Their layouts wait on the disk.
@@ -84,6 +85,7 @@ pub fn Session.run(self, edit judge: Judge) -> Ending {
       StopRequests = queue.Queue<StopReason>.new(1),
       Workload = Tally.new(),
       Cutoff = Deadline.new(),
+      Waker = Watchlist.new(),
       RunTime = Stopwatch.new(Clock.monotonic()) {
     tasks.cancel_when(
       () => tasks.uncanceled(forever, () => @run_with_helpers(edit judge)),
@@ -95,7 +97,8 @@ pub fn Session.run(self, edit judge: Judge) -> Ending {
   }
 }
 
-// Other tasks keep the time, write the log and report a silence, for as long as the run lasts.
+// Other tasks keep the time, wake launchers, write the log and report a silence, for as long as the
+// run lasts.
 fn Session.run_with_helpers(self, edit judge: Judge) -> Ending {
   with Progress = progress.new_queue() {
     tasks.cancel_when(
@@ -103,6 +106,7 @@ fn Session.run_with_helpers(self, edit judge: Judge) -> Ending {
       () => {
         _ = tasks.all(
           () => keep_time(),
+          () => waker.keep_awake(),
           () => progress.show_lines(),
           () => with Log = QueuedLog {} { @report_silence() },
         )

@@ -11,13 +11,14 @@ def expect_all_gains(count, step, launcher="", options="", check="0"):
         f"for n in $(seq {count}); do {step}; echo $n > $n.csv; echo LAYOUT $n.csv; done\n"
     )
     (folder / "check.sh").write_text(f'[ {check} = 0 ] || sleep {check}; exec cat "$1"\n')
-    command = f"""exec "$PROGRAM" --check sh --check-arg check.sh --out out --price 0/10s \
+    command = f"""exec "$PROGRAM" --check sh --check-arg check.sh --out out --price 0/20s \
         --grace 1s {options} {launcher or "sh opt.sh"}"""
     ended = subprocess.run(command, shell=True, cwd=folder, capture_output=True, text=True)
     case = f"{options} {launcher} with `{step}`: {ended.stdout} {ended.stderr[-200:]}"
     assert ended.stdout == f"out/best.layout: layout {count}, which scores {count}\n", case
     assert ended.returncode == 0 and "asking the optimizer" not in ended.stderr, case
     assert "is paused" in ended.stderr, case
+    return folder
 
 def run_together(cases):
     with ThreadPoolExecutor(4) as pool:
@@ -26,6 +27,20 @@ def run_together(cases):
 def test_an_optimizer_under_script_goes_on():
     launcher = "script -qefc 'sh opt.sh' my.log"
     run_together([dict(count=150, step="seq 100; sleep 0.005", launcher=launcher, check="0.02")] * 2)
+
+def test_waking_does_not_undo_the_next_pause():
+    step = "ls out/copies | wc -l >> waiting; sleep 0.005"
+    folder = expect_all_gains(100, step, "script -qefc 'sh opt.sh' my.log", check="0.05")
+    most = max(map(int, (folder / "waiting").read_text().split()))
+    assert most <= 25, f"{most} were waiting"
+
+def test_what_someone_else_stops_after_a_pause_stays_stopped():
+    step = """[ $n != 1 ] || { sh -c 'sleep 60; true' & helper=$!; }
+        [ $n != 30 ] || {
+          until [ $(wc -l < out/history.csv) = 30 ]; do sleep 0.05; done
+          sleep 4; kill -STOP $helper; sleep 0.5; cp /proc/$helper/status .; kill -9 $helper; }"""
+    folder = expect_all_gains(30, step, check="0.02")
+    assert "State:\tT" in (folder / "status").read_text()
 
 def test_a_program_that_is_just_leaving_the_group_goes_on():
     run_together([dict(count=1500, step="timeout 60 true", options="--signal usr1")] * 4)
