@@ -16,7 +16,8 @@ with scenarios
 // how it announces. `signal` waits for SIGTERM, or `signal=NAME` for another, and any other signal
 // kills it. `missing` announces a file that isn't there. Any other word is a layout, which it
 // writes over the last one and announces. After `new-names`, each layout gets a file of its own.
-// `FILE<LAYOUT` saves a file, in a new folder if need be, and prints nothing.
+// `FILE<LAYOUT` saves a file, in a new folder if need be, and prints nothing. `FILE+TEXT` adds to a
+// file and keeps it open, until `close=FILE`, and `announce=FILE` announces it. Those take no time.
 fn fake_optimizer() -> u8 {
   awaited = Env.args().filter_map(step => awaited_signal(step))
   if awaited.is_empty() {
@@ -43,7 +44,7 @@ fn is_paused() -> Bool {
 }
 
 fn follow_steps(wait_for_signal: fn()) -> u8 {
-  var prefix = "LAYOUT ", has_new_names = false
+  var prefix = "LAYOUT ", has_new_names = false, open_files = Map<Text, io.File>()
   for index, step in Env.args() {
     _ = exec.lives.wait_until(test: () => not is_paused())
     if time.parse_duration(step) is some(pause) {
@@ -58,6 +59,22 @@ fn follow_steps(wait_for_signal: fn()) -> u8 {
       Console.print("{prefix}missing.csv")
     } else if step.cut('<') is (name, some(layout)) {
       save_quietly(name, layout) catch _ { return 1 }
+    } else if step.cut('+') is (name, some(text)) {
+      {
+        if not open_files.has(name) {
+          open_files[name] = io.open_to_write("./{name}", durable: false)
+        }
+
+        (open_files.get(name) else panic("it was just opened")).add(text)
+      } catch _ {
+        return 1
+      }
+    } else if step.strip_prefix("close=") is some(name) {
+      if take open_files.swap_remove(name) is some(file) {
+        file.close() catch _ { return 1 }
+      }
+    } else if step.strip_prefix("announce=") is some(name) {
+      Console.print("{prefix}{name}")
     } else if awaited_signal(step) is not none {
       wait_for_signal()
     } else {
@@ -1013,5 +1030,47 @@ test "a run that loses its folder, at any point, changes nothing there and fails
     expect process.wait_for_exit(1m) == 3
     expect process.stdout() == "" and process.stderr().contains(`"out`)
     expect results() == expected
+  })
+}
+
+// How many ticks of 50 ms pass between a file's announcement and its close.
+table Hold | ticks: Int {
+  at_once  | 0
+  brief    | 1
+  just_in  | 3
+  too_long | 20
+}
+
+type Gap = Int where 0 <= it <= 2
+type HeldOffers = List<(Gap, Hold, Bool)> where it.size <= 16  // True if it grows while it's open.
+
+test "each finished layout counts, in order, and no other does, whoever has the files open" (
+  offers: HeldOffers,
+  is_slow: Bool,
+) {
+  var timeline = List<(Int, Text)>(), expected = List<Text>(), tick = 0
+  for n, (gap, hold, grows) in offers {
+    tick += gap
+    is_finished = hold is :at_once or not (grows or hold is :too_long)
+    expected.push(if is_finished { "{n}" } else { "it was still being written" })
+    timeline.push((tick, "f{n}+n:{n}"))
+    if hold is :at_once { timeline.push((tick, "close=f{n}")) }
+    timeline.push((tick, "announce=f{n}"))
+    if grows and hold is not :at_once { timeline.push((tick + 1, "f{n}+99")) }
+    timeline.push((tick + hold.ticks, "close=f{n}"))
+
+    // The file is soon used for something else, so no layout can be left to wait for an earlier
+    // one.
+    timeline.push((tick + hold.ticks + 1, "f{n}+spoiled"))
+  }
+
+  steps = List.filled_by(tick + 22, now => {
+    timeline.filter(((at, _)) => at == now).map(((_, step)) => "{step} ").join("") + "50ms"
+  })
+
+  with_tool(() => {
+    _ = run_command(command(if is_slow { "--check-arg 1s" } else { "" }, steps.join(" ")))
+    rows = csv.rows(read_file("out/history.csv") else "", ',') catch e { panic("{e}") }
+    expect rows[1..].map(row => row[3] + row[6]) == expected
   })
 }
