@@ -7,7 +7,9 @@ None.
 1. I get the best-scoring layout that passed my checker, and the earliest one if several tie.
 2. What I get is byte for byte what my checker saw, whatever the optimizer did to its file later.
 3. An invalid or half-written layout is never delivered, and never buys the optimizer more time.
-4. Every layout that's announced before the grace period ends is considered.
+4. Every layout that's announced before the grace period ends is considered. One whose file seems
+   open for writing is accepted if that's free within a fifth of a second, with its bytes unchanged.
+   The wait costs me no later layout, and doesn't change their order.
 5. The optimizer isn't stopped for its price while its recent gains are worth more than the wait,
    and it is stopped once they aren't. A late gain counts, but doesn't call off a stop that had
    already fallen due.
@@ -64,6 +66,9 @@ None.
   lines. How a worker ends is never mentioned.
 - The wait for output that's held open lasts the grace period, even past `--max-time` or a first
   Ctrl-C. The process that holds it is left alone.
+- A file that's open at its announcement is copied then, and its gain dates from then. It's looked
+  at again by its name, so it's rejected if it's removed, moved or replaced with other bytes before
+  it's free. If the wrapper is held up past the fifth of a second, it still looks once more.
 - On a network disk, or for another user's file, Linux can't say whether a file is open for writing.
   It's then refused only if it changes while it's read.
 - Ctrl-Z pauses only the wrapper. The optimizer runs on until its output backs up, and what it

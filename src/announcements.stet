@@ -37,7 +37,10 @@ pub fn Listener.hear(edit self, take output: List<u8>, is_last: Bool) -> List<Te
   }
 }
 
-// Reads an announced file. Fails with `changed` if there's any sign that it's still being written.
+pub data OpenForWriting {}
+
+// Reads an announced file. Fails with `OpenForWriting`, or with `changed` if there's any other sign
+// that it's still being written.
 pub fn read_finished(name: Str) -> List<u8> {
   // It was read twice, and held these bytes both times.
   claim if succeeds {
@@ -71,5 +74,11 @@ pub fn read_finished(name: Str) -> List<u8> {
 
 // Some disks can't tell, and then only the other signs and the checker are left.
 fn refuse_if_open(path: Path) {
-  if io.is_open_for_writing(path) == true { fail io.error(path, :changed) }
+  if io.is_open_for_writing(path) == true { fail OpenForWriting {} }
+}
+
+// Reads a file that's open for writing, so what it returns may be half a layout.
+pub fn read_unfinished(name: Str) -> List<u8> {
+  file = file_details.open_regular_file(system.any_path(io.real_path(system.any_path(name))))
+  file.fail_if_changed(() => file.read_all())
 }

@@ -55,6 +55,6 @@ test "a file that's open for writing is refused, even through a link" {
   file = io.create_new("a", replacing: none)
   file.add("1 2")
   file_details.make_symlink("a", "latest")
-  expect read_finished(each("a", "latest")) fails io.Error { reason: :changed, .. }
+  expect read_finished(each("a", "latest")) fails OpenForWriting {}
   file.close()
 }

@@ -2,6 +2,7 @@
 import system
 import ./checker { Checker, Verdict }
 import ./contest { Candidate, Contest }
+import ./held
 import ./patience { Milestone, Patience, Terms }
 import ./results { Outcome, Results, is_copy_of }
 import ./save_as { SaveAs }
@@ -14,16 +15,23 @@ pub type Announcement {
   pub readonly snapshot: Snapshot,
 }
   // The copy is this announcement's own.
-  claim if @snapshot is :copied(copy_name) { is_copy_of(copy_name.bytes, @number) }
+  claim if @snapshot is :copied(copy_name) | :held(copy_name) {
+    is_copy_of(copy_name.bytes, @number)
+  }
 
 pub fn Announcement.new(number: Int, at: Duration, name: Str, snapshot: Snapshot) -> Announcement {
-  proved require if snapshot is :copied(copy_name) { is_copy_of(copy_name.bytes, number) }
+  proved require if snapshot is :copied(copy_name) | :held(copy_name) {
+    is_copy_of(copy_name.bytes, number)
+  }
 
   Announcement { number, at, name, snapshot }
 }
 
-// The name of the private copy, or why none was taken.
-pub type Snapshot = copied(Text) | refused(Text)
+// The name of the private copy, or why none was taken. A held file was open for writing, so its
+// copy only counts if the file turns out to have been finished.
+pub type Snapshot = copied(Text) | held(Text) | refused(Text)
+
+pub const still_being_written = "it was still being written"
 
 pub type Judge { checker: Checker, pub readonly contest: Contest, pub readonly patience: Patience }
   // The stopping rule goes by the same best score as the delivery does.
@@ -41,14 +49,25 @@ pub fn Judge.consider(edit self, announcement: Announcement, results: Results) {
   // The checker is given this announcement's copy, once. A refused file is never checked.
   claim before Checker.check(used, file) {
     identical(used, old @checker)
-      and announcement.snapshot is :copied(copy_name)
+      and announcement.snapshot is :copied(copy_name) | :held(copy_name)
       and file.bytes == results.copy_path(copy_name).bytes
       and Checker.check never called
   }
 
+  // A held file's copy is checked if that file was found to be finished, and only then.
+  claim if succeeds and announcement.snapshot is :held(_) {
+    last held.is_finished(number) returned is_finished
+      and number == announcement.number
+      and is_finished == (Checker.check returned _)
+  }
+
+  claim before Checker.check(_, _) {
+    if announcement.snapshot is :held(_) { last held.is_finished returned true }
+  }
+
   // No other copy is removed, and this one stays until it's in the history.
   claim before Results.remove_copy(_, removed) {
-    announcement.snapshot is :copied(copy_name)
+    announcement.snapshot is :copied(copy_name) | :held(copy_name)
       and removed == copy_name
       and Results.add_history returned _
   }
@@ -120,9 +139,12 @@ pub fn Judge.consider(edit self, announcement: Announcement, results: Results) {
   // The user's checker, goal and price never change.
   claim identical(@checker, old @checker) and identical(@patience.terms, old @patience.terms)
 
-  results.own.require_own()  // The checker goes by the folder's name.
   verdict: Verdict = match announcement.snapshot {
-    :copied(copy_name) => @checker.check(results.copy_path(copy_name))
+    :held(_) if not held.is_finished(announcement.number) => :rejected(still_being_written)
+    :copied(copy_name) | :held(copy_name) => {
+      results.own.require_own()  // The checker goes by the folder's name.
+      @checker.check(results.copy_path(copy_name))
+    }
     :refused(reason) => :rejected(reason)
   }
 
@@ -136,7 +158,9 @@ pub fn Judge.consider(edit self, announcement: Announcement, results: Results) {
   // The layout is saved first, so the history never names a best that wasn't delivered.
   if outcome is :best(_, _) and @contest.best is some(best) { results.deliver(best.layout) }
   results.add_history(announcement.number, announcement.at, announcement.name, outcome)
-  if announcement.snapshot is :copied(copy_name) { results.remove_copy(copy_name) }
+  if announcement.snapshot is :copied(copy_name) | :held(copy_name) {
+    results.remove_copy(copy_name)
+  }
 
   // This comes last, so the results folder is up to date even if the user's file can't be.
   if outcome is :best(_, gain) and @contest.best is some(best) and results.save_as is some(file) {

@@ -6,6 +6,7 @@ import sockets
 import system
 import ./checker { Checker }
 import ./folders { Folders }
+import ./held { Held }
 import ./judge { Judge }
 import ./optimizer { Optimizer, Plan, StopSignal }
 import ./output { Cutoff }
@@ -44,6 +45,8 @@ claim never uses Cutoff.set except [Session.supervise]
 claim never uses Session.take_snapshot except [Session.pass_on]
 claim never uses Session.pass_on except [Session.collect]
 claim never uses Session.pass_on_save except [Session.collect_saves]
+claim never uses held.start_waiting except [Session.take_snapshot]
+claim never uses Held.decide except [held.look_at]
 claim never uses Saves.next except [Session.collect_saves]
 
 claim never uses session.backlog except [

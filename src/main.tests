@@ -46,7 +46,10 @@ fn is_paused() -> Bool {
 fn follow_steps(wait_for_signal: fn()) -> u8 {
   var prefix = "LAYOUT ", has_new_names = false, open_files = Map<Text, io.File>()
   for index, step in Env.args() {
-    _ = exec.lives.wait_until(test: () => not is_paused())
+    // SIGCONT doesn't wake this. The next check does, but that may be waiting for an open file.
+    look_again = if open_files.is_empty() { forever } else { 10ms }
+    while not exec.lives.wait_until(look_again, () => not is_paused())
+      and not tasks.is_canceled() {}
     if time.parse_duration(step) is some(pause) {
       _ = tasks.sleep(pause)
     } else if step.strip_prefix("exit=") is some(code) {
@@ -1072,5 +1075,29 @@ test "each finished layout counts, in order, and no other does, whoever has the 
     _ = run_command(command(if is_slow { "--check-arg 1s" } else { "" }, steps.join(" ")))
     rows = csv.rows(read_file("out/history.csv") else "", ',') catch e { panic("{e}") }
     expect rows[1..].map(row => row[3] + row[6]) == expected
+  })
+}
+
+test "an announced file may stay open for a fifth of a second" {
+  with_tool(() => {
+    (delay, row) = each(("195ms", "best 7"), ("205ms", "rejected"))
+    _ = run_command(command("", "f+a:7 announce=f {delay} close=f 1s"))
+    expect history() == [row]
+  })
+}
+
+test "a gain dates from its announcement, though its file is open when the stop would fall due" {
+  with_tool(() => {
+    expect seconds_to_run("", "a:1 58900ms f+b:5 announce=f 150ms close=f 30s c:9 1h") == 150
+    expect history() == ["best 1", "best 5 4", "best 9 4"]
+  })
+}
+
+test "a pause doesn't use up the time that a file has to be closed, and still comes" {
+  with_tool(() => {
+    steps = List.filled_by(40, n => "f{n}+n:{n} announce=f{n} 10ms 10ms close=f{n}").join(" ")
+    process = start_command(command("--check-arg 1s", steps))
+    while process.wait_for_exit(500ms) is none { expect announced() - history().size <= 12 }
+    expect history() == ["best 0"] + List.filled_by(39, n => "best {n + 1} 1")
   })
 }

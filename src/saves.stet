@@ -1,4 +1,5 @@
 // Reads each file that's saved in the watched folders, for as long as the optimizer is there.
+import io
 import sha256
 import tasks
 import ./announcements
@@ -173,7 +174,8 @@ fn read_settled(file: Unread) -> List<u8> {
   var tries_left = if file.was_skipped { 0 } else { settle_tries }
   loop {
     return announcements.read_finished(file.name) catch e {
-      if e.reason is not :changed or tries_left == 0 { fail e }
+      if e is io.Error(other) and other.reason is not :changed { fail other }
+      if tries_left == 0 { fail io.Error { path: file.name, reason: :changed } }
       tries_left -= 1
       _ = tasks.sleep(settle_time)
       continue

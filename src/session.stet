@@ -3,16 +3,17 @@
 import queue
 import system
 import tasks
-import ./announcements { Listener }
+import ./announcements { Listener, OpenForWriting }
 import ./folders { Folders }
-import ./judge { Announcement, Judge, Snapshot }
+import ./held { Held, HeldFiles }
+import ./judge { Announcement, Judge, Snapshot, still_being_written }
 import ./optimizer { Ending, Optimizer }
 import ./output { Cutoff, Deadline }
 import ./patience { Patience }
 import ./progress { Progress, QueuedLog }
 import ./results { Results, is_copy_of }
 import ./saves { Contents, Save, Saves }
-import ./stopwatch { Stopwatch }
+import ./stopwatch { RunTime, Stopwatch, elapsed }
 import ./waker { Waker, Watchlist }
 import ./workload { Tally, Workload }
 
@@ -47,15 +48,6 @@ fn stop_requests(take request: queue.Request<StopReason>) -> queue.Response<Stop
 
 fn ask_to_stop(reason: StopReason) { _ = queue.try_put(stop_requests, reason) }
 
-// Dates the announcements and the stop for the price.
-shared port RunTime = Stopwatch { read, set_running }
-
-fn elapsed() -> Duration { RunTime.read(Clock.monotonic()) }
-
-fn keep_time() {
-  while tasks.sleep(stopwatch.tick) is :woke { _ = elapsed() }
-}
-
 // How the optimizer announces a layout: by printing its file's name, or just by saving it.
 pub type Source = printed(prefix: Text) | saved(Folders)
 
@@ -85,6 +77,7 @@ pub fn Session.run(self, edit judge: Judge) -> Ending {
       StopRequests = queue.Queue<StopReason>.new(1),
       Workload = Tally.new(),
       Cutoff = Deadline.new(),
+      Held = HeldFiles.new(),
       Waker = Watchlist.new(),
       RunTime = Stopwatch.new(Clock.monotonic()) {
     tasks.cancel_when(
@@ -97,15 +90,16 @@ pub fn Session.run(self, edit judge: Judge) -> Ending {
   }
 }
 
-// Other tasks keep the time, wake launchers, write the log and report a silence, for as long as the
-// run lasts.
+// Other tasks keep the time, look at held files, wake launchers, write the log and report a
+// silence, for as long as the run lasts.
 fn Session.run_with_helpers(self, edit judge: Judge) -> Ending {
   with Progress = progress.new_queue() {
     tasks.cancel_when(
       () => with Log = QueuedLog {} { @run_to_end(edit judge) },
       () => {
         _ = tasks.all(
-          () => keep_time(),
+          () => stopwatch.keep_time(),
+          () => held.keep_looking(),
           () => waker.keep_awake(),
           () => progress.show_lines(),
           () => with Log = QueuedLog {} { @report_silence() },
@@ -324,7 +318,9 @@ fn Session.pass_on(self, number: Int, name: Str) {
 }
 
 fn join_backlog(number: Int, name: Str, snapshot: Snapshot) {
-  proved require if snapshot is :copied(copy_name) { is_copy_of(copy_name.bytes, number) }
+  proved require if snapshot is :copied(copy_name) | :held(copy_name) {
+    is_copy_of(copy_name.bytes, number)
+  }
 
   if not queue.put(backlog, Announcement(number, elapsed(), name, snapshot)) { fail NoAnswer {} }
   Workload.add()
@@ -333,25 +329,50 @@ fn join_backlog(number: Int, name: Str, snapshot: Snapshot) {
 fn Session.take_snapshot(self, number: Int, name: Str) -> Snapshot {
   // A copy is made only of what was just read from the announced file, so a refused one gets none.
   claim before Results.save_copy(_, copy_number, _, bytes) {
-    last announcements.read_finished(announced) returned layout
-      and announced == name
-      and bytes == layout
-      and copy_number == number
+    copy_number == number
+      and ((last announcements.read_finished(announced) returned layout
+          and announced == name
+          and bytes == layout)
+        or (last announcements.read_unfinished(announced) returned layout
+          and announced == name
+          and bytes == layout))
   }
 
-  // A file that could be read is never refused.
+  // A file that could be read is never refused. It's held unless it was finished.
   claim if succeeds {
     match result {
-      :copied(copy_name) => last Results.save_copy returned saved and saved == copy_name
+      :copied(copy_name) => last Results.save_copy returned saved
+        and saved == copy_name
+        and announcements.read_unfinished never called
+      :held(copy_name) => last Results.save_copy(_, _, _, copied) returned saved
+        and saved == copy_name
+        and last held.start_waiting(waiting, file, bytes) returned _
+        and waiting == number
+        and file == name
+        and bytes == copied
       :refused(_) => announcements.read_finished never returned _
+        and announcements.read_unfinished never returned _
     }
   }
 
-  layout = announcements.read_finished(name) catch e {
-    return :refused(if e.reason is :changed { "it was still being written" } else { e.unquoted() })
+  // Being open for writing isn't enough to be refused at once.
+  claim after announcements.read_finished(_) failed OpenForWriting {} {
+    announcements.read_unfinished called
   }
 
-  :copied(@results.save_copy(number, name, layout))
+  var is_open = false
+  layout = {
+    announcements.read_finished(name) catch OpenForWriting(_) {
+      is_open = true
+      announcements.read_unfinished(name)
+    }
+  } catch e {
+    return :refused(if e.reason is :changed { still_being_written } else { e.unquoted() })
+  }
+
+  if not is_open { return :copied(@results.save_copy(number, name, layout)) }
+  held.start_waiting(number, name, layout)
+  :held(@results.save_copy(number, name, layout))
 }
 
 // Copies each layout as soon as it's saved, until the optimizer and all that it started are gone.
@@ -397,6 +418,7 @@ fn Session.pass_on_save(self, number: Int, save: Save) {
       and last elapsed returned announcement.at
       and match announcement.snapshot {
         :copied(copy_name) => last Results.save_copy returned saved and saved == copy_name
+        :held(_) => false
         :refused(_) => save.contents is :unreadable(_)
       }
   }

@@ -3,9 +3,19 @@
 // While the wrapper is paused, as by Ctrl-Z, announcements lie unread, and the optimizer may be
 // held up by its output. That time says nothing about its gains, so it's left out. So is the time
 // that the optimizer is paused for the checker, when the stopwatch isn't running.
+import tasks
 
 // Read a stopwatch at least this often, since a much longer gap is taken for a pause.
-pub const tick = 250ms
+const tick = 250ms
+
+// Dates the announcements and the stop for the price.
+pub shared port RunTime = Stopwatch { read, set_running }
+
+pub fn elapsed() -> Duration { RunTime.read(Clock.monotonic()) }
+
+pub fn keep_time() {
+  while tasks.sleep(tick) is :woke { _ = elapsed() }
+}
 
 pub type Stopwatch {
   pub readonly read_at: MonotonicTime,

@@ -4,9 +4,9 @@ import tasks
 const max_waiting = 10
 const changed = tasks.Notify.new()
 
-pub shared port Workload = Tally { add, remove, waiting, has_had_any }
+pub shared port Workload = Tally { add, remove, waiting, has_had_any, set_stalled, is_stalled }
 
-pub type Tally { unjudged: Int, is_new: Bool = true }
+pub type Tally { unjudged: Int, is_new: Bool = true, has_stalled: Bool = false }
 
 pub fn Tally.new() -> Tally { Tally { unjudged: 0 } }
 
@@ -27,9 +27,21 @@ pub fn Tally.waiting(self) -> Int { max(@unjudged - 1, 0) }
 
 pub fn Tally.has_had_any(self) -> Bool { not @is_new }
 
-// Returns false if the task is canceled.
-pub fn wait_until_behind() -> Bool {
-  changed.wait_until(test: () => Workload.waiting() >= max_waiting) and not tasks.is_canceled()
+// The checker is stalled while it waits for a file to be closed. That may take the optimizer, so
+// there's no pause meanwhile, however many are waiting.
+pub fn Tally.set_stalled(edit self, is_stalled: Bool) {
+  @has_stalled = is_stalled
+  changed.wake_all()
 }
 
-pub fn wait_until_caught_up() { _ = changed.wait_until(test: () => Workload.waiting() == 0) }
+pub fn Tally.is_stalled(self) -> Bool { @has_stalled }
+
+// Returns false if the task is canceled.
+pub fn wait_until_behind() -> Bool {
+  changed.wait_until(test: () => Workload.waiting() >= max_waiting and not Workload.is_stalled())
+    and not tasks.is_canceled()
+}
+
+pub fn wait_until_caught_up() {
+  _ = changed.wait_until(test: () => Workload.waiting() == 0 or Workload.is_stalled())
+}

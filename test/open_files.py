@@ -8,10 +8,10 @@ CHECKER = 'grep -qx end "$0" && head -n 1 "$0"'
 def expect(actual, expected):
     assert actual == expected, f"expected {expected!r}, but got {actual!r}"
 
-def history_of(*optimizer):
+def history_of(*optimizer, checker=CHECKER):
     """Each row's score, or why it was rejected."""
     folder = Path(tempfile.mkdtemp(dir="."))
-    command = [os.environ["PROGRAM"], "--check", "sh", "--check-arg", "-c", "--check-arg", CHECKER]
+    command = [os.environ["PROGRAM"], "--check", "sh", "--check-arg", "-c", "--check-arg", checker]
     command += ["--out", "out", "--price", "0/20s", *optimizer]
     subprocess.run(command, cwd=folder, capture_output=True, check=True)
     with open(folder / "out/history.csv") as file:
@@ -26,6 +26,15 @@ def test_a_helper_may_have_the_file_for_a_moment_but_not_for_long():
         sleep 0.5
         exec 3> c.csv; printf '9\nend\n' >&3; echo LAYOUT c.csv
         sleep 2; exec 3>&-"""), ["3", "7", "it was still being written"])
+
+def test_a_helper_that_is_paused_for_the_checker_costs_no_layout():
+    rows = history_of("sh", "-c", r"""
+        for n in $(seq 40); do
+          exec 3> $n.csv; printf '%s\nend\n' $n >&3
+          sleep 0.02 &
+          exec 3>&-; echo LAYOUT $n.csv; sleep 0.01
+        done""", checker=f"sleep 0.1; {CHECKER}")
+    expect(rows, [str(n) for n in range(1, 41)])
 
 # A program that a thread starts has all of the open files until it has been loaded.
 THREADS = r"""

@@ -1,0 +1,91 @@
+// Announced files that were open for writing. That may be only because a program that was just
+// started had inherited the file, so each gets a moment to become free with its bytes unchanged.
+//
+// Such a file is copied and joins the backlog at once, so it keeps its place and holds up no other.
+import sha256
+import tasks
+import ./announcements
+import ./stopwatch { elapsed }
+import ./workload { Workload }
+
+// This goes by the stopwatch, since a process that's paused for the checker can't close a file.
+const max_wait = 200ms
+const look_interval = 2ms
+const changed = tasks.Notify.new()
+
+// `digest` is of the bytes that were copied at its announcement.
+pub data HeldFile { number: Int, name: Text, digest: [u8; 32], deadline: Duration }
+
+pub shared port Held = HeldFiles { add, undecided, decide, is_decided, take_decision }
+
+pub type HeldFiles { waiting: Map<Int, HeldFile> = Map(), decisions: Map<Int, Bool> = Map() }
+
+pub fn HeldFiles.new() -> HeldFiles { HeldFiles {} }
+pub fn HeldFiles.undecided(self) -> List<HeldFile> { @waiting.values() }
+pub fn HeldFiles.is_decided(self, number: Int) -> Bool { @decisions.has(number) }
+pub fn HeldFiles.take_decision(edit self, number: Int) -> Bool? { @decisions.swap_remove(number) }
+
+pub fn HeldFiles.add(edit self, file: HeldFile) {
+  @waiting[file.number] = file
+  changed.wake_all()
+}
+
+pub fn HeldFiles.decide(edit self, number: Int, is_finished: Bool) {
+  _ = @waiting.swap_remove(number)
+  @decisions[number] = is_finished
+  changed.wake_all()
+}
+
+pub fn start_waiting(number: Int, name: Str, layout: [u8]) {
+  Held.add(HeldFile { number, name, digest: sha256.sha256(layout), deadline: elapsed() + max_wait })
+}
+
+// Looks at all the files that are undecided, until it's canceled.
+pub fn keep_looking() {
+  while changed.wait_until(test: () => not Held.undecided().is_empty()) {
+    if tasks.sleep(look_interval) is not :woke { return }
+    for file in Held.undecided() { look_at(file) }
+  }
+}
+
+fn look_at(file: HeldFile) {
+  // It counts as finished only if it's free and has the bytes that were copied, and always then.
+  claim before Held.decide(number, is_finished) {
+    number == file.number
+      and is_finished == any announcements.read_finished(name) returned layout {
+        name == file.name and sha256.sha256(layout) == file.digest
+      }
+  }
+
+  claim after announcements.read_finished(_) returned _ { Held.decide called }
+
+  // One that isn't free is given up on only by a look that began after its time was up.
+  claim before Held.decide(_, _) {
+    announcements.read_finished returned _ or (last elapsed returned now and now >= file.deadline)
+  }
+
+  is_last_look = elapsed() >= file.deadline
+  layout = announcements.read_finished(file.name) catch _ {
+    if is_last_look { Held.decide(file.number, false) }
+    return
+  }
+
+  Held.decide(file.number, sha256.sha256(layout) == file.digest)
+}
+
+// Waits to learn whether that announcement's copy is of a finished layout.
+pub fn is_finished(number: Int) -> Bool {
+  claim if succeeds {
+    last Held.take_decision(asked) returned some(decision)
+      and asked == number
+      and decision == result
+  }
+
+  if not Held.is_decided(number) {
+    Workload.set_stalled(true)
+    _ = changed.wait_until(test: () => Held.is_decided(number))
+    Workload.set_stalled(false)
+  }
+
+  Held.take_decision(number) else fail NoAnswer {}
+}
