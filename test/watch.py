@@ -113,6 +113,23 @@ def test_a_link_stands_for_its_file_unless_that_is_the_wrappers_own():
         echo 6 > f""")
     expect(run.history(), ["latest 5", "f 6"])
 
+def test_a_save_through_a_link_counts_under_the_links_name():
+    run = Run("*.csv", setup="mkdir scratch; ln -s scratch/design.csv design.csv", optimizer="""
+        echo 3 > first.csv; sleep 0.3; echo 7 > design.csv""")
+    expect(run.history(), ["first.csv 3", "design.csv 7"])
+    expect(run.printed, "out/best.layout: layout 2, which scores 7\n")
+
+def test_links_that_are_made_during_the_run_offer_only_new_saves():
+    run = Run("*.csv", setup="mkdir scratch; echo 50 > scratch/old.csv", optimizer="""
+        ln -s scratch/design.csv design.csv
+        ln -s scratch/old.csv old.csv
+        ln -s out/best.layout mine.csv
+        ln -s first.csv latest.csv
+        sleep 0.5; echo 3 > first.csv
+        sleep 0.5; echo 5 > design.csv
+        sleep 0.5; echo 7 > design.csv""")
+    expect(run.history(), ["first.csv 3", "design.csv 5", "design.csv 7"])
+
 def test_an_old_file_only_counts_once_it_is_saved_again():
     setup = "for name in read linked same copied moved; do echo 7 > $name.csv; done"
     run = Run("*.csv", setup=setup, optimizer="""
