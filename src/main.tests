@@ -18,6 +18,7 @@ with scenarios
 // writes over the last one and announces. After `new-names`, each layout gets a file of its own.
 // `FILE<LAYOUT` saves a file, in a new folder if need be, and prints nothing. `FILE+TEXT` adds to a
 // file and keeps it open, until `close=FILE`, and `announce=FILE` announces it. Those take no time.
+// `LINK>TARGET` makes a symbolic link in place of whatever has that name.
 fn fake_optimizer() -> u8 {
   awaited = Env.args().filter_map(step => awaited_signal(step))
   if awaited.is_empty() {
@@ -62,6 +63,9 @@ fn follow_steps(wait_for_signal: fn()) -> u8 {
       Console.print("{prefix}missing.csv")
     } else if step.cut('<') is (name, some(layout)) {
       save_quietly(name, layout) catch _ { return 1 }
+    } else if step.cut('>') is (name, some(target)) {
+      make_link(name, target) catch _ { return 1 }
+      _ = tasks.sleep(1s)
     } else if step.cut('+') is (name, some(text)) {
       {
         if not open_files.has(name) {
@@ -99,6 +103,11 @@ fn save_quietly(name: Str, layout: Str) {
   if name.cut_last('/') is (folder, some(_)) { io.make_folders(system.any_path(folder)) }
   io.save(system.any_path(name), layout)
   _ = tasks.sleep(1s)
+}
+
+fn make_link(name: Str, target: Str) {
+  io.remove(system.any_path(name))
+  file_details.make_symlink(system.any_path(target), system.any_path(name))
 }
 
 // A valid layout is a name, a colon and its score. An argument before the path is a time to take,
@@ -1099,5 +1108,67 @@ test "a pause doesn't use up the time that a file has to be closed, and still co
     process = start_command(command("--check-arg 1s", steps))
     while process.wait_for_exit(500ms) is none { expect announced() - history().size <= 12 }
     expect history() == ["best 0"] + List.filled_by(39, n => "best {n + 1} 1")
+  })
+}
+
+table LinkName | path: Str {
+  first        | "a.csv"
+  second       | "b.csv"
+  unmatched    | "hop"
+}
+
+table FileName | path: Str {
+  matching     | "x.csv"
+  beside       | "y"
+  unmade       | "new/deep/z.csv"
+  left_over    | "keep/old.csv"
+}
+
+type Target = file(FileName) | link(LinkName) | own_file
+type Links = List<(LinkName, Target)> where it.size <= 3
+type Rounds = List<(Links, FileName)> where it.size <= 4  // Some links are made, and then a save.
+
+table target_path(target: Target) -> Str {
+  :file(file) => file.path
+  :link(link) => link.path
+  :own_file   => "out/best.layout"
+}
+
+// Follows a name through the links. With only three, one that's still a link after that is a loop.
+fn leads_to(links: Map<Text, Text>, name: Str) -> Text {
+  var path: Text = name
+  for _ in 0..3 { path = links.get(path) else break }
+  path
+}
+
+test "matches following the links by hand" (before: Links, rounds: Rounds) {
+  var links = Map<Text, Text>(), steps = List<Text>(), files = List<Text>()
+  for (link, target) in before { links[link.path] = target_path(target) }
+  first_links = copy links
+  for (made, saved) in rounds {
+    for (link, target) in made {
+      links[link.path] = target_path(target)
+      steps.push("{link.path}>{target_path(target)}")
+    }
+
+    steps.push("{saved.path}<n:{steps.size}")
+    for name in ["x.csv", "a.csv", "b.csv"] {
+      if leads_to(links, name) != saved.path { continue }
+      files.push(name)
+      break
+    }
+  }
+
+  with_tool(() => {
+    write_file("keep/old.csv", "old:99")
+    scenarios.main_host().run_function(() => {
+      for name, target in first_links {
+        make_link(name, target) catch e { panic("{e}") }
+      }
+    })
+
+    run = run_command(command("--watch *.csv", steps.join(" ")))
+    expect history_files() == files
+    expect run.exit_code == if files.is_empty() { 1 } else { 0 }
   })
 }
