@@ -1,6 +1,4 @@
 // Watches the patterns' folders, and says which files were saved there.
-//
-// One watcher of Linux's serves every folder, so that it reports all the saves in order.
 import io
 import system
 import tasks
@@ -9,13 +7,14 @@ import ./pattern { Pattern }
 import ./places { Place }
 import ./results { Results }
 import ./save_as { SaveAs }
+import ./watches { Watched, Watches }
 
 // These hold more changes than Linux usually queues, so they only stop a writer that keeps adding
 // some.
 const max_reads = 256
 
 pub type Folders {
-  watcher: unix.WatcherId,
+  watches: Watches,
   folders: List<Folder>,
   results: Path,
   save_as: SaveAs?,
@@ -24,9 +23,6 @@ pub type Folders {
 }
 
 type Folder { pattern: Pattern, watched: Watched? = none }  // A missing folder isn't watched.
-
-// Patterns whose folders are the same one have the same `id`.
-data Watched { id: Int, stat: io.Stat? }
 
 // A file as a listing found it.
 data Listed { name: Text, file_name: Text, stat: io.Stat }
@@ -47,31 +43,34 @@ fn cannot_watch(patterns: Str, reason: system.FsError) -> CannotWatch {
 
 // Call this just before the optimizer starts. The watcher stays open until the program ends.
 pub fn Folders.watch(patterns: [Pattern], results: Results) -> Folders {
-  watcher = match Watch.open() {
-    :ok(opened) => opened.into_id()
+  var watching = match Watch.open() {
+    :ok(opened) => Watches.new(opened.into_id())
     :failed(reason) => fail cannot_watch(names_of(patterns), reason)
   }
 
   var folders = patterns.map(pattern => Folder { pattern }), leftovers = Map<Place, io.Stat>()
   for edit folder in folders {
     folder.require_outside(results.folder)
-    folder.start_watching(watcher)
+    folder.start_watching(edit watching)
     for file in folder.list() {
       if Place.of(file.name) is some(place) { leftovers[place] = file.stat }
     }
   }
 
-  Folders { watcher, folders, results: results.folder, save_as: results.save_as, leftovers }
+  Folders {
+    watches: watching,
+    folders,
+    results: results.folder,
+    save_as: results.save_as,
+    leftovers,
+  }
 }
 
 fn names_of(patterns: [Pattern]) -> Text { patterns.map(pattern => "{pattern}").join(" or ") }
 
 pub fn Folders.patterns(self) -> Text { names_of(@folders.map(folder => folder.pattern)) }
 
-// The last slash makes Linux refuse a file that isn't a folder.
-fn Folder.path(self) -> Path {
-  system.any_path(if @pattern.folder.is_empty() { "./" } else { @pattern.folder })
-}
+fn Folder.path(self) -> Path { watches.path_of(@pattern.folder) }
 
 fn Folder.cannot_watch(self, reason: Str) -> CannotWatch {
   CannotWatch { patterns: "{@pattern}", reason }
@@ -90,16 +89,12 @@ fn Folder.stat(self) -> io.Stat? {
 }
 
 // Does nothing if the folder isn't there.
-fn Folder.start_watching(edit self, watcher: unix.WatcherId) {
-  // This comes first, so a folder that takes its place meanwhile is noticed at the next look.
-  stat_before = @stat()
-  id = match Watch.add(watcher, @path()) {
-    :ok(id) => id
-    :failed(:missing) => return
-    :failed(reason) => fail cannot_watch("{@pattern}", reason)
+fn Folder.start_watching(edit self, edit watching: Watches) {
+  stat = @stat()
+  @watched = watching.add(@pattern.folder, stat) catch e {
+    if e.reason is :missing { return }
+    fail cannot_watch("{@pattern}", e.reason)
   }
-
-  @watched = Watched { id, stat: stat_before }
 }
 
 // Linux says nothing if a folder above this one is moved, or a link on the way is changed.
@@ -149,7 +144,7 @@ pub fn Folders.saved_lately(edit self, wait: concurrent fn()) -> List<Text> {
 pub fn Folders.saved_until_now(edit self, results: Results) -> List<Text> {
   // A read that gives up doesn't show that no changes are left. So make one in the results folder,
   // and read as far as that.
-  marker = match Watch.add(@watcher, @results) {
+  marker = match Watch.add(@watches.watcher, @results) {
     :ok(id) => id
     :failed(reason) => fail cannot_watch(@patterns(), reason)
   }
@@ -167,7 +162,7 @@ pub fn Folders.saved_until_now(edit self, results: Results) -> List<Text> {
 }
 
 fn Folders.read_changes(self, wait: concurrent fn()) -> List<unix.Change> {
-  (outcome, _) = tasks.race(() => Watch.read(@watcher), () => wait())
+  (outcome, _) = tasks.race(() => Watch.read(@watches.watcher), () => wait())
   match take outcome {
     :ok(changes) => changes
     :canceled | :timed_out => []
@@ -191,12 +186,8 @@ fn Folders.saved_names(edit self, changes: [unix.Change]) -> List<Text> {
 }
 
 fn Folders.stop_watching<E>(edit self, test: fn(Folder) -> Bool fails E) {
-  for index in 0..@folders.size {
-    if not test(@folders[index]) { continue }
-    id = (@folders[index].watched.take() else continue).id
-
-    // This fails if Linux has ended the watch itself.
-    if not @folders.any(folder => folder.watched?.id == id) { _ = Watch.remove(@watcher, id) }
+  for edit folder in @folders {
+    if test(folder) and folder.watched.take() is some(watched) { @watches.release(watched) }
   }
 }
 
@@ -205,7 +196,7 @@ fn Folders.watch_new_folders(edit self) -> Map<Text, system.FileTime> {
   var appeared = List<Folder>()
   for edit folder in @folders {
     if folder.watched is not none { continue }
-    folder.start_watching(@watcher)
+    folder.start_watching(edit @watches)
     if folder.watched is not none { appeared.push(folder) }
   }
 
