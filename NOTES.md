@@ -18,7 +18,8 @@ None.
 7. Time that my optimizer spends paused for the checker never counts against its gains or its grace
    period. When a pause ends, my whole optimizer runs again.
 8. With `--watch`, the last version of every matching file that my optimizer saved before the grace
-   period ended is considered, if the file is still there.
+   period ended is considered, if the file is still there. That includes a file that a matching
+   symbolic link leads to.
 9. A file left from before the run, one that's still open for writing, or one of the wrapper's own
    is never taken for a saved layout.
 10. With `--save-as FILE`, when the wrapper exits with 0, FILE is byte for byte the same as
@@ -87,8 +88,14 @@ None.
 - A file from before the run counts if it arrives inside a folder that's moved into place, as a
   renamed file would, unless that folder was already being watched when the run began. So moving a
   watched folder away and back offers none of its old files.
-- Making a link isn't a save. A link that's renamed to a matching name, or is in a folder when that
-  appears, stands for the file that it leads to. Pipes and devices are ignored.
+- A link that's renamed to a matching name, or is in a folder when that appears, stands for the file
+  that it leads to, unless that's missing, is from before the run or matches by its own name. Pipes
+  and devices are ignored.
+- If several matching links lead to one file, a save counts once, under the name that sorts first.
+  It's read through that link, so pointing the link elsewhere at once is like overwriting the file.
+- A link's file is from before the run if either its modification time or its change time says so.
+  If its folder appears or is replaced, the file counts if it has changed since the link was made.
+- A link that leads nowhere or into a loop is no failure. Reaching the limit on watches is.
 - A saved file that can't be read gets a rejected row. One that was skipped, and vanishes before
   it's closed, gets none.
 - A file that's saved twice before it's copied takes the place of its later save.

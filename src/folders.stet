@@ -3,6 +3,7 @@ import io
 import system
 import tasks
 import unix
+import ./links { Links }
 import ./pattern { Pattern }
 import ./places { Place }
 import ./results { Results }
@@ -13,19 +14,21 @@ import ./watches { Watched, Watches }
 // some.
 const max_reads = 256
 
+// Linux dates files by a clock that's up to 10 ms behind. The optimizer starts this long after the
+// run begins, so that none of its files looks older than that.
+const file_clock_lag = 20ms
+
 pub type Folders {
   watches: Watches,
   folders: List<Folder>,
+  links: Links,
   results: Path,
   save_as: SaveAs?,
   // The matching files from before the run that haven't been seen to change.
-  leftovers: Map<Place, io.Stat>,
+  leftovers: Map<Place, io.Stat> = Map(),
 }
 
 type Folder { pattern: Pattern, watched: Watched? = none }  // A missing folder isn't watched.
-
-// A file as a listing found it.
-data Listed { name: Text, file_name: Text, stat: io.Stat }
 
 pub data CannotWatch { patterns: Text, reason: Text }
 
@@ -48,22 +51,28 @@ pub fn Folders.watch(patterns: [Pattern], results: Results) -> Folders {
     :failed(reason) => fail cannot_watch(names_of(patterns), reason)
   }
 
-  var folders = patterns.map(pattern => Folder { pattern }), leftovers = Map<Place, io.Stat>()
+  var folders = patterns.map(pattern => Folder { pattern })
   for edit folder in folders {
     folder.require_outside(results.folder)
     folder.start_watching(edit watching)
-    for file in folder.list() {
-      if Place.of(file.name) is some(place) { leftovers[place] = file.stat }
+  }
+
+  var watched = Folders {
+    watches: watching,
+    folders: copy folders,
+    links: Links.new(results.folder, began: system.FileTime.of(Clock.now())),
+    results: results.folder,
+    save_as: results.save_as,
+  }
+
+  for folder in folders {
+    for name, stat in watched.list(folder) {
+      if Place.of(name) is some(place) { watched.leftovers[place] = stat }
     }
   }
 
-  Folders {
-    watches: watching,
-    folders,
-    results: results.folder,
-    save_as: results.save_as,
-    leftovers,
-  }
+  _ = tasks.sleep(file_clock_lag)
+  watched
 }
 
 fn names_of(patterns: [Pattern]) -> Text { patterns.map(pattern => "{pattern}").join(" or ") }
@@ -103,25 +112,25 @@ fn Folder.has_moved(self) -> Bool {
   not (@stat() is some(now) and watched.stat is some(before) and now.is_same_file(before))
 }
 
-// Returns the matching files that are in the folder now.
-fn Folder.list(self) -> List<Listed> {
-  file_names = io.list_names(@path()) catch e {
-    if e.reason is :missing { return [] }
-    fail @cannot_watch("{e.reason}")
+// Returns the matching files that are in the folder now, and follows the links among them.
+fn Folders.list(edit self, folder: Folder) -> Map<Text, io.Stat> {
+  var files = Map<Text, io.Stat>()
+  watched = folder.watched else return files
+  file_names = io.list_names(folder.path()) catch e {
+    if e.reason is :missing { return files }
+    fail folder.cannot_watch("{e.reason}")
   }
 
-  var files = List<Listed>()
   for file_name in file_names {
-    if not @pattern.matches(file_name) { continue }
-    name = @pattern.folder + file_name
+    if not folder.pattern.matches(file_name) { continue }
+    name = @own_name(watched.id, file_name) else continue
+    @follow(name)
     stat = io.stat(system.any_path(name)) catch e {
       if e.reason is :invalid | :denied { continue }  // It's a link that can't be followed.
-      fail @cannot_watch(e.unquoted())
+      fail folder.cannot_watch(e.unquoted())
     }
 
-    if stat is some(found) and found.kind is :file {
-      files.push(Listed { name, file_name, stat: found })
-    }
+    if stat is some(found) and found.kind is :file { files[name] = found }
   }
 
   files
@@ -173,16 +182,29 @@ fn Folders.read_changes(self, wait: concurrent fn()) -> List<unix.Change> {
 
 // If changes were missed, this may also name a file that wasn't saved again.
 fn Folders.saved_names(edit self, changes: [unix.Change]) -> List<Text> {
-  var names = List<Text>()
+  var names = List<Text>(), ended = Set<Int>()
   for change in changes {
-    if change.kind is :watch_ended { @stop_watching(folder => folder.watched?.id == change.id) }
-    if @note(change) is some(name) { names.push(name) }
+    if change.kind is :watch_ended { ended.add(change.id) }
+    names += @note(change)
   }
 
   // If changes were missed, every folder is taken as new, which finds each file's last version.
   were_missed = changes.any(change => change.kind is :events_lost)
-  @stop_watching(folder => were_missed or folder.has_moved())
-  merge(names, @watch_new_folders())
+  @stop_watching(folder => {
+    were_missed or (folder.watched is some(watched) and ended.has(watched.id)) or folder.has_moved()
+  })
+
+  var found = @watch_new_folders()
+  outdated = @links.outdated(id => were_missed or ended.has(id)) catch e {
+    fail cannot_watch(@patterns(), e.reason)
+  }
+
+  for link in outdated {
+    @follow(link)
+    if @links.new_file(link) is some(file) { found[@links.first_like(link)] = file.modified }
+  }
+
+  merge(names, found).filter(name => not @is_second_name(name))
 }
 
 fn Folders.stop_watching<E>(edit self, test: fn(Folder) -> Bool fails E) {
@@ -204,12 +226,7 @@ fn Folders.watch_new_folders(edit self) -> Map<Text, system.FileTime> {
   var found = Map<Text, system.FileTime>()
   for folder in appeared {
     folder.require_outside(@results)
-    for file in folder.list() {
-      if folder.watched is some(watched)
-          and @first_to_match(watched.id, file.file_name) is some(first) {
-        found[first.pattern.folder + file.file_name] = file.stat.modified
-      }
-    }
+    for name, stat in @list(folder) { found[name] = stat.modified }
   }
 
   found
@@ -237,22 +254,57 @@ fn modified_time(name: Str) -> system.FileTime? {
   (io.stat(system.any_path(name)) catch _ { none })?.modified
 }
 
-// Returns the file's name if the change is a save.
-fn Folders.note(edit self, change: unix.Change) -> Text? {
-  if change.is_folder { return none }
+// Returns the names of the saves that the change shows.
+fn Folders.note(edit self, change: unix.Change) -> List<Text> {
   file_name = system.decode_file_name(change.name)
-  folder = try @first_to_match(change.id, file_name)
-  if change.kind is :written | :moved_here and folder.watched?.stat is some(stat) {
+  own_name = @own_name(change.id, file_name)
+  var names = List<Text>()
+  if change.kind is :created | :removed | :moved_here | :moved_away {
+    var links = @links.passing(change.id, file_name)
+    if own_name is some(name) { links.push_unique(name) }
+    for link in links {
+      @follow(link)
+      if @links.was_saved_unwatched(link) { names.push(@links.first_like(link)) }
+    }
+  }
+
+  if change.is_folder { return names }
+  if change.kind is :written | :moved_here and @watches.get(change.id)?.stat is some(stat) {
     _ = @leftovers.swap_remove(Place.new(stat, file_name))
   }
 
-  if change.kind is not :closed_after_write | :moved_here { return none }
-  folder.pattern.folder + file_name
+  if change.kind is not :closed_after_write | :moved_here { return names }
+  if own_name is some(name) {
+    // A link that's renamed stands for its file, if it has one yet.
+    if not @links.leads_nowhere(name) { names.push(name) }
+  } else if @links.name_for(change.id, file_name) is some(link) {
+    names.push(link)
+  }
+
+  names
 }
 
 // A file is named by the first pattern that matches it, so it has one name however many do.
-fn Folders.first_to_match(self, id: Int, file_name: Str) -> Folder? {
-  @folders.first_where(folder => folder.watched?.id == id and folder.pattern.matches(file_name))
+fn Folders.own_name(self, id: Int, file_name: Str) -> Text? {
+  first = try @folders.first_where(folder => {
+    folder.watched?.id == id and folder.pattern.matches(file_name)
+  })
+
+  first.pattern.folder + file_name
+}
+
+// Whether it's a link to a file that matches by its own name, and so only counts under that.
+fn Folders.is_second_name(self, name: Str) -> Bool {
+  @links.file_of(name) is some((id, file_name)) and @own_name(id, file_name) is not none
+}
+
+fn Folders.follow(edit self, name: Str) {
+  @links.follow(name, edit @watches) catch e { fail cannot_watch(name, e.reason) }
+
+  // An old file may be in a folder that wasn't watched when the run began.
+  if @links.old_file(name) is some((place, stat)) and not @is_second_name(name) {
+    _ = @leftovers.get_or_insert(place, stat)
+  }
 }
 
 // Linux also reports a close when nothing was written, as when Fortran has only read a file.

@@ -3,7 +3,7 @@ import file_details
 import io
 import system
 
-const max_links = 40  // This is Linux's limit.
+pub const max_links = 40  // This is Linux's limit.
 
 // Returns the absolute path with every link followed, including one that leads to nothing so far.
 pub fn resolve(path: Str) -> Text {
@@ -61,6 +61,12 @@ pub fn Place.of(path: Str) -> Place? {
   real = resolve(path)
   (folder, file_name) = real.cut_last('/')
   Place.new(try io.stat(system.any_path("{folder}/")), try file_name)
+}
+
+// Returns the folder as it was written, and the last part.
+pub fn split(path: Str) -> (Str, Str) {
+  start = path.find_last('/').map(slash => slash + 1) else 0
+  (path[..start], path[start..])
 }
 
 // The root is written as "".

@@ -54,7 +54,7 @@ pub fn SaveAs.save(self, own: OwnFolder, layout: [u8], is_first: Bool) {
   }
 
   claim before OwnFolder.save(_, name, bytes, is_new) {
-    name == split(@name).1 and bytes == layout and is_new == is_first
+    name == places.split(@name).1 and bytes == layout and is_new == is_first
   }
 
   claim if succeeds {
@@ -69,7 +69,7 @@ pub fn SaveAs.save(self, own: OwnFolder, layout: [u8], is_first: Bool) {
       fail io.error(@path, :link)
     }
 
-    (folder, file_name) = split(@name)
+    (folder, file_name) = places.split(@name)
     if places.is_same(folder, "{own.path}") { return own.save(file_name, layout, is_new: is_first) }
     own.require_own()
     if is_first { io.save_new(@path, layout) } else { io.save(@path, layout) }
@@ -83,14 +83,8 @@ pub fn SaveAs.is_at(self, name: Str) -> Bool { is_same_if_reachable(name, @name)
 
 // Whether a watched name is that of a hidden file that a save writes first, and then renames.
 pub fn SaveAs.has_draft_at(self, name: Str) -> Bool {
-  (folder, file_name) = split(name)
-  file_trees.is_unfinished(file_name) and is_same_if_reachable(folder, split(@name).0)
-}
-
-// Returns the folder as it was written, and the last part.
-fn split(path: Str) -> (Str, Str) {
-  start = path.find_last('/').map(slash => slash + 1) else 0
-  (path[..start], path[start..])
+  (folder, file_name) = places.split(name)
+  file_trees.is_unfinished(file_name) and is_same_if_reachable(folder, places.split(@name).0)
 }
 
 // If the user's folder is out of reach, that's for the next save to report, and costs no layout.

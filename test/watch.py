@@ -130,6 +130,54 @@ def test_links_that_are_made_during_the_run_offer_only_new_saves():
         sleep 0.5; echo 7 > design.csv""")
     expect(run.history(), ["first.csv 3", "design.csv 5", "design.csv 7"])
 
+def test_a_link_may_be_used_as_soon_as_it_is_made():
+    run = Run("*.csv", """
+        for n in $(seq 200); do mkdir g$n; ln -s g$n/f $n.csv; echo $n > $n.csv; done""")
+    expect(run.history(), [f"{n}.csv {n}" for n in range(1, 201)])
+
+def test_making_a_link_is_not_a_save_and_an_old_file_is_not_new_through_one():
+    for hold, go_on in [("", ""), ("freeze", "thaw")]:
+        setup = "mkdir keep; echo 99 > keep/old; echo 98 > keep/later; touch -d tomorrow keep/later"
+        run = Run("*.csv", setup=setup, optimizer=f"""
+            mkdir far; echo 97 > far/early; sleep 0.1; {hold}
+            echo 96 > near; ln -s near near.csv; ln -s far/early far.csv
+            ln -s keep/old old.csv; chmod 600 keep/old; ln -s keep/later later.csv
+            ln -s keep/old link; mv link renamed.csv
+            ln -s far/new link; mv link new.csv
+            echo 1 > own.csv; ln -s own.csv link; mv link latest.csv
+            {go_on}
+            rows 1; sleep 0.1; : <> old.csv; : >> later.csv; echo 2 > new.csv""")
+        expect(run.history(), ["own.csv 1", "new.csv 2"])
+
+def test_a_link_is_followed_wherever_it_comes_to_lead():
+    run = Run("run/d.csv", setup="mkdir run", optimizer="""
+        ln -s ../far/a/f run/d.csv; sleep 0.1
+        mkdir -p far/a; echo 1 > run/d.csv; rows 1
+        echo 2 > new; mv new far/a/f; rows 2
+        rm -r far; mkdir -p far/a; echo 3 > run/d.csv; rows 3
+        mv far/a far/old; mkdir far/b; ln -s b far/a; echo 4 > run/d.csv; rows 4
+        echo 99 > far/old/f
+        rm far/b/f; ln -s "$PWD/end" far/b/f; echo 5 > run/d.csv; rows 5
+        mv run away; sleep 0.1; echo 6 > end; mv away run; rows 6
+        rm run/d.csv; echo 98 > end; sleep 0.1
+        ln -s ../last run/d.csv; echo 7 > last""")
+    expect(run.history(), [f"run/d.csv {n}" for n in range(1, 8)])
+
+def test_links_that_lead_to_no_layout_cost_nothing():
+    setup = """: > file; mkdir folder; ln -s loop loop; ln -s loop/f in-loop; ln -s file/f in-file
+        ln -s folder/ slash; ln -s /dev/null null; ln -s /dev/stdout stdout
+        ln -s out/optimizer.log log; ln -s out/copies/1 copy; ln -s final mine; ln -s .. up"""
+    run = Run("*", setup=setup, options="--price 0/1h --save-as final", optimizer="""
+        echo hello; echo 9 > null; echo 1 > a; rows 1; freeze; echo hello; echo 2 > b; thaw""")
+    expect(run.history(), ["a 1", "b 2"])
+
+def test_no_save_through_a_link_is_lost_when_linux_drops_changes():
+    setup = "mkdir far; echo 99 > far/old; ln -s far/old old; ln -s far/a a"
+    run = Run("*", setup=setup, optimizer="""
+        freeze; overflow; echo 1 > a; sleep 0.1; ln -s far/b b; echo 2 > b; ln -s far/c c; thaw
+        rows 2; echo 3 > c; rows 3; echo 4 > a""")
+    expect(run.history(), ["a 1", "b 2", "c 3", "a 4"])
+
 def test_an_old_file_only_counts_once_it_is_saved_again():
     setup = "for name in read linked same copied moved; do echo 7 > $name.csv; done"
     run = Run("*.csv", setup=setup, optimizer="""
