@@ -100,6 +100,16 @@ def test_a_change_after_the_last_gain_is_undone_or_reported():
         assert "can't save as keep/f: " in run.err, run.err
         expect((run.printed, run.read("out/best.layout")), ("", run.read("a")))
 
+def test_a_layout_that_is_overwritten_halfway_is_reported():
+    for options, announce in [("--watch *.csv", ""), ("", "echo LAYOUT f.csv")]:
+        run = Run("f.csv", options=options, optimizer=f"""
+            offer a.csv 1; await f.csv 1
+            exec 3> f.csv; echo 9 >&3
+            offer a.csv 2; await f.csv 2
+            echo end >&3; exec 3>&-; {announce}""")
+        expect(run.printed, "f.csv: layout 2, which scores 2\n")
+        expect(run.err.count("f.csv was overwritten"), 1)
+
 def test_a_file_that_takes_the_name_first_is_left_alone():
     run = Run("final", "echo mine > final; offer a 1; sleep 100", code=3)
     assert "can't save as final: it already exists" in run.err, run.err
