@@ -1172,3 +1172,41 @@ test "matches following the links by hand" (before: Links, rounds: Rounds) {
     expect run.exit_code == if files.is_empty() { 1 } else { 0 }
   })
 }
+
+// What's done to the `--save-as` file between two of the wrapper's saves. An offer there isn't a
+// gain.
+table Meddling   | steps: Str                     | is_lost: Bool {
+  nothing        | ""                             | false
+  holds_it_open  | "FILE+"                        | false
+  puts_back_old  | "FILE<first:0"                 | false
+  offers_there   | "FILE<low:-1 announce=FILE 1s" | false
+  offers_invalid | "FILE<half announce=FILE 1s"   | false
+  writes_halfway | "FILE+9"                       | true
+  offers_halfway | "FILE+9 announce=FILE 1s"      | true
+}
+
+type Meddlings = List<Meddling> where 1 <= it.size <= 4
+
+test "--save-as says so each time that it overwrites what the run hasn't copied, and only then" (
+  meddlings: Meddlings,
+  is_watching: Bool,
+) {
+  // Each is followed by a gain, but for the last, which the end of the run undoes.
+  var steps: List<Text> = ["a<first:0 announce=a 1s"]
+  for n, meddling in meddlings {
+    steps.push(meddling.steps.replace("FILE", "final"))
+    if n < meddlings.size - 1 { steps.push("a<n:{n + 1} announce=a 1s close=final") }
+  }
+
+  // With `--watch`, what's left open would count as saved once the optimizer has ended.
+  last = meddlings[meddlings.size - 1]
+  losses = meddlings.count(meddling => meddling.is_lost)
+  expected = if is_watching and last.is_lost { losses - 1 } else { losses }
+  with_tool(() => {
+    options = if is_watching { "--watch * --save-as final" } else { "--save-as final" }
+    run = run_command(command(options, steps.join(" ")))
+    expect run.exit_code == 0 and read_file("final") == read_file("out/best.layout")
+    expect lines_with(run.stderr, "overwritten").map(line => line.contains("final"))
+      == List.filled(expected, true)
+  })
+}
