@@ -116,6 +116,9 @@ None.
 - After that, a FILE that's changed or removed is saved again at the next gain, or else when the run
   ends, and so is best.layout. A link in FILE's place is never written through, and its folder is
   never made again.
+- A layout that's written to FILE may be lost. Each save that replaces bytes that the run hasn't
+  copied as a layout says that FILE was overwritten. So does one that finds FILE emptied, or can't
+  read it. A layout that the checker rejected was copied, and one that was still being written wasn't.
 - The result line has a stand-in character for each byte of FILE that isn't UTF-8.
 - With `--watch`, a save to FILE is skipped if it can't be read, or holds a layout that the run has
   already copied, as all of the wrapper's own do. Any other layout that's saved there counts. A

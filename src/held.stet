@@ -2,9 +2,9 @@
 // started had inherited the file, so each gets a moment to become free with its bytes unchanged.
 //
 // Such a file is copied and joins the backlog at once, so it keeps its place and holds up no other.
-import sha256
 import tasks
 import ./announcements
+import ./copied { Copied, Fingerprint }
 import ./stopwatch { elapsed }
 import ./workload { Workload }
 
@@ -13,8 +13,8 @@ const max_wait = 200ms
 const look_interval = 2ms
 const changed = tasks.Notify.new()
 
-// `digest` is of the bytes that were copied at its announcement.
-pub data HeldFile { number: Int, name: Text, digest: [u8; 32], deadline: Duration }
+// `copied` is of the bytes that were copied at its announcement.
+pub data HeldFile { number: Int, name: Text, copied: Fingerprint, deadline: Duration }
 
 pub shared port Held = HeldFiles { add, undecided, decide, is_decided, take_decision }
 
@@ -37,7 +37,12 @@ pub fn HeldFiles.decide(edit self, number: Int, is_finished: Bool) {
 }
 
 pub fn start_waiting(number: Int, name: Str, layout: [u8]) {
-  Held.add(HeldFile { number, name, digest: sha256.sha256(layout), deadline: elapsed() + max_wait })
+  Held.add(HeldFile {
+    number,
+    name,
+    copied: Fingerprint.of(layout),
+    deadline: elapsed() + max_wait,
+  })
 }
 
 // Looks at all the files that are undecided, until it's canceled.
@@ -53,7 +58,7 @@ fn look_at(file: HeldFile) {
   claim before Held.decide(number, is_finished) {
     number == file.number
       and is_finished == any announcements.read_finished(name) returned layout {
-        name == file.name and sha256.sha256(layout) == file.digest
+        name == file.name and Fingerprint.of(layout) == file.copied
       }
   }
 
@@ -70,7 +75,9 @@ fn look_at(file: HeldFile) {
     return
   }
 
-  Held.decide(file.number, sha256.sha256(layout) == file.digest)
+  is_unchanged = Fingerprint.of(layout) == file.copied
+  if is_unchanged { Copied.add(file.copied) }
+  Held.decide(file.number, is_unchanged)
 }
 
 // Waits to learn whether that announcement's copy is of a finished layout.

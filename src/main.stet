@@ -5,6 +5,7 @@ import net
 import sockets
 import system
 import ./checker { Checker }
+import ./copied { Copied }
 import ./folders { Folders }
 import ./held { Held }
 import ./judge { Judge }
@@ -26,13 +27,17 @@ claim never uses Results.save_copy except [Session.take_snapshot, Session.pass_o
 
 // The `--save-as` file only gets a new best, or the final one again.
 claim never uses SaveAs.save except [Judge.consider, Results.restore]
+claim never uses SaveAs.write except [SaveAs.save]
 claim never uses Results.restore except [Session.run_to_end]
 
 // Nothing else saves or removes a file in the results folder.
-claim never uses OwnFolder.save except [Results.deliver, SaveAs.save]
+claim never uses OwnFolder.save except [Results.deliver, SaveAs.write]
 claim never uses OwnFolder.save_copy except [Results.save_copy]
 claim never uses OwnFolder.remove_copy except [Results.remove_copy]
 claim never uses OwnFolder.remove except [Results.abandon, Results.finish]
+
+// Only what was copied as a finished layout is remembered as one.
+claim never uses Copied.add except [Session.take_snapshot, held.look_at, Saves.read]
 
 // The history is never removed once the optimizer is running.
 claim never uses Results.abandon except [start]

@@ -1210,3 +1210,21 @@ test "--save-as says so each time that it overwrites what the run hasn't copied,
       == List.filled(expected, true)
   })
 }
+
+test "whenever it lands during a save, a layout in the --save-as file is kept or reported" {
+  with_tool(() => {
+    name = each("final", "out/final")
+    process = start_command(command("--save-as {name}", "a:1 b:2 signal"))
+    wait(900ms)
+    set_disk_fault(:slow(20ms))
+    wait(100ms + 7ms * each(0..40))
+    scenarios.main_host().run_function(() => {
+      io.save(system.any_path(name), "mine:9", durable: false) catch e { panic("{e}") }
+    })
+
+    wait(10s)
+    expect (read_file(name) == "mine:9") != process.stderr().contains("{name} was overwritten")
+    expect process.wait_for_exit(2m) == 0
+    expect lines_with(process.stderr(), "overwritten").size == 1
+  })
+}

@@ -2,6 +2,7 @@
 import file_trees
 import io
 import system
+import ./overwriting
 import ./own_folder { OwnFolder }
 import ./places
 
@@ -45,8 +46,23 @@ pub fn SaveAs.require_usable(self, reserved: [Path]) {
   }
 }
 
-// Until the first layout, anything that has the name is someone else's, so it's left alone.
 pub fn SaveAs.save(self, own: OwnFolder, layout: [u8], is_first: Bool) {
+  claim before SaveAs.write(file, _, bytes, is_new) {
+    identical(file, self) and bytes == layout and is_new == is_first
+  }
+
+  claim if succeeds { SaveAs.write returned _ }
+  claim never uses files except [files.read, SaveAs.write]
+
+  if is_first { return @write(own, layout, is_first) }
+  if overwriting.loses_something(@path, () => @write(own, layout, is_first)) {
+    message = "{@name} was overwritten, and what it held wasn't a layout that this run had copied"
+    Log.line(system.unquoted_line(message))
+  }
+}
+
+// Until the first layout, anything that has the name is someone else's, so it's left alone.
+fn SaveAs.write(self, own: OwnFolder, layout: [u8], is_first: Bool) {
   // The layout goes to that file by a save that a crash can't tear, and no other file is touched.
   claim before io.save_new(path, bytes, _) { path.bytes == @path.bytes and bytes == layout }
   claim before io.save(path, bytes, durable) {

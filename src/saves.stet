@@ -1,8 +1,8 @@
 // Reads each file that's saved in the watched folders, for as long as the optimizer is there.
 import io
-import sha256
 import tasks
 import ./announcements
+import ./copied { Copied, Fingerprint }
 import ./folders { Folders }
 import ./output
 import ./results { Results }
@@ -26,15 +26,12 @@ pub type Saves {
   // These were still being written. Each is tried again, in case its close has been reported
   // already.
   skipped: List<Text> = [],
-  last_copies: Map<Text, [u8; 32]> = Map(),  // The digest of the last copy under each name.
-  all_copies: Set<[u8; 32]> = Set(),         // The digest of every copy so far.
+  last_copies: Map<Text, Fingerprint> = Map(),  // The last copy under each name.
   has_had_last_look: Bool = false,
 }
 
 pub fn Saves.new(take folders: Folders, results: Results) -> Saves {
-  claim not result.has_had_last_look
-    and result.last_copies.is_empty()
-    and result.all_copies.is_empty()
+  claim not result.has_had_last_look and result.last_copies.is_empty()
 
   Saves { folders, results }
 }
@@ -130,17 +127,17 @@ fn Saves.read(edit self, file: Unread) -> Contents? {
   // `--save-as` file and has that of any copy.
   claim if last announcements.read_finished returned layout {
     (result is none)
-        == (old @last_copies.get(file.name) == sha256.sha256(layout)
+        == (old @last_copies.get(file.name) == Fingerprint.of(layout)
           or (Folders.is_save_as(_, file.name) returned true
-            and (old @all_copies).has(sha256.sha256(layout))))
-      and @last_copies.get(file.name) == sha256.sha256(layout)
+            and Copied.has(Fingerprint.of(layout)) returned true))
+      and @last_copies.get(file.name) == Fingerprint.of(layout)
   }
 
   // Those are the digests of just the layouts that counted.
-  claim every digest: [u8; 32] {
-    @all_copies.has(digest)
-      == ((old @all_copies).has(digest)
-        or (result is some(:layout(layout)) and digest == sha256.sha256(layout)))
+  claim if result is some(:layout(layout)) {
+    Copied.add.calls.size == 1 and Copied.add(Fingerprint.of(layout)) called
+  } else {
+    Copied.add never called
   }
 
   claim every other: Text {
@@ -160,13 +157,13 @@ fn Saves.read(edit self, file: Unread) -> Contents? {
     return :unreadable(e.unquoted())
   }
 
-  digest = sha256.sha256(layout)
-  if @last_copies.get(file.name) == digest { return none }
-  @last_copies[file.name] = digest
+  fingerprint = Fingerprint.of(layout)
+  if @last_copies.get(file.name) == fingerprint { return none }
+  @last_copies[file.name] = fingerprint
 
   // The wrapper only saves a layout that it has copied, so any other there is the optimizer's.
-  if is_save_as and @all_copies.has(digest) { return none }
-  @all_copies.add(digest)
+  if is_save_as and Copied.has(fingerprint) { return none }
+  Copied.add(fingerprint)
   :layout(layout)
 }
 

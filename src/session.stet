@@ -4,6 +4,7 @@ import queue
 import system
 import tasks
 import ./announcements { Listener, OpenForWriting }
+import ./copied { Copied, Fingerprint, Fingerprints }
 import ./folders { Folders }
 import ./held { Held, HeldFiles }
 import ./judge { Announcement, Judge, Snapshot, still_being_written }
@@ -76,6 +77,7 @@ pub fn Session.run(self, edit judge: Judge) -> Ending {
   with Backlog = queue.Queue<Announcement>.new(Size.largest()),
       StopRequests = queue.Queue<StopReason>.new(1),
       Workload = Tally.new(),
+      Copied = Fingerprints.new(),
       Cutoff = Deadline.new(),
       Held = HeldFiles.new(),
       Waker = Watchlist.new(),
@@ -344,12 +346,12 @@ fn Session.take_snapshot(self, number: Int, name: Str) -> Snapshot {
       :copied(copy_name) => last Results.save_copy returned saved
         and saved == copy_name
         and announcements.read_unfinished never called
-      :held(copy_name) => last Results.save_copy(_, _, _, copied) returned saved
+      :held(copy_name) => last Results.save_copy(_, _, _, layout) returned saved
         and saved == copy_name
         and last held.start_waiting(waiting, file, bytes) returned _
         and waiting == number
         and file == name
-        and bytes == copied
+        and bytes == layout
       :refused(_) => announcements.read_finished never returned _
         and announcements.read_unfinished never returned _
     }
@@ -370,9 +372,13 @@ fn Session.take_snapshot(self, number: Int, name: Str) -> Snapshot {
     return :refused(if e.reason is :changed { still_being_written } else { e.unquoted() })
   }
 
-  if not is_open { return :copied(@results.save_copy(number, name, layout)) }
-  held.start_waiting(number, name, layout)
-  :held(@results.save_copy(number, name, layout))
+  if is_open {
+    held.start_waiting(number, name, layout)
+    return :held(@results.save_copy(number, name, layout))
+  }
+
+  if @results.save_as is not none { Copied.add(Fingerprint.of(layout)) }
+  :copied(@results.save_copy(number, name, layout))
 }
 
 // Copies each layout as soon as it's saved, until the optimizer and all that it started are gone.
