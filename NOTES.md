@@ -31,9 +31,9 @@ None.
 ## Other rules
 - The results folder has to be new or empty. A run that's cut short leaves its unchecked layouts in
   copies/ there. An optimizer that can't start leaves the folder empty.
-- The folder counts as emptied once both its history.csv and its copies/ are gone or replaced. A
-  loss is noticed at the next write there, which any output of the optimizer's causes. A folder
-  that's moved away and back before then isn't lost.
+- The results folder counts as emptied once both its history.csv and its copies/ are gone or
+  replaced. A loss is noticed at the next write there, which any output of the optimizer's causes. A
+  folder that's moved away and back before then isn't lost.
 - Scores are exact decimals, with up to 400 digits on each side of the point.
 - A gain that exactly equals the price isn't worth the wait, so a price of 0 stops after a window
   with no gain at all.
@@ -118,7 +118,8 @@ None.
   never made again.
 - A layout that's written to FILE may be lost. Each save that replaces bytes that the run hasn't
   copied as a layout says that FILE was overwritten. So does one that finds FILE emptied, or can't
-  read it. A layout that the checker rejected was copied, and one that was still being written wasn't.
+  read it. A layout that the checker rejected counts as copied, and one that was still being written
+  doesn't.
 - The result line has a stand-in character for each byte of FILE that isn't UTF-8.
 - With `--watch`, a save to FILE is skipped if it can't be read, or holds a layout that the run has
   already copied, as all of the wrapper's own do. Any other layout that's saved there counts. A

@@ -1,4 +1,6 @@
 # Reviews
+Bugs 1, 2, 5, 6 and 7 have since been fixed, and gap 7 now gets a warning. Bugs 3, 4, 8 and 9 are
+open.
 
 ## 2027-01-07, at 9274fd6
 Four bugs, all seen in the built program. No code was changed.

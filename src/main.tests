@@ -1060,6 +1060,7 @@ test "each finished layout counts, in order, and no other does, whoever has the 
   offers: HeldOffers,
   is_slow: Bool,
 ) {
+  set_time_limit(120s)  // An open file is looked at every 2 ms, all through each pause.
   var timeline = List<(Int, Text)>(), expected = List<Text>(), tick = 0
   for n, (gap, hold, grows) in offers {
     tick += gap

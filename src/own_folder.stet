@@ -56,8 +56,9 @@ fn is_same(found: io.Stat?, held: io.Stat?) -> Bool {
 // keeps other runs from starting for as long as it's there, and can't be renamed once it isn't.
 pub fn OwnFolder.save(self, name: Str, bytes: [u8], is_new: Bool = false) {
   // The name only gets a draft that holds those bytes, and that was there when the folder was ours.
-  claim before io.Folder.rename(_, from, to, durable, _) {
+  claim before io.Folder.rename(_, from, to, durable, into) {
     to == name
+      and into is none
       and durable
       and not is_new
       and last io.Folder.stage(_, _, staged, at, _, _, _) returned _
@@ -67,8 +68,9 @@ pub fn OwnFolder.save(self, name: Str, bytes: [u8], is_new: Bool = false) {
       and OwnFolder.require_own never failed
   }
 
-  claim before io.Folder.rename_new(_, from, to, durable, _) {
+  claim before io.Folder.rename_new(_, from, to, durable, into) {
     to == name
+      and into is none
       and durable
       and last io.Folder.stage(_, _, staged, at, _, _, _) returned _
       and at == from
@@ -137,7 +139,12 @@ pub fn OwnFolder.save_copy(self, copy_name: Str, layout: [u8]) {
       and bytes == layout
   }
 
-  claim before io.Folder.save(_, _, _, _, _) { OwnFolder.require_own returned _ }
+  claim before io.Folder.save(_, _, _, _, _) {
+    last io.Folder.subfolder(_, opened) returned _
+      and opened == "copies"
+      and OwnFolder.require_own returned _
+  }
+
   claim never uses files except [files.read, io.Folder.save]
 
   copies = @folder.subfolder("copies")

@@ -65,8 +65,8 @@ def test_a_folder_that_is_gone_or_empty_stays_so():
 def test_a_run_that_is_suspended_in_the_middle_of_a_write_does_not_finish_it():
     gains = "n=1; while :; do n=$((n + 1)); offer f$n $n; done"
     chatter = "while :; do echo hello; done"
-    takeover = """find trial -mindepth 1 -delete; mkdir trial/copies
-        for name in best.layout final history.csv optimizer.log; do echo other > trial/$name; done"""
+    takeover = """find trial -mindepth 1 -delete; mkdir trial/copies; cd trial
+        for name in best.layout final history.csv optimizer.log; do echo other > $name; done"""
     for then in [gains, chatter] * 20:
         run = start_first(then, "--save-as trial/final --grace 50ms")
         Path("go").touch()

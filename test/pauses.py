@@ -26,7 +26,8 @@ def run_together(cases):
 
 def test_an_optimizer_under_script_goes_on():
     launcher = "script -qefc 'sh opt.sh' my.log"
-    run_together([dict(count=150, step="seq 100; sleep 0.005", launcher=launcher, check="0.02")] * 2)
+    step = "seq 100; sleep 0.005"
+    run_together([dict(count=150, step=step, launcher=launcher, check="0.02")] * 2)
 
 def test_waking_does_not_undo_the_next_pause():
     step = "ls out/copies | wc -l >> waiting; sleep 0.005"
