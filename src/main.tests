@@ -1063,7 +1063,8 @@ test "each finished layout counts, in order, and no other does, whoever has the 
   set_time_limit(120s)  // An open file is looked at every 2 ms, all through each pause.
   var timeline = List<(Int, Text)>(), expected = List<Text>(), tick = 0
   for n, (gap, hold, grows) in offers {
-    tick += gap
+    // A simulated copy takes about 6 ms, so a longer burst would outrun the copying.
+    tick += if n % 4 == 0 { max(gap, 1) } else { gap }
     is_finished = hold is :at_once or not (grows or hold is :too_long)
     expected.push(if is_finished { "{n}" } else { "it was still being written" })
     timeline.push((tick, "f{n}+n:{n}"))
