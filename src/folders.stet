@@ -201,10 +201,11 @@ fn Folders.saved_names(edit self, changes: [unix.Change]) -> List<Text> {
 
   for link in outdated {
     @follow(link)
-    if @links.new_file(link) is some(file) { found[@links.first_like(link)] = file.modified }
+    if @links.new_file(link) is some(file) { found[link] = file.modified }
   }
 
-  merge(names, found).filter(name => not @is_second_name(name))
+  // A file has one name, which isn't known until all of the links have been followed.
+  merge(names, found).filter(name => not @is_second_name(name)).map(name => @links.first_like(name))
 }
 
 fn Folders.stop_watching<E>(edit self, test: fn(Folder) -> Bool fails E) {
@@ -264,7 +265,7 @@ fn Folders.note(edit self, change: unix.Change) -> List<Text> {
     if own_name is some(name) { links.push_unique(name) }
     for link in links {
       @follow(link)
-      if @links.was_saved_unwatched(link) { names.push(@links.first_like(link)) }
+      if @links.was_saved_unwatched(link) { names.push(link) }
     }
   }
 

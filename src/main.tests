@@ -1230,3 +1230,11 @@ test "whenever it lands during a save, a layout in the --save-as file is kept or
     expect lines_with(process.stderr(), "overwritten").size == 1
   })
 }
+
+test "a save counts once if two links lead to a file whose folder has only just appeared" {
+  with_tool(() => {
+    steps = "b.csv>new/deep/z.csv y<n:1 a.csv>new/deep/z.csv new/deep/z.csv<n:3"
+    expect run_command(command("--watch *.csv", steps)).exit_code == 0
+    expect history_files() == ["a.csv"]
+  })
+}
