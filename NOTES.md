@@ -6,48 +6,44 @@ None.
 ## Rules that must always hold
 1. I get the best-scoring layout that passed my checker, and the earliest one if several tie.
 2. What I get is byte for byte what my checker saw, whatever the optimizer did to its file later.
+   When the wrapper exits with 0, the `--save-as` file has the same bytes as best.layout.
 3. An invalid or half-written layout is never delivered, and never buys the optimizer more time.
+   Nor does `--watch` take a file for a saved layout if it's left from before the run, is still open
+   for writing or is one of the wrapper's own.
 4. Every layout that's announced before the grace period ends is considered. One whose file seems
-   open for writing is accepted if that's free within a fifth of a second, with its bytes unchanged.
-   The wait costs me no later layout, and doesn't change their order.
+   open for writing is accepted if that's free within a fifth of a second, with its bytes unchanged,
+   and the wait costs me no later layout and doesn't change their order. With `--watch`, what's
+   considered includes the last version of every matching file that was saved by then and is still
+   there, and of every file that a matching symbolic link leads to.
 5. The optimizer isn't stopped for its price while its recent gains are worth more than the wait,
    and it is stopped once they aren't. A late gain counts, but doesn't call off a stop that had
    already fallen due.
-6. Nothing is left running or paused when the wrapper ends, even after a failure or a second Ctrl-C,
-   and a crash never leaves me part of a layout.
+6. Whenever I open best.layout or the `--save-as` file, even after a crash, I find a whole layout
+   that passed my checker.
 7. Time that my optimizer spends paused for the checker never counts against its gains or its grace
    period. When a pause ends, my whole optimizer runs again.
-8. With `--watch`, the last version of every matching file that my optimizer saved before the grace
-   period ended is considered, if the file is still there. That includes a file that a matching
-   symbolic link leads to.
-9. A file left from before the run, one that's still open for writing, or one of the wrapper's own
-   is never taken for a saved layout.
-10. With `--save-as FILE`, when the wrapper exits with 0, FILE is byte for byte the same as
-    best.layout.
-11. Whenever I open FILE, even after a crash, I find a whole layout that passed my checker.
-12. A run never changes another run's results. Once its results folder is removed, moved or emptied,
-    it changes nothing under that name, and fails by its next layout or its end.
+8. Nothing is left running or paused when the wrapper ends, even after a failure or a second Ctrl-C.
+9. A run never changes another run's results. Once its results folder is removed, moved or emptied,
+   it changes nothing under that name, and fails by its next layout or its end.
 
 ## Other rules
 - The results folder has to be new or empty. A run that's cut short leaves its unchecked layouts in
-  copies/ there. An optimizer that can't start leaves the folder empty.
+  copies/ there. A run whose optimizer can't start, or whose pattern or `--save-as` is refused, may
+  leave a new folder, but leaves it empty.
 - The results folder counts as emptied once both its history.csv and its copies/ are gone or
   replaced. A loss is noticed at the next write there, which any output of the optimizer's causes. A
   folder that's moved away and back before then isn't lost.
 - Scores are exact decimals, with up to 400 digits on each side of the point.
-- A gain that exactly equals the price isn't worth the wait, so a price of 0 stops after a window
-  with no gain at all.
 - A gain dates from when its layout was copied, so it's late if the copy is finished after the stop
   fell due. The rule never looks past a layout that's waiting to be checked, so a slow checker
   delays the stop, and its backlog waits on the disk.
 - Layouts are checked one at a time, repeats included, and each is held in memory whole.
   `--max-time` doesn't limit the checking.
-- A pause is SIGSTOP and then SIGCONT. With any `--signal`, SIGCONT goes to all that the optimizer
-  started, so it also wakes a process that someone else had stopped. Workers that outlive the
-  optimizer's own process are in their grace period, and aren't paused.
-- A process with children is woken again if it stops soon after a pause, whoever stopped it. That
-  lasts until it has no SIGCHLD waiting, and for two seconds more.
-- A copy keeps its file's extension, for a checker that goes by it.
+- A pause is SIGSTOP and then SIGCONT, which also wakes a process that someone else had stopped. A
+  process with children is woken again if it stops soon afterward, whoever stopped it. That lasts
+  until it has no SIGCHLD waiting, and for two seconds more.
+- A copy keeps the last extension of its file, for a checker that goes by it, if that extension has
+  1 to 16 ASCII letters and digits and nothing else. Otherwise the copy has none.
 - A checker that leaves a process running for more than 2s, or is killed, rejects the layout. One
   that can't be started ends the run.
 - The history has the first 1,000 bytes of a failed checker's last line.
@@ -55,16 +51,15 @@ None.
   stalls, the run goes on and up to 10,000 are kept. The wrapper waits for it only after delivering.
 - An announcement has to begin its line, so one that follows a progress bar or a color code is
   missed. Its name is trimmed, and a relative one starts from the wrapper's working folder. A last
-  line with no newline counts, and a line of over 64 KB doesn't.
-- That last line counts even if the optimizer was killed or its output was cut off, so a name that
-  was cut short could offer another file. That file still has to pass the checker.
+  line with no newline counts, even if the optimizer was killed or its output was cut off, so a name
+  that was cut short could offer another file to the checker. A line of over 64 KB doesn't count.
 - The optimizer's standard output is a terminal if one can be opened, so it needn't flush. Its
   standard input is empty, and its standard error is the wrapper's.
-- If the optimizer ends by itself, what it left running gets the grace period and is then killed.
-  A stop that falls due meanwhile goes to those workers as usual. The optimizer has failed if its
-  own process did before it was asked to stop, whatever becomes of them.
-- An optimizer that crashes while stopping, and leaves a worker that has to be killed, gets both
-  lines. How a worker ends is never mentioned.
+- If the optimizer ends by itself, the workers that it left running get the grace period, with no
+  pauses, and are then killed. A stop that falls due meanwhile goes to them.
+- The optimizer has failed if its own process did before it was asked to stop. How a worker ends
+  doesn't change that, and is never mentioned, except that there's a line for having to kill one. An
+  optimizer that also crashes while stopping gets both lines.
 - The wait for output that's held open lasts the grace period, even past `--max-time` or a first
   Ctrl-C. The process that holds it is left alone.
 - A file that's open at its announcement is copied then, and its gain dates from then. It's looked
@@ -80,8 +75,8 @@ None.
   rejected announcement ends the silence, and a skipped save doesn't.
 
 ## Other rules for `--watch`
-- As in a shell, a name that begins with a dot only matches a pattern whose last part does, so
-  `*.csv` doesn't match `.csv`.
+- A name that begins with a dot only matches a pattern whose last part does, so `*.csv` doesn't
+  match `.csv`.
 - If several patterns match a file, the first one names it in the history.
 - An old file that's opened for writing and closed with no change isn't saved again. `touch` does
   save it.
@@ -101,13 +96,11 @@ None.
 - A file that's saved twice before it's copied takes the place of its later save.
 - A file in the place of a pattern's folder, or of one above it, is a folder that can't be watched.
   If that happens during the run, or the folder comes to lead into the results, watching has failed.
-- A refused pattern may leave a new, empty results folder.
 
 ## Other rules for `--save-as`
 - FILE is refused if it's a link, even to nothing, if its folder can't be written, or if it's a name
   that the run needs: the results folder, or its best.layout, history.csv, optimizer.log or copies.
 - A folder above the results folder has to exist already too, though `--out` would make it.
-- A refused FILE may leave a new, empty results folder.
 - A new best goes to best.layout, then to the history, and then to FILE. So a crash can leave FILE
   one gain behind, and a best that FILE couldn't take still has its row. As after any disk failure,
   no later layout is checked.
@@ -116,9 +109,8 @@ None.
 - After that, a FILE that's changed or removed is saved again at the next gain, or else when the run
   ends, and so is best.layout. A link in FILE's place is never written through, and its folder is
   never made again.
-- A layout that's written to FILE may be lost. Each save that replaces bytes that the run hasn't
-  copied as a layout says that FILE was overwritten. So does one that finds FILE emptied, or can't
-  read it. A layout that the checker rejected counts as copied, and one that was still being written
+- A save also says that FILE was overwritten if it finds FILE emptied, or can't read it. For that
+  warning, a layout that the checker rejected counts as copied, and one that was still being written
   doesn't.
 - The result line has a stand-in character for each byte of FILE that isn't UTF-8.
 - With `--watch`, a save to FILE is skipped if it can't be read, or holds a layout that the run has
