@@ -1,12 +1,11 @@
 #!/usr/bin/env python3
 """Runs the built program, $PROGRAM, with --watch, on the real disk and with real processes."""
-import csv, os, subprocess, sys, tempfile
-from pathlib import Path
+from harness import Run, expect, new_folder, run_tests, shell
 
 # Each optimizer is a shell script that can call these. `freeze` stops the wrapper as Ctrl-Z does,
 # `thaw` lets it go on, `rows N` waits until the history has that many, and `overflow` makes more
 # changes than Linux will queue for a frozen wrapper.
-HELPERS = """
+PRELUDE = """
 set -e
 until [ -s .pid ]; do sleep 0.01; done
 freeze() {
@@ -20,37 +19,16 @@ overflow() {
 }
 """
 
-def expect(actual, expected):
-    assert actual == expected, f"expected {expected!r}, but got {actual!r}"
-
-class Run:
-    """A whole run in a new folder, which `setup` prepares. A layout's last line is its score."""
-
-    def __init__(self, patterns, optimizer, setup="", options="--price 0/1h", check="cat", code=0):
-        self.folder = Path(tempfile.mkdtemp(dir="."))
-        subprocess.run(["sh", "-ec", setup], cwd=self.folder, check=True)
-        command = [os.environ["PROGRAM"], *f"--check {check} --out out {options}".split()]
-        for pattern in patterns.split():
-            command += ["--watch", pattern]
-        command += ["--max-time", "60s", "sh", "-c", HELPERS + optimizer]
-        pipes = dict(stdout=subprocess.PIPE, stderr=subprocess.PIPE, text=True)
-        wrapper = subprocess.Popen(command, cwd=self.folder, **pipes)
-        try:
-            (self.folder / ".pid").write_text(str(wrapper.pid))
-            self.printed, self.err = wrapper.communicate(timeout=120)
-        finally:
-            wrapper.kill()
-        assert wrapper.returncode == code, f"it exited with {wrapper.returncode}: {self.err}"
-        assert "time is up" not in self.err, self.err
-
-    def history(self):
-        """Each row's file, and its score or why it was rejected."""
-        with open(self.folder / "out/history.csv") as file:
-            rows = list(csv.DictReader(file))
-        return [f"{row['file']} {row['score'] or row['reason']}" for row in rows]
+def watch(patterns, optimizer, setup="", options="--price 0/1h", check="cat", code=0):
+    """Returns a whole run in a folder that `setup` prepares. A layout's last line is its score."""
+    options += "".join(f" --watch {pattern}" for pattern in patterns.split())
+    folder = new_folder(setup)
+    run = Run(shell(PRELUDE + optimizer), options, check.split(), folder, time_limit="60s")
+    (folder / ".pid").write_text(str(run.wrapper.pid))
+    return run.finish(code, timeout=120)
 
 def test_a_close_or_a_rename_is_a_save_and_nothing_else_is():
-    run = Run("run/iter?.csv run/*.csv", setup="mkdir run; echo 99 > run/old.csv", optimizer="""
+    run = watch("run/iter?.csv run/*.csv", setup="mkdir run; echo 99 > run/old.csv", optimizer="""
         echo 4 > run/iter1.csv
         echo 90 > run/.hidden.csv; echo 91 > run/notes.txt
         mkdir run/sub.csv; echo 92 > run/sub.csv/b.csv; mv run/sub.csv run/moved.csv
@@ -62,7 +40,7 @@ def test_a_close_or_a_rename_is_a_save_and_nothing_else_is():
     expect(run.printed, "out/best.layout: layout 2, which scores 7\n")
 
 def test_a_file_that_is_open_waits_for_its_last_close():
-    run = Run("*.csv", """
+    run = watch("*.csv", """
         exec 3>> slow.csv 4>> gone.csv
         echo 99 >> slow.csv; echo 98 >> gone.csv
         echo 2 > quick.csv; rows 1
@@ -71,7 +49,7 @@ def test_a_file_that_is_open_waits_for_its_last_close():
     expect(run.history(), ["quick.csv 2", "slow.csv 6"])
 
 def test_a_skipped_file_is_taken_even_if_its_last_close_is_not_reported():
-    run = Run("f g", """
+    run = watch("f g", """
         mkdir other; exec 3> other/f; ln other/f f
         echo 9 >> f; echo 1 > g; rows 1
         exec 3>&-; rows 2""")
@@ -79,11 +57,11 @@ def test_a_skipped_file_is_taken_even_if_its_last_close_is_not_reported():
 
 def test_no_save_is_lost_to_a_close_that_is_reported_early():
     # On ext4, closing a file that was emptied and written again starts a write to the disk.
-    run = Run("f", "for n in $(seq 100); do seq 20000 -1 $n > f; rows $n; done")
+    run = watch("f", "for n in $(seq 100); do seq 20000 -1 $n > f; rows $n; done")
     expect(run.history(), [f"f {n}" for n in range(1, 101)])
 
 def test_saves_during_ctrl_z_keep_their_order_across_folders():
-    run = Run("a/* b/*", setup="mkdir a b", optimizer="""
+    run = watch("a/* b/*", setup="mkdir a b", optimizer="""
         freeze
         echo 1 > a/again; echo 5 > b/z; echo 5 > a/y; echo 9 > b/gone; echo 5 > a/again
         rm b/gone
@@ -92,7 +70,7 @@ def test_saves_during_ctrl_z_keep_their_order_across_folders():
     expect(run.history(), ["b/z 5", "a/y 5", vanished, "a/again 5"])
 
 def test_watching_outlasts_the_output_and_the_optimizers_own_process():
-    run = Run("f", options="--price 0/500ms", optimizer="""
+    run = watch("f", options="--price 0/500ms", optimizer="""
         exec > /dev/null
         trap '(sleep 0.3; echo 9 > f) & exit 0' TERM
         echo 5 > f
@@ -102,25 +80,25 @@ def test_watching_outlasts_the_output_and_the_optimizers_own_process():
 def test_a_folder_in_the_results_or_that_cannot_be_watched_is_refused():
     setup = "mkdir run; ln -s out link; ln -s out/later dangling; ln -s loop loop; : > file"
     for folder in ["./run/../out", "link", "dangling", "/proc/self/cwd/out", "loop", "file"]:
-        run = Run(f"f {folder}/*", ": > started", setup, code=2)
+        run = watch(f"f {folder}/*", ": > started", setup, code=2)
         assert f"can't watch {folder}/*" in run.err, run.err
         expect(list(run.folder.glob("out/*")) + list(run.folder.glob("started")), [])
 
 def test_a_link_stands_for_its_file_unless_that_is_the_wrappers_own():
-    run = Run("*", """
+    run = watch("*", """
         echo 5 > .new; ln -s .new .link; mv .link latest; rows 1
         ln -s out/best.layout .link; mv .link own
         echo 6 > f""")
     expect(run.history(), ["latest 5", "f 6"])
 
 def test_a_save_through_a_link_counts_under_the_links_name():
-    run = Run("*.csv", setup="mkdir scratch; ln -s scratch/design.csv design.csv", optimizer="""
+    run = watch("*.csv", setup="mkdir scratch; ln -s scratch/design.csv design.csv", optimizer="""
         echo 3 > first.csv; sleep 0.3; echo 7 > design.csv""")
     expect(run.history(), ["first.csv 3", "design.csv 7"])
     expect(run.printed, "out/best.layout: layout 2, which scores 7\n")
 
 def test_links_that_are_made_during_the_run_offer_only_new_saves():
-    run = Run("*.csv", setup="mkdir scratch; echo 50 > scratch/old.csv", optimizer="""
+    run = watch("*.csv", setup="mkdir scratch; echo 50 > scratch/old.csv", optimizer="""
         ln -s scratch/design.csv design.csv
         ln -s scratch/old.csv old.csv
         ln -s out/best.layout mine.csv
@@ -131,14 +109,14 @@ def test_links_that_are_made_during_the_run_offer_only_new_saves():
     expect(run.history(), ["first.csv 3", "design.csv 5", "design.csv 7"])
 
 def test_a_link_may_be_used_as_soon_as_it_is_made():
-    run = Run("*.csv", """
+    run = watch("*.csv", """
         for n in $(seq 200); do mkdir g$n; ln -s g$n/f $n.csv; echo $n > $n.csv; done""")
     expect(run.history(), [f"{n}.csv {n}" for n in range(1, 201)])
 
 def test_making_a_link_is_not_a_save_and_an_old_file_is_not_new_through_one():
     for hold, go_on in [("", ""), ("freeze", "thaw")]:
         setup = "mkdir keep; echo 99 > keep/old; echo 98 > keep/later; touch -d tomorrow keep/later"
-        run = Run("*.csv", setup=setup, optimizer=f"""
+        run = watch("*.csv", setup=setup, optimizer=f"""
             mkdir far; echo 97 > far/early; sleep 0.1; {hold}
             echo 96 > near; ln -s near near.csv; ln -s far/early far.csv
             ln -s keep/old old.csv; chmod 600 keep/old; ln -s keep/later later.csv
@@ -150,7 +128,7 @@ def test_making_a_link_is_not_a_save_and_an_old_file_is_not_new_through_one():
         expect(run.history(), ["own.csv 1", "new.csv 2"])
 
 def test_a_link_is_followed_wherever_it_comes_to_lead():
-    run = Run("run/d.csv", setup="mkdir run", optimizer="""
+    run = watch("run/d.csv", setup="mkdir run", optimizer="""
         ln -s ../far/a/f run/d.csv; sleep 0.1
         mkdir -p far/a; echo 1 > run/d.csv; rows 1
         echo 2 > new; mv new far/a/f; rows 2
@@ -167,20 +145,20 @@ def test_links_that_lead_to_no_layout_cost_nothing():
     setup = """: > file; mkdir folder; ln -s loop loop; ln -s loop/f in-loop; ln -s file/f in-file
         ln -s folder/ slash; ln -s /dev/null null; ln -s /dev/stdout stdout
         ln -s out/optimizer.log log; ln -s out/copies/1 copy; ln -s final mine; ln -s .. up"""
-    run = Run("*", setup=setup, options="--price 0/1h --save-as final", optimizer="""
+    run = watch("*", setup=setup, options="--price 0/1h --save-as final", optimizer="""
         echo hello; echo 9 > null; echo 1 > a; rows 1; freeze; echo hello; echo 2 > b; thaw""")
     expect(run.history(), ["a 1", "b 2"])
 
 def test_no_save_through_a_link_is_lost_when_linux_drops_changes():
     setup = "mkdir far; echo 99 > far/old; ln -s far/old old; ln -s far/a a"
-    run = Run("*", setup=setup, optimizer="""
+    run = watch("*", setup=setup, optimizer="""
         freeze; overflow; echo 1 > a; sleep 0.1; ln -s far/b b; echo 2 > b; ln -s far/c c; thaw
         rows 2; echo 3 > c; rows 3; echo 4 > a""")
     expect(run.history(), ["a 1", "b 2", "c 3", "a 4"])
 
 def test_an_old_file_only_counts_once_it_is_saved_again():
     setup = "for name in read linked same copied moved; do echo 7 > $name.csv; done"
-    run = Run("*.csv", setup=setup, optimizer="""
+    run = watch("*.csv", setup=setup, optimizer="""
         : <> read.csv; : >> read.csv
         ln -s linked.csv link; mv link link.csv
         echo 7 > same.csv
@@ -189,7 +167,7 @@ def test_an_old_file_only_counts_once_it_is_saved_again():
     expect(run.history(), ["same.csv 7", "copied.csv 8", "moved.csv 7"])
 
 def test_a_folder_may_come_and_go():
-    run = Run("res/today/*.csv", """
+    run = watch("res/today/*.csv", """
         put() { echo $1 > new; mkdir -p res/today; mv new res/today/d.csv; }
         put 1; rows 1
         rm -r res; put 2; rows 2
@@ -202,7 +180,7 @@ def test_a_folder_may_come_and_go():
     expect(run.history(), [f"res/today/d.csv {n}" for n in range(1, 8)])
 
 def test_a_new_folders_files_go_by_time_and_then_by_name():
-    run = Run("new/* ./new/* top", """
+    run = watch("new/* ./new/* top", """
         mkdir staged; cd staged
         for name in a b c d; do echo 5 > $name; done
         touch -d 2020-01-02 a; touch -d 2020-01-01 b c; touch -d tomorrow d
@@ -210,25 +188,25 @@ def test_a_new_folders_files_go_by_time_and_then_by_name():
     expect(run.history(), ["new/b 5", "new/c 5", "new/a 5", "top 5", "new/d 5"])
 
 def test_a_folder_that_comes_back_offers_no_old_file():
-    run = Run("run/*", setup="mkdir run; echo 99 > run/old", optimizer="""
+    run = watch("run/*", setup="mkdir run; echo 99 > run/old", optimizer="""
         mv run away; sleep 0.1; echo 1 > away/new; mv away run; rows 1
         echo 2 > run/new""")
     expect(run.history(), ["run/new 1", "run/new 2"])
 
 def test_renaming_the_working_folder_offers_no_old_file():
-    run = Run("*.csv", setup="echo 99 > old.csv", optimizer="""
+    run = watch("*.csv", setup="echo 99 > old.csv", optimizer="""
         here=$PWD; mv "$here" "$here.new"; sleep 0.1
         echo 1 > new.csv; rows 1; mv "$here.new" "$here" """)
     expect(run.history(), ["new.csv 1"])
 
 def test_a_folder_that_comes_to_lead_into_the_results_ends_the_run():
-    run = Run("f run/*", "echo 5 > f; rows 1; ln -s out run; sleep 100", code=3)
+    run = watch("f run/*", "echo 5 > f; rows 1; ln -s out run; sleep 100", code=3)
     expect(run.history(), ["f 5"])
     assert "can't watch run/*: it's in the results folder" in run.err, run.err
 
 def test_no_last_version_is_lost_when_linux_drops_changes():
     setup = "echo 99 > old; echo 99 > chmodded; echo 99 > resaved"
-    run = Run("*", setup=setup, optimizer="""
+    run = watch("*", setup=setup, optimizer="""
         echo 1 > same; echo 2 > changed; rows 2
         freeze
         echo 98 > early
@@ -247,11 +225,11 @@ def test_a_run_that_ends_during_ctrl_z_loses_nothing():
     setup = """timeout 60 sh -c '
         until [ -e .done ]; do sleep 0.05; done; sleep 0.3; kill -CONT $(cat .pid)' &"""
     for flood in ["", "overflow"]:
-        run = Run("f", f"freeze; echo 1 > f; {flood}\n echo 2 > f; : > .done", setup)
+        run = watch("f", f"freeze; echo 1 > f; {flood}\n echo 2 > f; : > .done", setup)
         expect(run.history(), ["f 2"])
 
 def test_a_flood_of_last_moment_saves_is_all_checked():
-    run = Run("f* g", options="--price 0/100ms --grace 2m", optimizer="""
+    run = watch("f* g", options="--price 0/100ms --grace 2m", optimizer="""
         trap 'for n in $(seq 500); do echo $n > f$n; done; exit 0' TERM
         echo 0 > g
         while :; do sleep 0.05 || true; done""")
@@ -259,7 +237,7 @@ def test_a_flood_of_last_moment_saves_is_all_checked():
 
 def test_a_file_that_is_rewritten_without_a_break_is_never_taken_half_written():
     # A whole layout's last line is a score, and no other line is.
-    run = Run("f", """
+    run = watch("f", """
         for n in $(seq 3000); do { echo half; echo way; echo $n; } > f; done""")
     scores = [int(row.removeprefix("f ")) for row in run.history()]
     expect((scores, scores[-1]), (sorted(set(scores)), 3000))
@@ -269,11 +247,11 @@ def test_a_save_after_the_end_does_not_count_though_checks_go_on():
     checker = """while [ -e /proc/$(cat .opt) ]; do sleep 0.05; done
         sleep 0.5; echo 9 > late; cat $1"""
     setup = f"echo '{checker}' > .check"
-    run = Run("*", "echo $$ > .opt; echo 1 > f; echo 2 > g", setup, check="sh --check-arg .check")
+    run = watch("*", "echo $$ > .opt; echo 1 > f; echo 2 > g", setup, check="sh .check")
     expect(run.history(), ["f 1", "g 2"])
 
 def test_one_file_that_is_saved_again_and_again_is_stopped_for_its_price():
-    run = Run("design.csv", setup="echo 99 > design.csv", options="--price 0/3s", optimizer="""
+    run = watch("design.csv", setup="echo 99 > design.csv", options="--price 0/3s", optimizer="""
         echo 3 > design.csv; rows 1
         echo 3 > design.csv; sleep 0.3
         echo 50 > other; echo LAYOUT other
@@ -285,16 +263,13 @@ def test_one_file_that_is_saved_again_and_again_is_stopped_for_its_price():
 def test_a_slow_checker_pauses_the_optimizer():
     setup = "echo 'sleep 0.3; cat $1' > check"
     optimizer = "for n in $(seq 14); do echo $n > f$n; done; sleep 100"
-    run = Run("f*", optimizer, setup, options="--price 0/1s", check="sh --check-arg check")
+    run = watch("f*", optimizer, setup, options="--price 0/1s", check="sh check")
     expect(run.printed, "out/best.layout: layout 14, which scores 14\n")
     assert "paused" in run.err, run.err
 
 def test_without_watch_an_optimizer_that_only_saves_is_reported():
     optimizer = "echo 5 > f.csv; echo saved f.csv; sleep 1.5"
-    run = Run("", optimizer, options="--price 0/500ms", code=1)
+    run = watch("", optimizer, options="--price 0/500ms", code=1)
     expect(run.err.count("no layout has been announced yet"), 1)
 
-for name, test in list(globals().items()):
-    if name.startswith("test_"):
-        print(name, file=sys.stderr)
-        test()
+run_tests(globals())
