@@ -1,5 +1,5 @@
 """What the Python scripts here share. With no #! line, this isn't run as a test itself."""
-import csv, os, subprocess, sys, tempfile
+import csv, os, subprocess, sys, tempfile, time
 from pathlib import Path
 
 HELPERS = (Path(__file__).parent / "helpers.sh").read_text()
@@ -9,6 +9,15 @@ CHECKER = 'grep -qx end "$0" && head -n 1 "$0"'
 
 def expect(actual, expected):
     assert actual == expected, f"expected {expected!r}, but got {actual!r}"
+
+def wait_until(what, condition):
+    deadline = time.monotonic() + 30
+    while not condition():
+        assert time.monotonic() < deadline, f"gave up waiting until {what}"
+        time.sleep(0.02)
+
+def wait_for(path):
+    wait_until(f"{path} exists", Path(path).exists)
 
 def layout(score):
     """Returns what `put` saves for that score."""
@@ -32,14 +41,14 @@ started = []
 class Run:
     """A run of the built program, $PROGRAM, which starts at once in `folder` or in a new one.
 
-    `optimizer` and `checker` are commands. `time_limit` is a --max-time that mustn't be reached.
-    Any other arguments go to Popen.
+    `optimizer` and `checker` are commands, and `launcher` is one that runs the program.
+    `time_limit` is a --max-time that mustn't be reached. Any other arguments go to Popen.
     """
 
     def __init__(self, optimizer, options, checker=("sh", "-c", CHECKER), folder=None, out="out",
-                 time_limit=None, **popen):
+                 time_limit=None, launcher=(), **popen):
         self.folder, self.out, self.time_limit = folder or new_folder(), out, time_limit
-        command = [os.environ["PROGRAM"], "--out", out, "--check", checker[0]]
+        command = [*launcher, os.environ["PROGRAM"], "--out", out, "--check", checker[0]]
         for argument in checker[1:]:
             command += ["--check-arg", argument]
         if time_limit:

@@ -1,8 +1,8 @@
 #!/usr/bin/env python3
 """Runs the built program, $PROGRAM, with an optimizer that hands its output to this script."""
-import os, signal, socket, subprocess, sys, tempfile, time
+import signal, socket, subprocess, sys, time
 from concurrent.futures import ThreadPoolExecutor
-from pathlib import Path
+from harness import Run, expect, new_folder, run_tests
 
 # It passes its standard output over a socket, offers 1, and then runs its argument.
 OPTIMIZER = """
@@ -31,33 +31,20 @@ exec(sys.argv[1])
 
 HELD_LINE = "the optimizer's output was still held open, so the wrapper stopped listening"
 
-def expect(actual, expected):
-    assert actual == expected, f"expected {expected!r}, but got {actual!r}"
-
-class Run:
-    """A run in a new folder. This script plays the outside process, and holds `output` open."""
+class Holder:
+    """Plays the outside process for a new run, and holds the optimizer's `output` open."""
 
     def __init__(self, options, ending):
-        self.folder = Path(os.path.relpath(tempfile.mkdtemp(dir=".")))
+        folder = new_folder()
         with socket.socket(socket.AF_UNIX) as listener:
             listener.settimeout(30)
-            listener.bind(f"{self.folder}/socket")
+            listener.bind(f"{folder}/socket")
             listener.listen()
-            command = [os.environ["PROGRAM"], "--check", "cat", "--out", "out", *options.split()]
-            command += [sys.executable, "-c", OPTIMIZER, ending]
-            with open(self.folder / "printed", "w") as out, open(self.folder / "err", "w") as err:
-                self.wrapper = subprocess.Popen(command, cwd=self.folder, stdout=out, stderr=err)
+            self.run = Run([sys.executable, "-c", OPTIMIZER, ending], options, ["cat"], folder)
             self.optimizer, _ = listener.accept()
         self.optimizer.settimeout(30)
         _, [output], _, _ = socket.recv_fds(self.optimizer, 1, 1)
         self.output = open(output, "wb", buffering=0)
-
-    def __enter__(self):
-        return self
-
-    def __exit__(self, *_):
-        self.wrapper.kill()
-        self.wrapper.wait()
 
     def wait_for_grace(self):
         """Waits until the optimizer says that it was asked to stop or is exiting, or has gone."""
@@ -65,21 +52,18 @@ class Run:
         return time.monotonic()
 
     def offer(self, score, end="\n"):
-        (self.folder / f"field{score}").write_text(str(score))
+        (self.run.folder / f"field{score}").write_text(str(score))
         self.output.write(f"LAYOUT field{score}{end}".encode())
-
-    def read(self, name):
-        return (self.folder / name).read_text()
 
     def expect_end(self, code, best, is_held=True):
         """The layout that scores n is always the nth."""
-        expect(self.wrapper.wait(15), code)
-        expect(self.read("printed"), f"out/best.layout: layout {best}, which scores {best}\n")
-        expect(self.read("err").splitlines().count(HELD_LINE), int(is_held))
+        self.run.finish(code, timeout=15)
+        expect(self.run.printed, f"out/best.layout: layout {best}, which scores {best}\n")
+        expect(self.run.err.splitlines().count(HELD_LINE), int(is_held))
 
 def test_a_time_limit_ends_the_run():
-    with Run("--price 0/1h --max-time 1s --grace 1s", "wait_until_asked()") as run:
-        run.expect_end(0, best=1)
+    holder = Holder("--price 0/1h --max-time 1s --grace 1s", "wait_until_asked()")
+    holder.expect_end(0, best=1)
 
 # Each way for a grace period to begin: the options, what the optimizer does, and the exit code. One
 # that's negative is a signal for the wrapper.
@@ -99,57 +83,54 @@ ENDINGS = [
 
 def test_it_listens_for_one_grace_period_however_that_began():
     def try_ending(options, ending, code):
-        with Run(f"{options} --grace 4s", ending) as run:
-            if code < 0:
-                run.wrapper.send_signal(-code)
-            began = run.wait_for_grace()
-            time.sleep(1)
-            run.offer(2)
-            run.expect_end(code, best=2)
-            seconds = time.monotonic() - began
-            assert 3 < seconds < 6.5, f"it took {seconds:.1f}s after: {ending}"
+        holder = Holder(f"{options} --grace 4s", ending)
+        if code < 0:
+            holder.run.wrapper.send_signal(-code)
+        began = holder.wait_for_grace()
+        time.sleep(1)
+        holder.offer(2)
+        holder.expect_end(code, best=2)
+        seconds = time.monotonic() - began
+        assert 3 < seconds < 6.5, f"it took {seconds:.1f}s after: {ending}"
 
     with ThreadPoolExecutor(len(ENDINGS)) as pool:
         list(pool.map(lambda case: try_ending(*case), ENDINGS))
 
 def test_output_that_ends_needs_no_wait():
-    with Run("--price 0/1h --grace 1m", "exit(0)") as run:
-        run.wait_for_grace()
-        time.sleep(0.5)
-        run.offer(2)
-        run.output.close()
-        run.expect_end(0, best=2, is_held=False)
+    holder = Holder("--price 0/1h --grace 1m", "exit(0)")
+    holder.wait_for_grace()
+    time.sleep(0.5)
+    holder.offer(2)
+    holder.output.close()
+    holder.expect_end(0, best=2, is_held=False)
 
 def test_it_listens_for_as_long_as_a_worker_is_there():
     # The request to stop gives the worker until 7s, though the first grace period ends at 4s.
     ending = "leave_a_worker(); wait_until_asked(); time.sleep(2); offer(2)"
-    with Run("--price 0/3s --grace 4s", ending) as run:
-        run.expect_end(0, best=2)
+    holder = Holder("--price 0/3s --grace 4s", ending)
+    holder.expect_end(0, best=2)
 
 def test_what_lies_unread_at_the_end_is_still_checked():
-    with Run("--price 0/1h --grace 3s", "exit(0)") as run:
-        run.wait_for_grace()
-        time.sleep(0.5)
-        run.wrapper.send_signal(signal.SIGSTOP)
-        for score in range(2, 100):
-            run.offer(score, end=" " * 50 + "\n")  # In all, it's more than one read returns.
-        run.offer(100, end="")
-        time.sleep(3)
-        run.wrapper.send_signal(signal.SIGCONT)
-        run.expect_end(0, best=100)
-        expect(run.read("out/optimizer.log").count("LAYOUT"), 100)
+    holder = Holder("--price 0/1h --grace 3s", "exit(0)")
+    holder.wait_for_grace()
+    time.sleep(0.5)
+    holder.run.wrapper.send_signal(signal.SIGSTOP)
+    for score in range(2, 100):
+        holder.offer(score, end=" " * 50 + "\n")  # In all, it's more than one read returns.
+    holder.offer(100, end="")
+    time.sleep(3)
+    holder.run.wrapper.send_signal(signal.SIGCONT)
+    holder.expect_end(0, best=100)
+    expect(holder.run.read("out/optimizer.log").count("LAYOUT"), 100)
 
 def test_a_process_that_never_stops_printing_cannot_keep_it_listening():
-    with Run("--price 0/1h --grace 500ms", "exit(0)") as run:
-        run.wait_for_grace()
-        printer = subprocess.Popen(["yes"], stdout=run.output, stderr=subprocess.DEVNULL)
-        try:
-            run.expect_end(0, best=1)
-        finally:
-            printer.kill()
-            printer.wait()
+    holder = Holder("--price 0/1h --grace 500ms", "exit(0)")
+    holder.wait_for_grace()
+    printer = subprocess.Popen(["yes"], stdout=holder.output, stderr=subprocess.DEVNULL)
+    try:
+        holder.expect_end(0, best=1)
+    finally:
+        printer.kill()
+        printer.wait()
 
-for name, test in list(globals().items()):
-    if name.startswith("test_"):
-        print(name, file=sys.stderr)
-        test()
+run_tests(globals())

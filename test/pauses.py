@@ -1,24 +1,21 @@
 #!/usr/bin/env python3
 """Runs the built program, $PROGRAM, with process trees that have to go on after each pause."""
-import random, shlex, subprocess, sys, tempfile
+import random, shlex
 from concurrent.futures import ThreadPoolExecutor
-from pathlib import Path
+from harness import HELPERS, Run, new_folder, run_tests
 
-def expect_all_gains(count, step, launcher="", options="", check="0"):
+def expect_all_gains(count, step, launcher="sh opt.sh", options="", check="0"):
     """The optimizer runs `step` before each of its gains, and a check takes `check` seconds."""
-    folder = Path(tempfile.mkdtemp(dir="."))
-    (folder / "opt.sh").write_text(
-        f"for n in $(seq {count}); do {step}; echo $n > $n.csv; echo LAYOUT $n.csv; done\n"
-    )
-    (folder / "check.sh").write_text(f'[ {check} = 0 ] || sleep {check}; exec cat "$1"\n')
-    command = f"""exec "$PROGRAM" --check sh --check-arg check.sh --out out --price 0/20s \
-        --grace 1s {options} {launcher or "sh opt.sh"}"""
-    ended = subprocess.run(command, shell=True, cwd=folder, capture_output=True, text=True)
-    case = f"{options} {launcher} with `{step}`: {ended.stdout} {ended.stderr[-200:]}"
-    assert ended.stdout == f"out/best.layout: layout {count}, which scores {count}\n", case
-    assert ended.returncode == 0 and "asking the optimizer" not in ended.stderr, case
-    assert "is paused" in ended.stderr, case
-    return folder
+    folder = new_folder()
+    gains = f"for n in $(seq {count}); do {step}; offer $n.csv $n; done\n"
+    (folder / "opt.sh").write_text(HELPERS + gains)
+    checker = ["sh", "-c", f'[ {check} = 0 ] || sleep {check}; exec head -n 1 "$0"']
+    run = Run(shlex.split(launcher), f"--price 0/20s --grace 1s {options}", checker, folder)
+    run.finish()
+    case = f"{options} {launcher} with `{step}`: {run.printed} {run.err[-200:]}"
+    assert run.printed == f"out/best.layout: layout {count}, which scores {count}\n", case
+    assert "is paused" in run.err and "asking the optimizer" not in run.err, case
+    return run
 
 def run_together(cases):
     with ThreadPoolExecutor(4) as pool:
@@ -31,8 +28,8 @@ def test_an_optimizer_under_script_goes_on():
 
 def test_waking_does_not_undo_the_next_pause():
     step = "ls out/copies | wc -l >> waiting; sleep 0.005"
-    folder = expect_all_gains(100, step, "script -qefc 'sh opt.sh' my.log", check="0.05")
-    most = max(map(int, (folder / "waiting").read_text().split()))
+    run = expect_all_gains(100, step, "script -qefc 'sh opt.sh' my.log", check="0.05")
+    most = max(map(int, run.read("waiting").split()))
     assert most <= 25, f"{most} were waiting"
 
 def test_what_someone_else_stops_after_a_pause_stays_stopped():
@@ -40,8 +37,8 @@ def test_what_someone_else_stops_after_a_pause_stays_stopped():
         [ $n != 30 ] || {
           until [ $(wc -l < out/history.csv) = 30 ]; do sleep 0.05; done
           sleep 4; kill -STOP $helper; sleep 0.5; cp /proc/$helper/status .; kill -9 $helper; }"""
-    folder = expect_all_gains(30, step, check="0.02")
-    assert "State:\tT" in (folder / "status").read_text()
+    run = expect_all_gains(30, step, check="0.02")
+    assert "State:\tT" in run.read("status")
 
 def test_a_program_that_is_just_leaving_the_group_goes_on():
     run_together([dict(count=1500, step="timeout 60 true", options="--signal usr1")] * 4)
@@ -87,7 +84,4 @@ def test_any_tree_of_processes_goes_on_and_reaches_its_last_layout():
         cases.append(dict(count=80, step=step, launcher=launcher, options=options, check="0.02"))
     run_together(cases)
 
-for name, test in list(globals().items()):
-    if name.startswith("test_"):
-        print(name, file=sys.stderr)
-        test()
+run_tests(globals())

@@ -1,87 +1,71 @@
 #!/usr/bin/env python3
 """Runs the built program, $PROGRAM, while it's interrupted, or its reader stalls or goes away."""
-import csv, os, pty, select, signal, socket, subprocess, sys, termios, time
+import os, pty, select, signal, socket, subprocess, termios, time
 from pathlib import Path
+from harness import Run, expect, history_rows, layout, run_tests, shell, wait_for, wait_until
 
 # It offers 1, and then each score that's asked for. A little after SIGTERM it offers 9, and exits.
 OPTIMIZER = """
-offer() { echo $1 > field$1; echo LAYOUT field$1; }
-trap 'touch asked; while [ -e hold-exit ]; do sleep 0.02; done; sleep 0.2; offer 9; exit' TERM
+trap 'touch asked; while [ -e hold-exit ]; do sleep 0.02; done
+  sleep 0.2; offer field9 9; exit' TERM
 echo $$ >> pids
 [ ! -e with-daemon ] || { setsid sleep 60 & echo $! >> pids; }
 exec 2> /dev/null
-offer 1
+offer field1 1
 for score in 2 3; do
-  until [ -e offer-$score ]; do sleep 0.02; done
-  offer $score
+  await_file offer-$score
+  offer field$score $score
 done
-until [ -e finish ]; do sleep 0.02; done
+await_file finish
 """
 
-# A layout is its own score. Its check lasts for as long as there's a file hold-SCORE.
+# A layout's check lasts for as long as there's a file hold-SCORE.
 CHECKER = """
-score=$(cat "$0")
+score=$(head -n 1 "$0")
 echo $$ >> pids
 touch checking-$score
 while [ -e hold-$score ]; do sleep 0.02; done
 echo $score
 """
 
-COMMAND = [os.environ["PROGRAM"], "--out", "out", "--price", "1/h", "--check", "sh"]
-COMMAND += ["--check-arg", "-c", "--check-arg", CHECKER, "sh", "-c", OPTIMIZER]
 CTRL_C = b"\x03"
-
-def expect(actual, expected):
-    assert actual == expected, f"expected {expected!r}, but got {actual!r}"
-
-def wait_until(what, condition):
-    deadline = time.monotonic() + 30
-    while not condition():
-        assert time.monotonic() < deadline, f"gave up waiting until {what}"
-        time.sleep(0.02)
-
-def wait_for(name):
-    wait_until(f"{name} exists", Path(name).exists)
 
 def touch(*names):
     for name in names:
         Path(name).touch()
 
 def history():
-    with open("out/history.csv") as file:
-        return [f"{row['outcome']} {row['score']}" for row in csv.DictReader(file)]
+    return [f"{row['outcome']} {row['score']}" for row in history_rows("out")]
 
 def still_running():
     return [pid for pid in Path("pids").read_text().split() if Path("/proc", pid).exists()]
 
 def expect_delivered(*scores):
-    """Expects that each of these was a new best, that the last was saved, and that all has ended."""
+    """Expects that each of these was a new best, that the last was saved and that all has ended."""
     expect(history(), [f"best {score}" for score in scores])
-    expect(Path("out/best.layout").read_text(), f"{scores[-1]}\n")
+    expect(Path("out/best.layout").read_text(), layout(scores[-1]))
     expect(still_running(), [])
 
-started = []
-
-def start(command, **options):
-    """Starts a process with the usual signal handling, whatever this script inherited."""
+def start(optimizer=OPTIMIZER, options="", **settings):
+    """Returns the wrapper, started with the usual signal handling whatever this script has."""
     def reset_signals():
         for kind in signal.SIGHUP, signal.SIGINT, signal.SIGTERM:
             signal.signal(kind, signal.SIG_DFL)
 
-    started.append(subprocess.Popen(command, preexec_fn=reset_signals, **options))
-    return started[-1]
+    return Run(shell(optimizer), f"--price 1/h {options}", ["sh", "-c", CHECKER], Path(),
+               preexec_fn=reset_signals, text=False, **settings).wrapper
 
-def start_on_terminal(command):
-    """Returns the process, which is in the foreground of a new terminal, and the keyboard's end."""
+def start_on_terminal(optimizer=OPTIMIZER, options="", launcher=()):
+    """Returns the wrapper, which is in the foreground of a new terminal, and the keyboard's end."""
     keyboard, device = pty.openpty()
     streams = dict(stdin=device, stdout=device, stderr=device)
-    wrapper = start(["setsid", "--ctty", *command], **streams)
+    wrapper = start(optimizer, options, launcher=["setsid", "--ctty", *launcher], **streams)
     os.close(device)
     return wrapper, keyboard
 
 def test_ctrl_c_spares_the_check_that_is_under_way():
     touch("hold-1")
-    wrapper, keyboard = start_on_terminal(COMMAND)
+    wrapper, keyboard = start_on_terminal()
     wait_for("checking-1")
     os.write(keyboard, CTRL_C)
     wait_for("asked")
@@ -91,7 +75,7 @@ def test_ctrl_c_spares_the_check_that_is_under_way():
 
 def test_a_second_ctrl_c_leaves_nothing_running():
     touch("offer-2", "hold-2", "hold-exit", "with-daemon")
-    wrapper, keyboard = start_on_terminal(COMMAND)
+    wrapper, keyboard = start_on_terminal()
     wait_for("checking-2")
     os.write(keyboard, CTRL_C)
     wait_for("asked")
@@ -100,11 +84,11 @@ def test_a_second_ctrl_c_leaves_nothing_running():
     expect(wrapper.wait(10), -signal.SIGINT)
     wait_until("nothing is running", lambda: not still_running())
     expect_delivered(1)
-    expect(Path("out/copies/2").read_text(), "2\n")
+    expect(Path("out/copies/2").read_text(), layout(2))
 
 def test_killing_the_wrapper_kills_the_checker_and_a_daemon():
     touch("offer-2", "hold-2", "with-daemon")
-    wrapper, _ = start_on_terminal(COMMAND)
+    wrapper, _ = start_on_terminal()
     wait_for("checking-2")
     wrapper.kill()
     wait_until("nothing is running", lambda: not still_running())
@@ -112,7 +96,7 @@ def test_killing_the_wrapper_kills_the_checker_and_a_daemon():
 
 def test_closing_the_terminal_still_delivers():
     touch("hold-1")
-    wrapper, keyboard = start_on_terminal(COMMAND)
+    wrapper, keyboard = start_on_terminal()
     wait_for("checking-1")
     os.close(keyboard)
     wait_for("asked")
@@ -132,7 +116,7 @@ def finish_unasked(wrapper):
     return code
 
 def test_nohup_goes_on_after_a_hangup():
-    wrapper, keyboard = start_on_terminal(["nohup", *COMMAND])
+    wrapper, keyboard = start_on_terminal(launcher=["nohup"])
     wait_for("out/best.layout")
     os.close(keyboard)
     wrapper.send_signal(signal.SIGHUP)  # A shell passes the hangup on to its jobs.
@@ -141,14 +125,14 @@ def test_nohup_goes_on_after_a_hangup():
     expect(last_line, "out/best.layout: layout 3, which scores 3")
 
 def test_closing_the_progress_pipe_changes_nothing_else():
-    wrapper = start(COMMAND, stdout=subprocess.PIPE, stderr=subprocess.PIPE)
+    wrapper = start(stdout=subprocess.PIPE, stderr=subprocess.PIPE)
     expect(wrapper.stderr.readline(), b"layout 1 scores 1\n")
     wrapper.stderr.close()
     expect(finish_unasked(wrapper), 0)
     expect(wrapper.stdout.read(), b"out/best.layout: layout 3, which scores 3\n")
 
 def test_closing_a_pipe_that_has_all_the_output_still_delivers():
-    wrapper = start(COMMAND, stdout=subprocess.PIPE, stderr=subprocess.STDOUT)
+    wrapper = start(stdout=subprocess.PIPE, stderr=subprocess.STDOUT)
     expect(wrapper.stdout.readline(), b"layout 1 scores 1\n")
     wrapper.stdout.close()
     expect(finish_unasked(wrapper), -signal.SIGPIPE)
@@ -165,7 +149,7 @@ def fill(stream):
 def test_a_reader_that_stalls_holds_up_nothing():
     reader, writer = os.pipe()
     fill(writer)
-    wrapper = start(COMMAND, stdout=subprocess.DEVNULL, stderr=writer)
+    wrapper = start(stdout=subprocess.DEVNULL, stderr=writer)
     touch("offer-2", "offer-3")
     wait_for("checking-3")
     os.close(reader)
@@ -174,7 +158,7 @@ def test_a_reader_that_stalls_holds_up_nothing():
 def expect_whole_run_unread(reader, writer, resume=lambda: None):
     """Expects a run to get through its stop while nobody reads, and then to show every line."""
     touch("offer-2", "offer-3")
-    wrapper = start(COMMAND, stdout=subprocess.DEVNULL, stderr=writer)
+    wrapper = start(stdout=subprocess.DEVNULL, stderr=writer)
     wait_for("checking-3")
     wait_until("3 is the best", lambda: "best 3" in history())
     wrapper.terminate()
@@ -212,16 +196,15 @@ def test_a_whole_run_goes_on_behind_a_stopped_terminal():
 
 # It has a worker in its group, one in a group of its own, and a daemon, and it floods the checker.
 FLOODER = """
-offer() { echo $1 > field$1; echo LAYOUT field$1; }
 export signals='TERM INT HUP USR1 USR2'
-trap 'touch asked; while [ -e hold-exit ]; do sleep 0.02; done; offer 99; exit' $signals
+trap 'touch asked; while [ -e hold-exit ]; do sleep 0.02; done; offer field99 99; exit' $signals
 worker='trap "" $signals; echo $$ >> pids; echo $$ > $0; exec sleep 60'
 sh -c "$worker" worker &
 timeout 60 sh -c "$worker" other-group &
 (setsid sh -c "$worker" daemon &)
 until [ -s worker ] && [ -s other-group ] && [ -s daemon ]; do sleep 0.02; done
 echo $$ | tee -a pids > optimizer
-for score in $(seq 11); do offer $score; done
+for score in $(seq 11); do offer field$score $score; done
 wait
 """
 
@@ -239,8 +222,7 @@ def paused():
 def start_paused(stop_signal="term", grace="1s", reached=FLOODERS):
     """Returns the wrapper and its keyboard, once the first check has held things up for a pause."""
     touch("hold-1")
-    command = [*COMMAND[:-3], "--signal", stop_signal, "--grace", grace, "sh", "-c", FLOODER]
-    wrapper, keyboard = start_on_terminal(command)
+    wrapper, keyboard = start_on_terminal(FLOODER, f"--signal {stop_signal} --grace {grace}")
     wait_for("checking-1")
     wait_until(f"{reached} are paused", lambda: paused() == reached)
     return wrapper, keyboard
@@ -303,15 +285,4 @@ def test_workers_go_on_for_their_grace_period_if_the_optimizer_dies_in_a_pause()
     expect(wrapper.wait(30), 3)
     expect_delivered(*range(1, 12))
 
-top = Path.cwd()
-for name, test in list(globals().items()):
-    if name.startswith("test_"):
-        print(name, file=sys.stderr)
-        (top / name).mkdir()
-        os.chdir(top / name)
-        try:
-            test()
-        finally:
-            for process in started:
-                process.kill()
-                process.wait()
+run_tests(globals())
