@@ -108,6 +108,16 @@ def test_links_that_are_made_during_the_run_offer_only_new_saves():
         sleep 0.5; echo 7 > design.csv""")
     expect(run.history(), ["first.csv 3", "design.csv 5", "design.csv 7"])
 
+def test_two_links_to_one_file_go_by_the_name_that_sorts_first():
+    run = watch("*.csv", setup="mkdir keep; echo 50 > keep/design", optimizer="""
+        ln -s keep/design b.csv
+        ln -s keep/design a.csv
+        sleep 0.5; echo 3 > b.csv
+        sleep 0.5; echo 7 > keep/design
+        sleep 0.5""")
+    expect(run.history(), ["a.csv 3", "a.csv 7"])
+    expect(run.printed, "out/best.layout: layout 2, which scores 7\n")
+
 def test_a_link_may_be_used_as_soon_as_it_is_made():
     run = watch("*.csv", """
         for n in $(seq 200); do mkdir g$n; ln -s g$n/f $n.csv; echo $n > $n.csv; done""")
