@@ -1,126 +1,15 @@
 // These tests run the real main on a simulated machine, with a fake optimizer and checker.
 import csv
-import exec
 import file_details
-import sockets
 import tasks
 import time
 import unix { SignalKind }
 import server/scenarios {
   CommandResult, read_file, run_command, set_disk_fault, start_command, wait, write_file,
 }
+import ./scenes/fakes { fake_checker, fake_optimizer, make_link }
 
 with scenarios
-
-// Follows the steps in its arguments. A time is a pause, `exit=N` exits, and `prefix=WORD` changes
-// how it announces. `signal` waits for SIGTERM, or `signal=NAME` for another, and any other signal
-// kills it. `missing` announces a file that isn't there. Any other word is a layout, which it
-// writes over the last one and announces. After `new-names`, each layout gets a file of its own.
-// `FILE<LAYOUT` saves a file, in a new folder if need be, and prints nothing. `FILE+TEXT` adds to a
-// file and keeps it open, until `close=FILE`, and `announce=FILE` announces it. Those take no time.
-// `LINK>TARGET` makes a symbolic link in place of whatever has that name.
-fn fake_optimizer() -> u8 {
-  awaited = Env.args().filter_map(step => awaited_signal(step))
-  if awaited.is_empty() {
-    return follow_steps(() => {})
-  }
-
-  sockets.receive_signals(awaited, signals => follow_steps(() => { _ = signals.next() }))
-}
-
-table awaited_signal(step: Str) -> SignalKind? {
-  "signal"      => :term
-  "signal=term" => :term
-  "signal=int"  => :int
-  "signal=hup"  => :hup
-  "signal=usr1" => :usr1
-  "signal=usr2" => :usr2
-  else          => none
-}
-
-// The simulated machine only records the signals that would pause a child and let it go on, so the
-// fake optimizer obeys them itself, between its steps.
-fn is_paused() -> Bool {
-  Exec.signals.last_where(kind => kind is :stop | :cont) is some(:stop)
-}
-
-fn follow_steps(wait_for_signal: fn()) -> u8 {
-  var prefix = "LAYOUT ", has_new_names = false, open_files = Map<Text, io.File>()
-  for index, step in Env.args() {
-    // SIGCONT doesn't wake this. The next check does, but that may be waiting for an open file.
-    look_again = if open_files.is_empty() { forever } else { 10ms }
-    while not exec.lives.wait_until(look_again, () => not is_paused())
-      and not tasks.is_canceled() {}
-    if time.parse_duration(step) is some(pause) {
-      _ = tasks.sleep(pause)
-    } else if step.strip_prefix("exit=") is some(code) {
-      return u8(code.to_int() else panic("that's not an exit code"))
-    } else if step.strip_prefix("prefix=") is some(word) {
-      prefix = word
-    } else if step == "new-names" {
-      has_new_names = true
-    } else if step == "missing" {
-      Console.print("{prefix}missing.csv")
-    } else if step.cut('<') is (name, some(layout)) {
-      save_quietly(name, layout) catch _ { return 1 }
-    } else if step.cut('>') is (name, some(target)) {
-      make_link(name, target) catch _ { return 1 }
-      _ = tasks.sleep(1s)
-    } else if step.cut('+') is (name, some(text)) {
-      {
-        if not open_files.has(name) {
-          open_files[name] = io.open_to_write("./{name}", durable: false)
-        }
-
-        (open_files.get(name) else panic("it was just opened")).add(text)
-      } catch _ {
-        return 1
-      }
-    } else if step.strip_prefix("close=") is some(name) {
-      if take open_files.swap_remove(name) is some(file) {
-        file.close() catch _ { return 1 }
-      }
-    } else if step.strip_prefix("announce=") is some(name) {
-      Console.print("{prefix}{name}")
-    } else if awaited_signal(step) is not none {
-      wait_for_signal()
-    } else {
-      name = if has_new_names { "field{index}.csv" } else { "field.csv" }
-      announce(prefix, name, step) catch _ { return 1 }
-    }
-  }
-
-  0
-}
-
-fn announce(prefix: Str, name: Str, layout: Str) {
-  io.save("./{name}", layout)
-  Console.print("{prefix}{name}")
-  _ = tasks.sleep(1s)
-}
-
-fn save_quietly(name: Str, layout: Str) {
-  if name.cut_last('/') is (folder, some(_)) { io.make_folders(system.any_path(folder)) }
-  io.save(system.any_path(name), layout)
-  _ = tasks.sleep(1s)
-}
-
-fn make_link(name: Str, target: Str) {
-  io.remove(system.any_path(name))
-  file_details.make_symlink(system.any_path(target), system.any_path(name))
-}
-
-// A valid layout is a name, a colon and its score. An argument before the path is a time to take,
-// and a name that's a time is how much longer that layout takes.
-fn fake_checker() -> u8 {
-  arguments = Env.args()
-  if time.parse_duration(arguments[0]) is some(pause) { _ = tasks.sleep(pause) }
-  layout = io.read_text("{arguments[arguments.size - 1]}") catch _ { return 2 }
-  (name, some(score)) = layout.cut(':') else return io.report(1, "plots are missing")
-  if time.parse_duration(name) is some(pause) { _ = tasks.sleep(pause) }
-  Console.print(score)
-  0
-}
 
 fn with_tool(scene: fn()) {
   scenarios.run(
