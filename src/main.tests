@@ -1,13 +1,14 @@
 // These tests run the real main on a simulated machine, with a fake optimizer and checker.
-import csv
 import file_details
 import tasks
-import time
 import unix { SignalKind }
 import server/scenarios {
   CommandResult, read_file, run_command, set_disk_fault, start_command, wait, write_file,
 }
 import ./scenes/fakes { fake_checker, fake_optimizer, make_link }
+import ./scenes/readers {
+  announced, history, history_files, history_rows, history_times, lines_with,
+}
 
 with scenarios
 
@@ -22,12 +23,6 @@ fn with_tool(scene: fn()) {
 
 fn command(options: Str, steps: Str) -> Text {
   "--check check --out out --price 1/m {options} optimize {steps}"
-}
-
-// The outcome, score and gain in each row of the history.
-fn history() -> List<Text> {
-  rows = csv.rows(read_file("out/history.csv") else "", ',') catch e { panic("{e}") }
-  rows[1..].map(row => row[2..5].join(" ").trim())
 }
 
 test "an optimizer that ends by itself has its best layout delivered" {
@@ -201,10 +196,6 @@ test "--signal chooses how the optimizer is asked to stop" {
     expect seconds_to_run("--signal {name}", "a:1 signal={name} 5s b:2") == 66
     expect read_file("out/best.layout") == "b:2"
   })
-}
-
-fn lines_with(text: Str, words: Str) -> List<Text> {
-  text.lines().filter(line => line.contains(words)).map(line => "{line}")
 }
 
 test "any answer to the stop signal is mentioned, except 0 and that signal's own code" {
@@ -427,13 +418,6 @@ fn gains(first: Int, last: Int) -> Text {
   "new-names {List.filled_by(last - first + 1, n => "n:{first + n}").join(" ")}"
 }
 
-fn announced() -> Int { (read_file("out/optimizer.log") else "").count("LAYOUT") }
-
-fn history_times() -> List<Duration> {
-  rows = csv.rows(read_file("out/history.csv") else "", ',') catch e { panic("{e}") }
-  rows[1..].map(row => time.parse_duration("{row[1]}s") else panic("that's not a time"))
-}
-
 test "it's paused when ten are waiting, and goes on when none is" {
   with_tool(() => {
     process = start_command(command("--check-arg 20s", "{gains(1, 30)} 1h"))
@@ -549,12 +533,6 @@ test "Ctrl-Z isn't taken for a silence" {
     process.signal(:cont)
     expect process.wait_for_exit(1m) == 0 and not process.stderr().contains(silence_line)
   })
-}
-
-// The file that each row of the history names.
-fn history_files() -> List<Text> {
-  rows = csv.rows(read_file("out/history.csv") else "", ',') catch e { panic("{e}") }
-  rows[1..].map(row => row[5])
 }
 
 test "--watch takes each matching save once, in order, and printed lines are only logged" {
@@ -973,8 +951,7 @@ test "each finished layout counts, in order, and no other does, whoever has the 
 
   with_tool(() => {
     _ = run_command(command(if is_slow { "--check-arg 1s" } else { "" }, steps.join(" ")))
-    rows = csv.rows(read_file("out/history.csv") else "", ',') catch e { panic("{e}") }
-    expect rows[1..].map(row => row[3] + row[6]) == expected
+    expect history_rows().map(row => row.score + row.reason) == expected
   })
 }
 
