@@ -1,18 +1,17 @@
 // These tests run the real main on a simulated machine, with a fake optimizer and checker.
-import file_details
 import tasks
 import unix { SignalKind }
 import server/scenarios {
   CommandResult, read_file, run_command, set_disk_fault, start_command, wait, write_file,
 }
-import ./scenes/fakes { fake_checker, fake_optimizer, make_link }
+import ./scenes/fakes { fake_checker, fake_optimizer }
 import ./scenes/readers {
   announced, history, history_files, history_rows, history_times, lines_with,
 }
 
 with scenarios
 
-fn with_tool(scene: fn()) {
+pub fn with_tool(scene: fn()) {
   scenarios.run(
     main,
     autostart: false,
@@ -21,9 +20,20 @@ fn with_tool(scene: fn()) {
   )
 }
 
-fn command(options: Str, steps: Str) -> Text {
+pub fn command(options: Str, steps: Str) -> Text {
   "--check check --out out --price 1/m {options} optimize {steps}"
 }
+
+// Runs the tool, which has to succeed, and returns how many whole seconds it took.
+pub fn seconds_to_run(options: Str, steps: Str) -> Int {
+  began = Clock.monotonic()
+  expect run_command(command(options, steps)).exit_code == 0
+  (Clock.monotonic() - began).seconds()
+}
+
+// What a generated test offers. A layout with no score is invalid.
+pub type Score = Int where -2 <= it <= 2
+pub type Offers = List<Score?> where it.size <= 5
 
 test "an optimizer that ends by itself has its best layout delivered" {
   with_tool(() => {
@@ -126,13 +136,6 @@ test "of two runs that share a folder, one is refused" {
     expect runs.map(run => run.exit_code).sorted() == [0, 2]
     expect history().size == 1
   })
-}
-
-// Runs the tool, which has to succeed, and returns how many whole seconds it took.
-fn seconds_to_run(options: Str, steps: Str) -> Int {
-  began = Clock.monotonic()
-  expect run_command(command(options, steps)).exit_code == 0
-  (Clock.monotonic() - began).seconds()
 }
 
 test "it stops a window after the last gain that was worth the wait" {
@@ -321,9 +324,6 @@ test "however the tasks interleave, each announcement is judged once and in orde
     expect read_file("out/best.layout") == "d:1.3"
   })
 }
-
-type Score = Int where -2 <= it <= 2
-type Offers = List<Score?> where it.size <= 5
 
 test "matches picking by hand" (early: Offers, late: Offers, minimize: Bool, is_slow: Bool) {
   offers = early + late
@@ -690,171 +690,6 @@ test "whatever fails while watching, an old file is never taken, and no save is 
   })
 }
 
-test "--save-as gets the best layout too, and the result line names it as it was written" {
-  with_tool(() => {
-    name = each("final.csv", "./final.csv", "out/final.csv")
-    run = run_command(command("--save-as {name}", "a:3 b:7 c:7 half e:5 1h"))
-    expect run.exit_code == 0 and run.stdout == "{name}: layout 2, which scores 7\n"
-    expect read_file(name.trim_prefix("./")) == "b:7" and read_file("out/best.layout") == "b:7"
-    expect history() == ["best 3", "best 7 4", "no gain 7", "rejected", "no gain 5"]
-  })
-}
-
-fn stat_of(path: Path) -> io.Stat? {
-  scenarios.main_host().run_function(() => io.stat(path) catch e { panic("{e}") })
-}
-
-test "--save-as is saved at each gain, even in the grace period, and at nothing else" {
-  with_tool(() => {
-    process = start_command(command("--save-as final", "half 9s a:1 9s b:1 half c:0 signal d:2"))
-    wait(5s)
-    expect read_file("final") is none
-    wait(10s)
-    expect read_file("final") == "a:1"
-    first = stat_of("final")
-    wait(20s)
-    expect history().size == 5 and stat_of("final") == first
-    expect process.wait_for_exit(1m) == 0
-    expect read_file("final") == "d:2"
-  })
-}
-
-test "the end of the run leaves an up-to-date --save-as alone" {
-  with_tool(() => {
-    process = start_command(command("--save-as final", "a:1 9s"))
-    wait(5s)
-    saved = stat_of("final")
-    expect process.wait_for_exit(1m) == 0
-    expect saved is not none and stat_of("final") == saved
-  })
-}
-
-test "--save-as isn't made if no layout passes" {
-  with_tool(() => {
-    expect run_command(command("--save-as final", "half")).exit_code == 1
-    expect read_file("final") is none
-  })
-}
-
-test "if --save-as can't be kept up to date, the optimizer is stopped and the results are kept" {
-  with_tool(() => {
-    process = start_command(command("--save-as final", "a:1 9s b:2 1h"))
-    wait(5s)
-    scenarios.remove_file("final")
-    write_file("final/inside", "")
-    expect process.wait_for_exit(6s) == 3
-    expect process.stderr().contains("asking the optimizer to stop, since the run can't go on")
-    expect process.stderr().contains("can't save as final: it's a folder")
-    expect process.stdout() == ""
-    expect read_file("out/best.layout") == "b:2" and history() == ["best 1", "best 2 1"]
-  })
-}
-
-test "of two runs that share --save-as, one gets the file and the other fails" {
-  with_tool(() => {
-    runs = simulate(only: [], () => tasks.map_index(2, i => {
-      run_command(command("--out out{i} --save-as final --watch f{i}", "1m f{i}<a:{i}"))
-    }))
-
-    expect runs.map(run => run.exit_code).sorted() == [0, 3]
-    for i, run in runs {
-      expect read_file("out{i}/best.layout") == "a:{i}"
-      expect (read_file("final") == "a:{i}") == (run.exit_code == 0)
-    }
-  })
-}
-
-test "whatever fails, --save-as is a whole, valid layout, and is best.layout after a success" {
-  with_tool(() => {
-    run = simulate(() => run_command(command("--max-time 5s --save-as final", "a:1 half b:2")))
-    expect read_file("final") is none | some("a:1") | some("b:2")
-    if read_file("final") == "b:2" { expect read_file("out/best.layout") == "b:2" }
-    if run.exit_code == 0 {
-      expect read_file("final") is some(layout) and read_file("out/best.layout") == layout
-    }
-  })
-}
-
-test "a --save-as that can't be used is refused before the optimizer starts" {
-  with_tool(() => {
-    write_file("taken", "mine")
-    write_file("folder/inside", "")
-    scenarios.main_host().run_function(() => {
-      file_details.make_folder("locked", 0o555) catch e { panic("{e}") }
-    })
-
-    (name, reason) = each(
-      ("taken", "it already exists"),
-      ("folder", "it already exists"),
-      ("nowhere/final", "its folder is missing"),
-      ("taken/final", "its folder is missing"),
-      ("out/copies/1.csv", "its folder is missing"),
-      ("locked/final", "access is denied"),
-      ("out", "it already exists"),
-      ("out/copies", "it already exists"),
-      ("out/history.csv", "it already exists"),
-      ("out/best.layout", "the results need that name"),
-      ("folder/../out/optimizer.log", "the results need that name"),
-      ("final/", "the path or the operation is invalid"),
-    )
-
-    expect run_command(command("--save-as {name}", "a:1"))
-      == CommandResult { exit_code: 2, stderr: "good-enough: can't save as {name}: {reason}\n" }
-    expect read_file("field.csv") is none and read_file("taken") == "mine"
-
-    // Only an empty results folder would be accepted.
-    expect run_command(command("", "a:1")).exit_code == 0
-  })
-}
-
-test "the folder of --save-as has to be there already, even if --out would make it" {
-  with_tool(() => {
-    expect run_command(command("--out new/out --save-as new/final", "a:1")).exit_code == 2
-    expect stat_of("new") is none
-  })
-}
-
-test "with --save-as, a result that's changed or removed after the last gain is put back" {
-  with_tool(() => {
-    process = start_command(command("--save-as final", "a:1 b:2 signal"))
-    wait(10s)
-    name = each("final", "out/best.layout")
-    change = each("removed", "", "b:3", "b:2 and more")
-    if change == "removed" { scenarios.remove_file(name) } else { write_file(name, change) }
-    is_interrupted = each(false, true)
-    if is_interrupted { process.signal(:int) }
-    expect process.wait_for_exit(1m) == if is_interrupted { 130 } else { 0 }
-    expect read_file("final") == "b:2" and read_file("out/best.layout") == "b:2"
-  })
-}
-
-test "--watch never takes --save-as for a save, however it's spelled" {
-  with_tool(() => {
-    options = "--watch *.csv --save-as {each("final.csv", "./final.csv", "/here/out/../final.csv")}"
-    expect run_command(command(options, "a.csv<a:1 b.csv<b:2 c.csv<b:2")).exit_code == 0
-    expect history_files() == ["a.csv", "b.csv", "c.csv"]
-    expect read_file("final.csv") == "b:2"
-  })
-}
-
-test "a new layout that the optimizer saves over --save-as is still considered" {
-  with_tool(() => {
-    (layout, best) = each(("c:3", "c:3"), ("c:1", "b:2"), ("half", "b:2"))
-    run = run_command(command("--watch * --save-as final", "a<a:1 b<b:2 final<{layout}"))
-    expect run.exit_code == 0 and history_files() == ["a", "b", "final"]
-    expect read_file("final") == best and read_file("out/best.layout") == best
-  })
-}
-
-test "however the tasks interleave, --watch takes every save but those of --save-as" {
-  with_tool(() => {
-    options = "--watch * --save-as final --check-arg 1s"
-    run = simulate(only: [], () => run_command(command(options, "a<a:1 b<b:2 c<c:3 2s")))
-    expect run.exit_code == 0 and history_files() == ["a", "b", "c"]
-    expect read_file("final") == "c:3"
-  })
-}
-
 type Loss = removed | moved | emptied | contents_moved
 
 fn lose_folder(loss: Loss) {
@@ -976,131 +811,5 @@ test "a pause doesn't use up the time that a file has to be closed, and still co
     process = start_command(command("--check-arg 1s", steps))
     while process.wait_for_exit(500ms) is none { expect announced() - history().size <= 12 }
     expect history() == ["best 0"] + List.filled_by(39, n => "best {n + 1} 1")
-  })
-}
-
-table LinkName | path: Str {
-  first        | "a.csv"
-  second       | "b.csv"
-  unmatched    | "hop"
-}
-
-table FileName | path: Str {
-  matching     | "x.csv"
-  beside       | "y"
-  unmade       | "new/deep/z.csv"
-  left_over    | "keep/old.csv"
-}
-
-type Target = file(FileName) | link(LinkName) | own_file
-type Links = List<(LinkName, Target)> where it.size <= 3
-type Rounds = List<(Links, FileName)> where it.size <= 4  // Some links are made, and then a save.
-
-table target_path(target: Target) -> Str {
-  :file(file) => file.path
-  :link(link) => link.path
-  :own_file   => "out/best.layout"
-}
-
-// Follows a name through the links. With only three, one that's still a link after that is a loop.
-fn leads_to(links: Map<Text, Text>, name: Str) -> Text {
-  var path: Text = name
-  for _ in 0..3 { path = links.get(path) else break }
-  path
-}
-
-test "matches following the links by hand" (before: Links, rounds: Rounds) {
-  var links = Map<Text, Text>(), steps = List<Text>(), files = List<Text>()
-  for (link, target) in before { links[link.path] = target_path(target) }
-  first_links = copy links
-  for (made, saved) in rounds {
-    for (link, target) in made {
-      links[link.path] = target_path(target)
-      steps.push("{link.path}>{target_path(target)}")
-    }
-
-    steps.push("{saved.path}<n:{steps.size}")
-    for name in ["x.csv", "a.csv", "b.csv"] {
-      if leads_to(links, name) != saved.path { continue }
-      files.push(name)
-      break
-    }
-  }
-
-  with_tool(() => {
-    write_file("keep/old.csv", "old:99")
-    scenarios.main_host().run_function(() => {
-      for name, target in first_links {
-        make_link(name, target) catch e { panic("{e}") }
-      }
-    })
-
-    run = run_command(command("--watch *.csv", steps.join(" ")))
-    expect history_files() == files
-    expect run.exit_code == if files.is_empty() { 1 } else { 0 }
-  })
-}
-
-// What's done to the `--save-as` file between two of the wrapper's saves. An offer there isn't a
-// gain.
-table Meddling   | steps: Str                     | is_lost: Bool {
-  nothing        | ""                             | false
-  holds_it_open  | "FILE+"                        | false
-  puts_back_old  | "FILE<first:0"                 | false
-  offers_there   | "FILE<low:-1 announce=FILE 1s" | false
-  offers_invalid | "FILE<half announce=FILE 1s"   | false
-  writes_halfway | "FILE+9"                       | true
-  offers_halfway | "FILE+9 announce=FILE 1s"      | true
-}
-
-type Meddlings = List<Meddling> where 1 <= it.size <= 4
-
-test "--save-as says so each time that it overwrites what the run hasn't copied, and only then" (
-  meddlings: Meddlings,
-  is_watching: Bool,
-) {
-  // Each is followed by a gain, but for the last, which the end of the run undoes.
-  var steps: List<Text> = ["a<first:0 announce=a 1s"]
-  for n, meddling in meddlings {
-    steps.push(meddling.steps.replace("FILE", "final"))
-    if n < meddlings.size - 1 { steps.push("a<n:{n + 1} announce=a 1s close=final") }
-  }
-
-  // With `--watch`, what's left open would count as saved once the optimizer has ended.
-  last = meddlings[meddlings.size - 1]
-  losses = meddlings.count(meddling => meddling.is_lost)
-  expected = if is_watching and last.is_lost { losses - 1 } else { losses }
-  with_tool(() => {
-    options = if is_watching { "--watch * --save-as final" } else { "--save-as final" }
-    run = run_command(command(options, steps.join(" ")))
-    expect run.exit_code == 0 and read_file("final") == read_file("out/best.layout")
-    expect lines_with(run.stderr, "overwritten").map(line => line.contains("final"))
-      == List.filled(expected, true)
-  })
-}
-
-test "whenever it lands during a save, a layout in the --save-as file is kept or reported" {
-  with_tool(() => {
-    name = each("final", "out/final")
-    process = start_command(command("--save-as {name}", "a:1 b:2 signal"))
-    wait(900ms)
-    set_disk_fault(:slow(20ms))
-    wait(100ms + 7ms * each(0..40))
-    scenarios.main_host().run_function(() => {
-      io.save(system.any_path(name), "mine:9", durable: false) catch e { panic("{e}") }
-    })
-
-    wait(10s)
-    expect (read_file(name) == "mine:9") != process.stderr().contains("{name} was overwritten")
-    expect process.wait_for_exit(2m) == 0
-    expect lines_with(process.stderr(), "overwritten").size == 1
-  })
-}
-
-test "a save counts once if two links lead to a file whose folder has only just appeared" {
-  with_tool(() => {
-    steps = "b.csv>new/deep/z.csv y<n:1 a.csv>new/deep/z.csv new/deep/z.csv<n:3"
-    expect run_command(command("--watch *.csv", steps)).exit_code == 0
-    expect history_files() == ["a.csv"]
   })
 }
