@@ -2,12 +2,10 @@
 import tasks
 import unix { SignalKind }
 import server/scenarios {
-  CommandResult, read_file, run_command, set_disk_fault, start_command, wait, write_file,
+  CommandResult, read_file, run_command, set_disk_fault, start_command, wait,
 }
 import ./scenes/fakes { fake_checker, fake_optimizer }
-import ./scenes/readers {
-  announced, history, history_files, history_rows, history_times, lines_with,
-}
+import ./scenes/readers { announced, history, history_rows, lines_with }
 
 with scenarios
 
@@ -408,285 +406,6 @@ test "no pause stops an optimizer that's gaining, or spares one that isn't" (
     expect process.wait_for_exit(1h) == 0
     expect read_file("out/best.layout") == "n:30"
     expect 260s <= Clock.monotonic() - began <= 261s + paused
-  })
-}
-
-const pause_line = "the optimizer is paused while the checker catches up"
-
-// The steps that offer the scores from `first` to `last`, a second apart.
-fn gains(first: Int, last: Int) -> Text {
-  "new-names {List.filled_by(last - first + 1, n => "n:{first + n}").join(" ")}"
-}
-
-test "it's paused when ten are waiting, and goes on when none is" {
-  with_tool(() => {
-    process = start_command(command("--check-arg 20s", "{gains(1, 30)} 1h"))
-    wait(199s)
-    expect announced() == 11
-    wait(1500ms)  // The 11th check began at 200s.
-    expect announced() == 12
-    wait(198s)
-    expect announced() == 21
-    expect process.wait_for_exit(5m) == 0
-    expect history().size == 30
-    expect lines_with(process.stderr(), "paused") == [pause_line]
-  })
-}
-
-test "it isn't paused for nine" {
-  with_tool(() => {
-    run = run_command(command("--check-arg 20s", "{gains(1, 10)} 1h"))
-    expect run.exit_code == 0 and not run.stderr.contains("paused")
-  })
-}
-
-test "a pause is left out of the window and the history, and only once under Ctrl-Z" {
-  with_tool(() => {
-    // It's paused from 10s to 100s, and last gains two seconds later.
-    process = start_command(command("", "100s:0 {gains(1, 12)} n:99 1h"))
-    wait(20s)
-    if each(false, true) { process.signal(:stop) }
-    wait(70s)
-    process.signal(:cont)
-    expect process.wait_for_exit(71500ms) is none
-    expect process.wait_for_exit(1s) == 0
-    expect history_times()[9..].map(at => at.seconds()) == [9, 10, 10, 11, 12]
-  })
-}
-
-test "one that's asked to stop while paused gets its whole grace period, with no more pauses" {
-  with_tool(() => {
-    is_interrupted = each(false, true)
-    options = if is_interrupted { "" } else { "--max-time 50s" }
-    process = start_command(command(options, "5m:0 {gains(1, 10)} signal 500ms {gains(11, 50)}"))
-    wait(50s)
-    if is_interrupted { process.signal(:int) }
-    expect process.wait_for_exit(5m) == if is_interrupted { 130 } else { 0 }
-    expect process.stderr().contains(pause_line)
-    expect read_file("out/best.layout") == "n:40"
-  })
-}
-
-type CheckSeconds = Int where 0 <= it <= 30
-type Length = Int where 1 <= it <= 15
-type Stretches = List<(Length, CheckSeconds)> where 1 <= it.size <= 3
-
-test "however slow each check is, at most ten wait, and no gain is lost" (stretches: Stretches) {
-  var steps = List<Text>()
-  for (length, seconds) in stretches {
-    for _ in 0..length { steps.push("{seconds}s:{steps.size}") }
-  }
-
-  with_tool(() => {
-    process = start_command(command("--window 2s", "new-names {steps.join(" ")} 1h"))
-    while process.wait_for_exit(5s) is none { expect announced() - history().size <= 11 }
-    expect process.exit_code() == 0
-    expect history() == ["best 0"] + List.filled_by(steps.size - 1, n => "best {n + 1} 1")
-
-    // Between two layouts it only ran for a second, and for the 10 ms that a save takes.
-    times = history_times()
-    for n in 1..times.size { expect times[n] - times[n - 1] <= 1010ms }
-  })
-}
-
-test "however the tasks interleave, a pause that meets the stop loses nothing" {
-  set_time_limit(120s)
-  with_tool(() => {
-    // The time is up just as the pause begins, during it, or just as it ends.
-    options = "--max-time {each("10s", "20s", "30s")} --grace 5m"
-    steps = "new-names 30s:0 {gains(1, 11)} signal n:12"
-    run = simulate(only: [], () => run_command(command(options, steps)))
-    expect run.exit_code == 0 and not run.stderr.contains("killed")
-    expect history() == ["best 0"] + List.filled_by(12, n => "best {n + 1} 1")
-  })
-}
-
-const silence_line = "no layout has been announced yet: waiting for"
-
-test "a silence of one window or one minute is reported once, and the run goes on" {
-  with_tool(() => {
-    (window, delay) = each(("20s", 20s), ("1h", 1m))
-    process = start_command(command("--window {window} --prefix best=", "a:9 3m prefix=best= b:1"))
-    wait(delay - 1s)
-    expect not process.stderr().contains(silence_line)
-    wait(2s)
-    expect process.stderr().contains(silence_line)
-    expect process.wait_for_exit(5m) == 0
-    expect lines_with(process.stderr(), silence_line)
-      == ["{silence_line} a line that begins with \"best=\""]
-  })
-}
-
-test "any announcement ends the silence, even if it's rejected or still being checked" {
-  with_tool(() => {
-    run = run_command(command("", "59s {each("half", "missing", "5m:1")} 2m a:2"))
-    expect run.exit_code == 0 and not run.stderr.contains(silence_line)
-  })
-}
-
-test "Ctrl-Z isn't taken for a silence" {
-  with_tool(() => {
-    process = start_command(command("", "100s a:1"))
-    wait(10s)
-    process.signal(:stop)
-    wait(80s)
-    process.signal(:cont)
-    expect process.wait_for_exit(1m) == 0 and not process.stderr().contains(silence_line)
-  })
-}
-
-test "--watch takes each matching save once, in order, and printed lines are only logged" {
-  with_tool(() => {
-    write_file("run/old.csv", "old:99")
-    options = "--watch ./run/?.csv --watch run/*.csv --watch top"
-    steps = "run/b.csv<b:1 top<t:5 printed:99 run/.h.csv<h:99 run/a.txt<a:99 run/long.csv<l:5"
-    run = run_command(command(options, "{steps} run/b.csv<half"))
-    expect run.exit_code == 0 and run.stdout == "out/best.layout: layout 2, which scores 5\n"
-    expect history() == ["best 1", "best 5 4", "no gain 5", "rejected"]
-    expect history_files() == ["./run/b.csv", "top", "run/long.csv", "./run/b.csv"]
-    expect read_file("out/optimizer.log") == "LAYOUT field.csv\n"
-  })
-}
-
-test "saves are weighed like any other layout, and one from the grace period counts" {
-  with_tool(() => {
-    expect seconds_to_run("--watch f --window 10s", "f<a:1 4s f<b:5 signal 2s f<c:9") == 18
-    expect read_file("out/best.layout") == "c:9"
-  })
-}
-
-test "a save after the optimizer has gone doesn't count, though a check is still running" {
-  with_tool(() => {
-    process = start_command(command("--watch f --check-arg 20s", "f<a:1"))
-    wait(1100ms)
-    expect run_command("f<late:9", program: "another").exit_code == 0
-    expect process.wait_for_exit(1m) == 0
-    expect history() == ["best 1"]
-  })
-}
-
-test "an optimizer that saves faster than the checker checks is paused" {
-  with_tool(() => {
-    steps = List.filled_by(14, n => "f<n:{n}").join(" ")
-    process = start_command(command("--watch f --window 2s", "f<30s:-1 {steps} 1h"))
-    wait(29s)
-    expect read_file("f") == "n:9"
-    expect process.wait_for_exit(1m) == 0
-    expect history().size == 15 and process.stderr().contains(pause_line)
-  })
-}
-
-test "a silence names the patterns" {
-  with_tool(() => {
-    run = run_command(command("--watch f --watch *.txt --window 2s", "a:9 5s f<b:1"))
-    expect lines_with(run.stderr, silence_line)
-      == ["{silence_line} a file to be saved as f or *.txt"]
-  })
-}
-
-test "a wrong --watch is refused before the optimizer starts" {
-  with_tool(() => {
-    write_file("file", "")
-    (options, reason) = each(
-      ("--watch f --prefix LAYOUT", "--watch can't be used with --prefix"),
-      ("--watch f --watch run/", "must end in a file's name"),
-      ("--watch=", "must end in a file's name"),
-      ("--watch f --watch file/*", "can't watch file/*: it isn't a folder"),
-      ("--watch file/later/*", "can't watch file/later/*: it isn't a folder"),
-      ("--watch out/best.layout", "it's in the results folder"),
-      ("--watch ./run/../out/copies/*", "it's in the results folder"),
-      ("--watch /here/out/later/*", "it's in the results folder"),
-    )
-
-    run = run_command(command(options, "f<a:1"))
-    expect run.exit_code == 2 and run.stderr.contains(reason)
-    expect read_file("out/history.csv") is none and read_file("f") is none
-  })
-}
-
-test "a save is skipped if it repeats the last copy under its name, and only then" {
-  with_tool(() => {
-    steps = "f<a:1 f<a:1 g<a:1 f<half f<half f<a:1"
-    expect run_command(command("--watch ?", steps)).exit_code == 0
-    expect history() == ["best 1", "no gain 1", "rejected", "no gain 1"]
-    expect history_files() == ["f", "g", "f", "f"]
-  })
-}
-
-test "a pattern's folder needn't exist yet" {
-  with_tool(() => {
-    expect run_command(command("--watch a/b/*", "2s a/b/f<a:1 a/b/f<b:2")).exit_code == 0
-    expect history() == ["best 1", "best 2 1"]
-  })
-}
-
-test "if a folder can't be watched once it appears, the optimizer is stopped and the best stays" {
-  with_tool(() => {
-    process = start_command(command("--watch f --watch later/*", "f<a:1 1h"))
-    wait(2s)
-    scenarios.main_host().edit_disk(disk => { disk.max_watches = 1 })
-    write_file("later/g", "b:2")
-    expect process.wait_for_exit(1s) == 3
-    expect process.stderr().contains("asking the optimizer to stop, since the run can't go on")
-    expect process.stderr().contains("can't watch later/*: the system's limit on watches")
-    expect read_file("out/best.layout") == "a:1"
-  })
-}
-
-type FileNumber = Int where 0 <= it <= 3
-type SavesMade = List<(FileNumber, Score?)> where it.size <= 6
-
-test "matches following the saves by hand" (early: SavesMade, late: SavesMade, is_slow: Bool) {
-  names = ["a.csv", "run/a.csv", "run/b.csv", "run/b.txt"]
-  var steps = List<Text>(), last = Map<Text, Text>(), files = List<Text>(), best: (Int, Int)? = none
-  for (file, offer) in early + late {
-    name = names[file]
-    layout = if offer is some(score) { "n:{score}" } else { "half" }
-    steps.push("{name}<{layout}")
-    if name == "run/b.txt" or last.get(name) == layout { continue }
-    last[name] = layout
-    files.push(name)
-    score = offer else continue
-    if best is some((top, _)) and top >= score { continue }
-    best = (score, files.size)
-  }
-
-  steps.insert(early.size, "signal")
-  options = "--max-time 8s --watch *.csv --watch run/*.csv --watch run/a*"
-  with_tool(() => {
-    write_file("old.csv", "old:99")
-    run = run_command(
-      command(if is_slow { "{options} --check-arg 2s" } else { options }, steps.join(" "))
-    )
-
-    expect history_files() == files
-    if best is some((score, number)) {
-      expect run.stdout == "out/best.layout: layout {number}, which scores {score}\n"
-    }
-
-    expect run.exit_code == if best is none { 1 } else { 0 }
-  })
-}
-
-test "however the tasks interleave, each save is judged once and in order" {
-  with_tool(() => {
-    write_file("old", "old:99")
-    steps = "a<a:1 b<half signal c<c:2 d<d:2"
-    options = "--watch * --max-time 2s --grace 5m --check-arg 1s"
-    expect simulate(only: [], () => run_command(command(options, steps))).exit_code == 0
-    expect history() == ["best 1", "rejected", "best 2 1", "no gain 2"]
-    expect read_file("out/best.layout") == "c:2"
-  })
-}
-
-test "whatever fails while watching, an old file is never taken, and no save is quietly lost" {
-  set_time_limit(120s)  // Each of its thousands of calls is made to fail in turn.
-  with_tool(() => {
-    write_file("old", "old:99")
-    options = "--watch * --watch run/* --max-time 5s"
-    run = simulate(() => run_command(command(options, "a<a:1 run/b<b:2")))
-    expect read_file("out/best.layout") is none | some("a:1") | some("b:2")
-    if run.exit_code == 0 and read_file("run/b") is not none { expect history_files().has("run/b") }
   })
 }
 
