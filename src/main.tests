@@ -1,10 +1,10 @@
-// These tests run the real main on a simulated machine, with a fake optimizer and checker.
-import tasks
+// These tests run the real main on a simulated machine, with a fake optimizer and checker. They're
+// about which layout is delivered, and scenes/ has a file for each other subject.
 import server/scenarios {
   CommandResult, read_file, run_command, set_disk_fault, start_command, wait,
 }
 import ./scenes/fakes { fake_checker, fake_optimizer }
-import ./scenes/readers { announced, history, history_rows }
+import ./scenes/readers { history }
 
 with scenarios
 
@@ -127,14 +127,6 @@ test "an optimizer that fails still has its best layout delivered" {
   })
 }
 
-test "of two runs that share a folder, one is refused" {
-  with_tool(() => {
-    runs = simulate(only: [], () => tasks.map_index(2, i => run_command(command("", "a:{i}"))))
-    expect runs.map(run => run.exit_code).sorted() == [0, 2]
-    expect history().size == 1
-  })
-}
-
 test "an optimizer's failure is reported even if nothing passed" {
   with_tool(() => {
     run = run_command(command("", "exit=7"))
@@ -205,129 +197,5 @@ test "matches picking by hand" (early: Offers, late: Offers, minimize: Bool, is_
     expect run.exit_code == if winner is none { 1 } else { 0 }
     expect read_file("out/best.layout") == winner.map(((_, layout)) => layout)
     expect history().size == offers.size
-  })
-}
-
-type Loss = removed | moved | emptied | contents_moved
-
-fn lose_folder(loss: Loss) {
-  match loss {
-    :removed => io.remove_tree("out", durable: false)
-    :moved => io.rename("out", "old", durable: false)
-    :emptied => for name in io.list_names("out") { io.remove_tree("out/{name}", durable: false) }
-    :contents_moved => for name in io.list_names("out") {
-      io.rename("out/{name}", "./old-{name}", durable: false)
-    }
-  }
-}
-
-// Everything in the results folder, or none if there's no such folder.
-fn results() -> List<Text>? {
-  entries = try scenarios.main_host().run_function(() => io.walk("out", _ => true) catch _ { none })
-  entries.map(entry => {
-    contents = if entry.stat.kind is :file { read_file("out/{entry.name}") } else { none }
-    "{entry.name}: {contents else ""}"
-  })
-}
-
-type Tenths = Int where 1 <= it <= 35
-
-test "a run that loses its folder, at any point, changes nothing there and fails" (
-  offers: Offers,
-  loss: Loss,
-  tenths: Tenths,
-  is_slow: Bool,
-  is_watching: Bool,
-  has_save_as: Bool,
-  has_successor: Bool,
-) {
-  var options = "--max-time 10s"
-  if is_slow { options += " --check-arg 1500ms" }
-  if is_watching { options += " --watch field.csv" }
-  if has_save_as { options += " --save-as out/final" }
-  steps = offers.map(offer => if offer is some(score) { "n:{score}" } else { "half" })
-  successor = command("--watch g --save-as out/final --check-arg 1s", "g<z:9 g<y:8 12s")
-  with_tool(() => {
-    var expected: List<Text>? = if loss is :removed | :moved { none } else { [] }
-    if has_successor {
-      expect run_command(successor).exit_code == 0
-      expected = results()
-      scenarios.main_host().run_function(() => lose_folder(:removed) catch e { panic("{e}") })
-    }
-
-    process = start_command(command(options, "{steps.join(" ")} 1h"))
-    wait(100ms * tenths + 50ms)
-    scenarios.main_host().run_function(() => lose_folder(loss) catch e { panic("{e}") })
-    if has_successor { expect run_command(successor).exit_code == 0 }
-    expect process.wait_for_exit(1m) == 3
-    expect process.stdout() == "" and process.stderr().contains(`"out`)
-    expect results() == expected
-  })
-}
-
-// How many ticks of 50 ms pass between a file's announcement and its close.
-table Hold | ticks: Int {
-  at_once  | 0
-  brief    | 1
-  just_in  | 3
-  too_long | 20
-}
-
-type Gap = Int where 0 <= it <= 2
-type HeldOffers = List<(Gap, Hold, Bool)> where it.size <= 16  // True if it grows while it's open.
-
-test "each finished layout counts, in order, and no other does, whoever has the files open" (
-  offers: HeldOffers,
-  is_slow: Bool,
-) {
-  set_time_limit(120s)  // An open file is looked at every 2 ms, all through each pause.
-  var timeline = List<(Int, Text)>(), expected = List<Text>(), tick = 0
-  for n, (gap, hold, grows) in offers {
-    // A simulated copy takes about 6 ms, so a longer burst would outrun the copying.
-    tick += if n % 4 == 0 { max(gap, 1) } else { gap }
-    is_finished = hold is :at_once or not (grows or hold is :too_long)
-    expected.push(if is_finished { "{n}" } else { "it was still being written" })
-    timeline.push((tick, "f{n}+n:{n}"))
-    if hold is :at_once { timeline.push((tick, "close=f{n}")) }
-    timeline.push((tick, "announce=f{n}"))
-    if grows and hold is not :at_once { timeline.push((tick + 1, "f{n}+99")) }
-    timeline.push((tick + hold.ticks, "close=f{n}"))
-
-    // The file is soon used for something else, so no layout can be left to wait for an earlier
-    // one.
-    timeline.push((tick + hold.ticks + 1, "f{n}+spoiled"))
-  }
-
-  steps = List.filled_by(tick + 22, now => {
-    timeline.filter(((at, _)) => at == now).map(((_, step)) => "{step} ").join("") + "50ms"
-  })
-
-  with_tool(() => {
-    _ = run_command(command(if is_slow { "--check-arg 1s" } else { "" }, steps.join(" ")))
-    expect history_rows().map(row => row.score + row.reason) == expected
-  })
-}
-
-test "an announced file may stay open for a fifth of a second" {
-  with_tool(() => {
-    (delay, row) = each(("195ms", "best 7"), ("205ms", "rejected"))
-    _ = run_command(command("", "f+a:7 announce=f {delay} close=f 1s"))
-    expect history() == [row]
-  })
-}
-
-test "a gain dates from its announcement, though its file is open when the stop would fall due" {
-  with_tool(() => {
-    expect seconds_to_run("", "a:1 58900ms f+b:5 announce=f 150ms close=f 30s c:9 1h") == 150
-    expect history() == ["best 1", "best 5 4", "best 9 4"]
-  })
-}
-
-test "a pause doesn't use up the time that a file has to be closed, and still comes" {
-  with_tool(() => {
-    steps = List.filled_by(40, n => "f{n}+n:{n} announce=f{n} 10ms 10ms close=f{n}").join(" ")
-    process = start_command(command("--check-arg 1s", steps))
-    while process.wait_for_exit(500ms) is none { expect announced() - history().size <= 12 }
-    expect history() == ["best 0"] + List.filled_by(39, n => "best {n + 1} 1")
   })
 }
