@@ -18,6 +18,7 @@ import ./results { Results }
 import ./save_as { SaveAs }
 import ./saves { Saves }
 import ./session { Session, Source }
+import ./supervisor
 
 // The judge's claims cover every check and delivery, and the session's cover every copy.
 claim never uses Results.deliver except [Judge.consider, Results.restore]
@@ -46,7 +47,7 @@ claim never uses Results.abandon except [start]
 claim never uses net.Conn.next except [output.read_piece]
 claim never uses output.read_rest except [output.read_piece]
 claim never uses output.read_piece except [Session.collect]
-claim never uses Cutoff.set except [Session.supervise]
+claim never uses Cutoff.set except [supervisor.supervise]
 claim never uses Session.take_snapshot except [Session.pass_on]
 claim never uses Session.pass_on except [Session.collect]
 claim never uses Session.pass_on_save except [Session.collect_saves]
@@ -65,10 +66,10 @@ claim never uses session.close_backlog except [Session.run_optimizer]
 claim never uses Judge.consider except [Session.judge_backlog]
 
 // Nothing else asks for the stop, or carries it out.
-claim never uses session.stop_requests except [session.ask_to_stop, Session.supervise]
-claim never uses session.ask_to_stop except [session.stop_if_due, session.stop_when_canceled]
+claim never uses supervisor.stop_requests except [supervisor.ask_to_stop, supervisor.supervise]
+claim never uses supervisor.ask_to_stop except [session.stop_if_due, supervisor.stop_when_canceled]
 claim never uses session.stop_if_due except [Session.judge_backlog]
-claim never uses Optimizer.stop except [Session.supervise]
+claim never uses Optimizer.stop except [supervisor.supervise]
 
 // Runs an optimizer, checks each layout that it announces, and stops it once its gains are no
 // longer worth the wait.

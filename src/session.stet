@@ -15,6 +15,7 @@ import ./progress { Progress, QueuedLog }
 import ./results { Results, is_copy_of }
 import ./saves { Contents, Save, Saves }
 import ./stopwatch { RunTime, Stopwatch, elapsed }
+import ./supervisor { StopRequests, ask_to_stop }
 import ./waker { Waker, Watchlist }
 import ./workload { Tally, Workload }
 
@@ -32,22 +33,6 @@ fn close_backlog() { queue.close(backlog) }
 fn wait_for_backlog(limit: Duration) {
   _ = tasks.limit_waits(limit, () => queue.wait_for_item(backlog))
 }
-
-pub table StopReason | message: LogLine {
-  not_worth_it       | "its recent gains aren't worth the wait"
-  out_of_time        | "its time is up"
-  interrupted        | "the run was interrupted"
-  trouble            | "the run can't go on"
-}
-
-// It holds one request to stop the optimizer, and any others are dropped.
-shared port StopRequests = queue.Queue<StopReason> { handle }
-
-fn stop_requests(take request: queue.Request<StopReason>) -> queue.Response<StopReason> {
-  StopRequests.handle(request)
-}
-
-fn ask_to_stop(reason: StopReason) { _ = queue.try_put(stop_requests, reason) }
 
 // How the optimizer announces a layout: by printing its file's name, or just by saving it.
 pub type Source = printed(prefix: Text) | saved(Folders)
@@ -75,7 +60,7 @@ pub data Session {
 // only asks the optimizer to stop, and the rest goes on as usual.
 pub fn Session.run(self, edit judge: Judge) -> Ending {
   with Backlog = queue.Queue<Announcement>.new(Size.largest()),
-      StopRequests = queue.Queue<StopReason>.new(1),
+      StopRequests = supervisor.new_queue(),
       Workload = Tally.new(),
       Copied = Fingerprints.new(),
       Cutoff = Deadline.new(),
@@ -84,7 +69,7 @@ pub fn Session.run(self, edit judge: Judge) -> Ending {
       RunTime = Stopwatch.new(Clock.monotonic()) {
     tasks.cancel_when(
       () => tasks.uncanceled(forever, () => @run_with_helpers(edit judge)),
-      () => stop_when_canceled(),
+      () => supervisor.stop_when_canceled(),
     ) catch e {
       @results.own.require_own()  // If the folder was lost, that's the failure to report.
       fail e
@@ -125,13 +110,6 @@ fn Session.report_silence(self) {
   }
 }
 
-fn stop_when_canceled() {
-  claim before ask_to_stop(reason) { reason is :interrupted }
-
-  _ = tasks.sleep(forever)
-  ask_to_stop(:interrupted)
-}
-
 fn Session.run_to_end(self, edit judge: Judge) -> Ending {
   // The judge was given as many announcements as were heard.
   claim if succeeds {
@@ -166,7 +144,9 @@ fn Session.run_to_end(self, edit judge: Judge) -> Ending {
 // grace period joins the backlog like any other. Returns the number of announcements.
 fn Session.run_optimizer(self) -> (Int, Ending) {
   claim before close_backlog() {
-    Session.collect returned _ and Session.collect_saves returned _ and Session.supervise returned _
+    Session.collect returned _
+      and Session.collect_saves returned _
+      and supervisor.supervise returned _
   }
 
   claim if succeeds {
@@ -177,81 +157,13 @@ fn Session.run_optimizer(self) -> (Int, Ending) {
       and Session.collect_saves.calls.size == 1
   }
 
-  (printed, saved, ending) = tasks.all(() => @collect(), () => @collect_saves(), () => @supervise())
+  (printed, saved, ending) = tasks.all(
+    () => @collect(),
+    () => @collect_saves(),
+    () => supervisor.supervise(@optimizer, @max_time),
+  )
   close_backlog()
   (printed + saved, ending)
-}
-
-fn Session.supervise(self) -> Ending {
-  // It returns only once the optimizer has ended by itself or has been stopped.
-  claim if last Optimizer.stop returned ending {
-    result == ending
-  } else {
-    result is :by_itself(status)
-      and status is not :timed_out
-      and last Optimizer.wait_for_end returned status
-  }
-
-  // The output is only cut off after that, and no sooner than the end of the grace period.
-  claim before Cutoff.set(cutoff) {
-    (Optimizer.stop returned _
-        or (last Optimizer.wait_for_end returned status and status is not :timed_out))
-      and last Session.pace_until_grace returned began
-      and cutoff == began + @optimizer.plan.grace
-  }
-
-  claim Cutoff.set called
-
-  (status, request, alarm, grace_began) = tasks.race(
-    () => @optimizer.wait_for_end(),
-    () => queue.pop(stop_requests),
-    () => tasks.sleep(@max_time),
-    () => @pace_until_grace(),
-  )
-
-  cutoff = grace_began + @optimizer.plan.grace
-  if status is not :timed_out {
-    Cutoff.set(cutoff)
-    return :by_itself(status)
-  }
-
-  // With no request and no alarm, another task has failed and canceled this one.
-  reason: StopReason = if request is :ok(asked) {
-    asked
-  } else if alarm is :woke {
-    :out_of_time
-  } else {
-    :trouble
-  }
-
-  Log.line("asking the optimizer to stop, since {reason.message}")
-  ending = @optimizer.stop()
-  Cutoff.set(cutoff)
-  ending
-}
-
-// Keeps the optimizer to the checker's pace until a grace period begins, which is at its own exit
-// or at a cancel. It returns when that was, but only after the cancel, and leaves nothing paused.
-fn Session.pace_until_grace(self) -> MonotonicTime {
-  _ = tasks.race(() => @pace(), () => @optimizer.wait_for_exit())
-  began = Clock.monotonic()
-  _ = tasks.sleep(forever)
-  began
-}
-
-fn Session.pace(self) {
-  var is_first = true
-  while workload.wait_until_behind() and not @optimizer.has_exited() {
-    if is_first {
-      Log.line("the optimizer is paused while the checker catches up")
-    }
-
-    is_first = false
-
-    RunTime.set_running(false, Clock.monotonic())
-    @optimizer.pause_during(() => workload.wait_until_caught_up())
-    RunTime.set_running(true, Clock.monotonic())
-  }
 }
 
 // Copies each layout as soon as it's announced, until the optimizer's output ends or is cut off.
