@@ -4,6 +4,7 @@ import io
 import net
 import sockets
 import system
+import ./backlog
 import ./checker { Checker }
 import ./copied { Copied }
 import ./folders { Folders }
@@ -54,21 +55,15 @@ claim never uses Session.pass_on_save except [Session.collect_saves]
 claim never uses held.start_waiting except [Session.take_snapshot]
 claim never uses Held.decide except [held.look_at]
 claim never uses Saves.next except [Session.collect_saves]
-
-claim never uses session.backlog except [
-  Session.pass_on,
-  Session.pass_on_save,
-  Session.judge_backlog,
-  session.close_backlog,
-]
-
-claim never uses session.close_backlog except [Session.run_optimizer]
-claim never uses Judge.consider except [Session.judge_backlog]
+claim never uses backlog.add except [Session.pass_on, Session.pass_on_save]
+claim never uses backlog.waiting except [backlog.add, backlog.judge_all, backlog.close]
+claim never uses backlog.close except [Session.run_optimizer]
+claim never uses Judge.consider except [backlog.judge_all]
 
 // Nothing else asks for the stop, or carries it out.
 claim never uses supervisor.stop_requests except [supervisor.ask_to_stop, supervisor.supervise]
-claim never uses supervisor.ask_to_stop except [session.stop_if_due, supervisor.stop_when_canceled]
-claim never uses session.stop_if_due except [Session.judge_backlog]
+claim never uses supervisor.ask_to_stop except [backlog.stop_if_due, supervisor.stop_when_canceled]
+claim never uses backlog.stop_if_due except [backlog.judge_all]
 claim never uses Optimizer.stop except [supervisor.supervise]
 
 // Runs an optimizer, checks each layout that it announces, and stops it once its gains are no

@@ -4,35 +4,20 @@ import queue
 import system
 import tasks
 import ./announcements { Listener, OpenForWriting }
+import ./backlog { Backlog }
 import ./copied { Copied, Fingerprint, Fingerprints }
 import ./folders { Folders }
 import ./held { Held, HeldFiles }
 import ./judge { Announcement, Judge, Snapshot, still_being_written }
 import ./optimizer { Ending, Optimizer }
 import ./output { Cutoff, Deadline }
-import ./patience { Patience }
 import ./progress { Progress, QueuedLog }
-import ./results { Results, is_copy_of }
+import ./results { Results }
 import ./saves { Contents, Save, Saves }
 import ./stopwatch { RunTime, Stopwatch, elapsed }
-import ./supervisor { StopRequests, ask_to_stop }
+import ./supervisor { StopRequests }
 import ./waker { Waker, Watchlist }
 import ./workload { Tally, Workload }
-
-// The announcements that are waiting for the checker. Their layouts wait on the disk.
-shared port Backlog = queue.Queue<Announcement> { handle }
-
-fn backlog(take request: queue.Request<Announcement>) -> queue.Response<Announcement> {
-  Backlog.handle(request)
-}
-
-// Claims can't name these calls, so they have functions of their own.
-fn take_oldest() -> tasks.Next<Announcement> { queue.try_pop(backlog) }
-fn close_backlog() { queue.close(backlog) }
-
-fn wait_for_backlog(limit: Duration) {
-  _ = tasks.limit_waits(limit, () => queue.wait_for_item(backlog))
-}
 
 // How the optimizer announces a layout: by printing its file's name, or just by saving it.
 pub type Source = printed(prefix: Text) | saved(Folders)
@@ -59,7 +44,7 @@ pub data Session {
 // Returns once the optimizer has ended and everything that it announced has been judged. A cancel
 // only asks the optimizer to stop, and the rest goes on as usual.
 pub fn Session.run(self, edit judge: Judge) -> Ending {
-  with Backlog = queue.Queue<Announcement>.new(Size.largest()),
+  with Backlog = backlog.new_queue(),
       StopRequests = supervisor.new_queue(),
       Workload = Tally.new(),
       Copied = Fingerprints.new(),
@@ -115,25 +100,26 @@ fn Session.run_to_end(self, edit judge: Judge) -> Ending {
   claim if succeeds {
     last Session.collect returned printed
       and last Session.collect_saves returned saved
-      and last Session.judge_backlog returned count
+      and last backlog.judge_all returned count
       and count == printed + saved
   }
 
   claim if succeeds { Results.finish returned _ }
   claim before Results.finish(_) {
-    Session.judge_backlog returned _ and Session.run_optimizer returned _
+    backlog.judge_all returned _ and Session.run_optimizer returned _
   }
 
   // Once all is judged, the results are made to hold the best layout, and never another.
   claim before Results.restore(_, layout) {
-    last Session.judge_backlog(_, final) returned _
+    last backlog.judge_all(final, _) returned _
       and final.contest.best is some(best)
       and layout == best.layout
   }
 
   claim if succeeds and judge.contest.best is not none { Results.restore returned _ }
 
-  (judged, (heard, ending)) = tasks.all(() => @judge_backlog(edit judge), () => @run_optimizer())
+  (judged, (heard, ending)) =
+    tasks.all(() => backlog.judge_all(edit judge, @results), () => @run_optimizer())
   if judged != heard { panic("the backlog lost an announcement") }
   if judge.contest.best is some(best) { @results.restore(best.layout) }
   @results.finish()
@@ -143,7 +129,7 @@ fn Session.run_to_end(self, edit judge: Judge) -> Ending {
 // The output is read on, however the optimizer is stopped, so a layout that's announced during the
 // grace period joins the backlog like any other. Returns the number of announcements.
 fn Session.run_optimizer(self) -> (Int, Ending) {
-  claim before close_backlog() {
+  claim before backlog.close() {
     Session.collect returned _
       and Session.collect_saves returned _
       and supervisor.supervise returned _
@@ -162,7 +148,7 @@ fn Session.run_optimizer(self) -> (Int, Ending) {
     () => @collect_saves(),
     () => supervisor.supervise(@optimizer, @max_time),
   )
-  close_backlog()
+  backlog.close()
   (printed + saved, ending)
 }
 
@@ -228,16 +214,7 @@ fn Session.pass_on(self, number: Int, name: Str) {
     queue.put<Announcement>.calls.size == 1 and queue.put<Announcement> returned true
   }
 
-  join_backlog(number, name, @take_snapshot(number, name))
-}
-
-fn join_backlog(number: Int, name: Str, snapshot: Snapshot) {
-  proved require if snapshot is :copied(copy_name) | :held(copy_name) {
-    is_copy_of(copy_name.bytes, number)
-  }
-
-  if not queue.put(backlog, Announcement(number, elapsed(), name, snapshot)) { fail NoAnswer {} }
-  Workload.add()
+  backlog.add(number, name, @take_snapshot(number, name))
 }
 
 fn Session.take_snapshot(self, number: Int, name: Str) -> Snapshot {
@@ -350,108 +327,5 @@ fn Session.pass_on_save(self, number: Int, save: Save) {
     :unreadable(reason) => :refused(reason)
   }
 
-  join_backlog(number, save.name, snapshot)
-}
-
-// Returns the number of announcements that it judged.
-fn Session.judge_backlog(self, edit judge: Judge) -> Int {
-  // The judge is given just what was taken from the backlog, and the nth has the number n.
-  claim before Judge.consider(_, announcement, _) {
-    last take_oldest returned :ok(oldest)
-      and identical(announcement, oldest)
-      and announcement.number == Judge.consider.calls.size + 1
-  }
-
-  // Each one that's taken is judged before the next is taken.
-  claim before take_oldest() {
-    if last take_oldest returned :ok(oldest) {
-      last Judge.consider(_, judged, _) returned _ and identical(judged, oldest)
-    }
-  }
-
-  // The price is weighed with every verdict so far.
-  claim before stop_if_due(patience, _) {
-    if Judge.consider called {
-      last Judge.consider(latest, _, _) returned _ and identical(patience, latest.patience)
-    } else {
-      identical(patience, (old judge).patience)
-    }
-  }
-
-  // It's weighed at the oldest unchecked announcement's time, or the clock's if there's none.
-  claim before stop_if_due(_, judged_until) {
-    if last take_oldest returned :ok(oldest) {
-      judged_until == oldest.at
-    } else {
-      last elapsed returned judged_until and after take_oldest() returned _ { elapsed called }
-    }
-  }
-
-  // It's weighed after each look at the backlog, and no wait goes past the time to stop.
-  claim before take_oldest() { stop_if_due.calls.size == take_oldest.calls.size }
-  claim before wait_for_backlog(limit) {
-    stop_if_due.calls.size == take_oldest.calls.size
-      and last stop_if_due returned time_left
-      and limit == (time_left else forever)
-  }
-
-  // It returns only once the backlog is closed and empty.
-  claim if succeeds {
-    last take_oldest returned :done
-      and result == Judge.consider.calls.size
-      and Judge.consider never failed
-  }
-
-  var count = 0
-  while not tasks.is_canceled() {
-    next = take_oldest()
-
-    // Nothing is known from the oldest unchecked announcement on, so the rule looks no further.
-    // That way a slow checker delays the decision, but can't make a busy optimizer look idle.
-    judged_until = if next is :ok(oldest) { oldest.at } else { elapsed() }
-    time_left = stop_if_due(judge.patience, judged_until)
-
-    match next {
-      :ok(announcement) => {
-        count += 1
-        if announcement.number != count { panic("the backlog is out of order") }
-        judge.consider(announcement, @results)
-        Workload.remove()
-      }
-      :not_yet => wait_for_backlog(time_left else forever)
-      :done => return count
-    }
-  }
-
-  fail NoAnswer {}
-}
-
-// Asks to stop the optimizer if its time has come. Returns how long is left, if that's still ahead.
-fn stop_if_due(patience: Patience, judged_until: Duration) -> Duration? {
-  // The stop for the price is asked for only when the stopping time has come, and always then.
-  claim before ask_to_stop(reason) {
-    reason is :not_worth_it and patience.stop_time() is some(stop) and stop <= judged_until
-  }
-
-  claim if patience.stop_time() is some(stop) {
-    if stop <= judged_until { ask_to_stop called } else { result == stop - judged_until }
-  }
-
-  // Nobody is stopped before they've had a whole window since their first valid layout.
-  claim before ask_to_stop(_) {
-    patience.milestones.first() is some(first) and first.at + patience.terms.window <= judged_until
-  }
-
-  // Nor until a score that they've had for a whole window is within the price of their best.
-  claim before ask_to_stop(_) {
-    patience.milestones.last() is some(best) and any then in patience.milestones {
-      then.at + patience.terms.window <= judged_until
-        and not patience.terms.pays(then.score, best.score)
-    }
-  }
-
-  stop_time = try patience.stop_time()
-  if judged_until < stop_time { return stop_time - judged_until }
-  ask_to_stop(:not_worth_it)
-  none
+  backlog.add(number, save.name, snapshot)
 }
