@@ -9,6 +9,7 @@ import ./checker { Checker }
 import ./copied { Copied }
 import ./folders { Folders }
 import ./held { Held }
+import ./intake { Source }
 import ./judge { Judge }
 import ./optimizer { Optimizer, Plan, StopSignal }
 import ./output { Cutoff }
@@ -18,14 +19,14 @@ import ./pattern { Pattern }
 import ./results { Results }
 import ./save_as { SaveAs }
 import ./saves { Saves }
-import ./session { Session, Source }
+import ./session { Session }
 import ./supervisor
 
 // The judge's claims cover every check and delivery, and the session's cover every copy.
 claim never uses Results.deliver except [Judge.consider, Results.restore]
 claim never uses Checker.check except [Judge.consider]
 claim never uses Results.remove_copy except [Judge.consider]
-claim never uses Results.save_copy except [Session.take_snapshot, Session.pass_on_save]
+claim never uses Results.save_copy except [intake.take_snapshot, intake.pass_on_save]
 
 // The `--save-as` file only gets a new best, or the final one again.
 claim never uses SaveAs.save except [Judge.consider, Results.restore]
@@ -39,7 +40,7 @@ claim never uses OwnFolder.remove_copy except [Results.remove_copy]
 claim never uses OwnFolder.remove except [Results.abandon, Results.finish]
 
 // Only what was copied as a finished layout is remembered as one.
-claim never uses Copied.add except [Session.take_snapshot, held.look_at, Saves.read]
+claim never uses Copied.add except [intake.take_snapshot, held.look_at, Saves.read]
 
 // The history is never removed once the optimizer is running.
 claim never uses Results.abandon except [start]
@@ -47,15 +48,15 @@ claim never uses Results.abandon except [start]
 // Each kind of announcement has one way to the judge, which the session's claims cover.
 claim never uses net.Conn.next except [output.read_piece]
 claim never uses output.read_rest except [output.read_piece]
-claim never uses output.read_piece except [Session.collect]
+claim never uses output.read_piece except [intake.collect_printed]
 claim never uses Cutoff.set except [supervisor.supervise]
-claim never uses Session.take_snapshot except [Session.pass_on]
-claim never uses Session.pass_on except [Session.collect]
-claim never uses Session.pass_on_save except [Session.collect_saves]
-claim never uses held.start_waiting except [Session.take_snapshot]
+claim never uses intake.take_snapshot except [intake.pass_on]
+claim never uses intake.pass_on except [intake.collect_printed]
+claim never uses intake.pass_on_save except [intake.collect_saves]
+claim never uses held.start_waiting except [intake.take_snapshot]
 claim never uses Held.decide except [held.look_at]
-claim never uses Saves.next except [Session.collect_saves]
-claim never uses backlog.add except [Session.pass_on, Session.pass_on_save]
+claim never uses Saves.next except [intake.collect_saves]
+claim never uses backlog.add except [intake.pass_on, intake.pass_on_save]
 claim never uses backlog.waiting except [backlog.add, backlog.judge_all, backlog.close]
 claim never uses backlog.close except [Session.run_optimizer]
 claim never uses Judge.consider except [backlog.judge_all]
