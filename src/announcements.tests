@@ -1,7 +1,3 @@
-import system { FakeDisk }
-
-with Fs, Disk, FileInfo, FileControl = FakeDisk.new()
-
 fn names_in(pieces: [[u8]]) -> List<Text> {
   var listener = Listener.new("LAYOUT "), names = List<Text>()
   for piece in pieces { names.append(listener.hear(copy piece, is_last: false)) }
@@ -38,23 +34,4 @@ test "matches reading the lines by hand" (lines: List<(Line, Bool)>, piece_size:
 test "a huge line is skipped" {
   dots = ".".repeat(max_line_bytes)
   expect names_in(["LAYOUT ", dots, dots, "LAYOUT a\nLAYOUT b\n"]) == ["b"]
-}
-
-test "a finished file is read, even through a link" {
-  io.save("a", "1 2 3")
-  file_details.make_symlink("a", "latest")
-  expect read_finished(each("a", "latest")) == "1 2 3".bytes
-}
-
-test "only a regular file is a layout" {
-  io.make_folders("folder")
-  expect read_finished(each("missing", "folder", "")) fails io.Error { .. }
-}
-
-test "a file that's open for writing is refused, even through a link" {
-  file = io.create_new("a", replacing: none)
-  file.add("1 2")
-  file_details.make_symlink("a", "latest")
-  expect read_finished(each("a", "latest")) fails OpenForWriting {}
-  file.close()
 }

@@ -3,8 +3,8 @@
 //
 // Such a file is copied and joins the backlog at once, so it keeps its place and holds up no other.
 import tasks
-import ./announcements
 import ./copied { Copied, Fingerprint }
+import ./snapshots
 import ./stopwatch { elapsed }
 import ./workload { Workload }
 
@@ -57,20 +57,20 @@ fn look_at(file: HeldFile) {
   // It counts as finished only if it's free and has the bytes that were copied, and always then.
   claim before Held.decide(number, is_finished) {
     number == file.number
-      and is_finished == any announcements.read_finished(name) returned layout {
+      and is_finished == any snapshots.read_finished(name) returned layout {
         name == file.name and Fingerprint.of(layout) == file.copied
       }
   }
 
-  claim after announcements.read_finished(_) returned _ { Held.decide called }
+  claim after snapshots.read_finished(_) returned _ { Held.decide called }
 
   // One that isn't free is given up on only by a look that began after its time was up.
   claim before Held.decide(_, _) {
-    announcements.read_finished returned _ or (last elapsed returned now and now >= file.deadline)
+    snapshots.read_finished returned _ or (last elapsed returned now and now >= file.deadline)
   }
 
   is_last_look = elapsed() >= file.deadline
-  layout = announcements.read_finished(file.name) catch _ {
+  layout = snapshots.read_finished(file.name) catch _ {
     if is_last_look { Held.decide(file.number, false) }
     return
   }

@@ -1,15 +1,17 @@
 // Takes a private copy of each layout as soon as it's announced, and adds it to the backlog.
+import io
 import net
 import queue
-import ./announcements { Listener, OpenForWriting }
+import ./announcements { Listener }
 import ./backlog
 import ./copied { Copied, Fingerprint }
 import ./folders { Folders }
 import ./held
-import ./judge { Announcement, Snapshot, still_being_written }
+import ./judge { Announcement, Snapshot }
 import ./output
 import ./results { Results }
 import ./saves { Contents, Save, Saves }
+import ./snapshots { StillBeingWritten }
 import ./stopwatch { elapsed }
 
 // How the optimizer announces a layout: by printing its file's name, or just by saving it.
@@ -95,10 +97,10 @@ fn take_snapshot(number: Int, name: Str, results: Results) -> Snapshot {
   // A copy is made only of what was just read from the announced file, so a refused one gets none.
   claim before Results.save_copy(_, copy_number, _, bytes) {
     copy_number == number
-      and ((last announcements.read_finished(announced) returned layout
+      and ((last snapshots.read_finished(announced) returned layout
           and announced == name
           and bytes == layout)
-        or (last announcements.read_unfinished(announced) returned layout
+        or (last snapshots.read_unfinished(announced) returned layout
           and announced == name
           and bytes == layout))
   }
@@ -108,31 +110,34 @@ fn take_snapshot(number: Int, name: Str, results: Results) -> Snapshot {
     match result {
       :copied(copy_name) => last Results.save_copy returned saved
         and saved == copy_name
-        and announcements.read_unfinished never called
+        and snapshots.read_unfinished never called
       :held(copy_name) => last Results.save_copy(_, _, _, layout) returned saved
         and saved == copy_name
         and last held.start_waiting(waiting, file, bytes) returned _
         and waiting == number
         and file == name
         and bytes == layout
-      :refused(_) => announcements.read_finished never returned _
-        and announcements.read_unfinished never returned _
+      :refused(_) =>
+        snapshots.read_finished never returned _ and snapshots.read_unfinished never returned _
     }
   }
 
   // Being open for writing isn't enough to be refused at once.
-  claim after announcements.read_finished(_) failed OpenForWriting {} {
-    announcements.read_unfinished called
+  claim after snapshots.read_finished(_) failed StillBeingWritten.open {
+    snapshots.read_unfinished called
   }
 
   var is_open = false
   layout = {
-    announcements.read_finished(name) catch OpenForWriting(_) {
+    snapshots.read_finished(name) catch StillBeingWritten.open {
       is_open = true
-      announcements.read_unfinished(name)
+      snapshots.read_unfinished(name)
     }
   } catch e {
-    return :refused(if e.reason is :changed { still_being_written } else { e.unquoted() })
+    return match e {
+      StillBeingWritten(sign) => :refused("{sign}")
+      io.Error(failure) => :refused(failure.unquoted())
+    }
   }
 
   if is_open {

@@ -6,6 +6,7 @@ import ./held
 import ./patience { Milestone, Patience, Terms }
 import ./results { Outcome, Results, is_copy_of }
 import ./save_as { SaveAs }
+import ./snapshots { StillBeingWritten }
 
 // `number` counts from 1, `at` is the time since the run began, and `name` is the optimizer's file.
 pub type Announcement {
@@ -30,8 +31,6 @@ pub fn Announcement.new(number: Int, at: Duration, name: Str, snapshot: Snapshot
 // The name of the private copy, or why none was taken. A held file was open for writing, so its
 // copy only counts if the file turns out to have been finished.
 pub type Snapshot = copied(Text) | held(Text) | refused(Text)
-
-pub const still_being_written = "it was still being written"
 
 pub type Judge { checker: Checker, pub readonly contest: Contest, pub readonly patience: Patience }
   // The stopping rule goes by the same best score as the delivery does.
@@ -140,7 +139,7 @@ pub fn Judge.consider(edit self, announcement: Announcement, results: Results) {
   claim identical(@checker, old @checker) and identical(@patience.terms, old @patience.terms)
 
   verdict: Verdict = match announcement.snapshot {
-    :held(_) if not held.is_finished(announcement.number) => :rejected(still_being_written)
+    :held(_) if not held.is_finished(announcement.number) => :rejected("{StillBeingWritten.open}")
     :copied(copy_name) | :held(copy_name) => {
       results.own.require_own()  // The checker goes by the folder's name.
       @checker.check(results.copy_path(copy_name))

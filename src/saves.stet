@@ -1,11 +1,10 @@
 // Reads each file that's saved in the watched folders, for as long as the optimizer is there.
-import io
 import tasks
-import ./announcements
 import ./copied { Copied, Fingerprint }
 import ./folders { Folders }
 import ./output
 import ./results { Results }
+import ./snapshots { StillBeingWritten }
 
 // How often to look again at what Linux doesn't report.
 const look_interval = 20ms
@@ -113,7 +112,7 @@ fn last_of_each(files: [Unread]) -> Deque<Unread> {
 // Returns none if the save doesn't count.
 fn Saves.read(edit self, file: Unread) -> Contents? {
   // A file in the results, a draft of `--save-as` or an unchanged old file is never even read.
-  claim before announcements.read_finished(name) {
+  claim before snapshots.read_finished(name) {
     name == file.name
       and Folders.is_in_results(_, name) returned false
       and Folders.is_draft(_, name) returned false
@@ -121,11 +120,11 @@ fn Saves.read(edit self, file: Unread) -> Contents? {
   }
 
   // A layout is what a finished file held.
-  claim if result is some(:layout(layout)) { last announcements.read_finished returned layout }
+  claim if result is some(:layout(layout)) { last snapshots.read_finished returned layout }
 
   // A finished file counts, unless it has the digest of the last copy under its name, or it's the
   // `--save-as` file and has that of any copy.
-  claim if last announcements.read_finished returned layout {
+  claim if last snapshots.read_finished returned layout {
     (result is none)
         == (old @last_copies.get(file.name) == Fingerprint.of(layout)
           or (Folders.is_save_as(_, file.name) returned true
@@ -149,10 +148,9 @@ fn Saves.read(edit self, file: Unread) -> Contents? {
     if @folders.is_in_results(file.name) or @folders.is_draft(file.name) { return none }
     if @folders.is_leftover(file.name) { return none }
     is_save_as = @folders.is_save_as(file.name)
-    read_settled(file)
+    try @read_settled(file)
   } catch e {
-    if e.reason is :changed { @skipped.push(file.name) }
-    if is_save_as or e.reason is :changed | :is_folder | :not_file { return none }
+    if is_save_as or e.reason is :is_folder | :not_file { return none }
     if e.reason is :missing | :not_folder and file.was_skipped { return none }
     return :unreadable(e.unquoted())
   }
@@ -167,15 +165,18 @@ fn Saves.read(edit self, file: Unread) -> Contents? {
   :layout(layout)
 }
 
-fn read_settled(file: Unread) -> List<u8> {
+// Returns none if the file is still being written, and leaves it to be tried at the next look.
+fn Saves.read_settled(edit self, file: Unread) -> List<u8>? {
   var tries_left = if file.was_skipped { 0 } else { settle_tries }
   loop {
-    return announcements.read_finished(file.name) catch e {
-      if e is io.Error(other) and other.reason is not :changed { fail other }
-      if tries_left == 0 { fail io.Error { path: file.name, reason: :changed } }
+    return snapshots.read_finished(file.name) catch StillBeingWritten(_) {
+      if tries_left == 0 { break }
       tries_left -= 1
       _ = tasks.sleep(settle_time)
       continue
     }
   }
+
+  @skipped.push(file.name)
+  none
 }
