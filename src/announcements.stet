@@ -6,12 +6,12 @@ import system
 const max_line_bytes = 1 << 16
 
 pub type Listener {
-  pub readonly prefix: Text?,  // With none, no line is an announcement.
+  pub readonly prefix: Text,
   lines: streams.LineReader,
   pub readonly heard: ProofOnly<List<Text>> = proof_only([]),  // Every name so far, in order.
 }
 
-pub fn Listener.new(prefix: Text?) -> Listener {
+pub fn Listener.new(prefix: Str) -> Listener {
   claim result.heard.size == 0 and result.prefix == prefix
 
   Listener { prefix, lines: streams.LineReader.new(max_line_bytes) }
@@ -20,14 +20,13 @@ pub fn Listener.new(prefix: Text?) -> Listener {
 // Takes the next piece of output, and returns the file names in the lines that it completes.
 pub fn Listener.hear(edit self, take output: List<u8>, is_last: Bool) -> List<Text> {
   claim @heard == old @heard + result
-  claim @prefix == old @prefix and if @prefix is none { result.is_empty() }
+  claim @prefix == old @prefix
 
   var names = List<Text>()
-  prefix = @prefix else return names
   loop {
     has_line = @lines.next_from_buffer(edit output, is_last) catch _ { continue }  // It's too long.
     if not has_line { return names }
-    if @lines.line().strip_prefix(prefix) is some(name) {
+    if @lines.line().strip_prefix(@prefix) is some(name) {
       decoded = system.decode_file_name(name.trim())
       @heard = proof_only(@heard + [decoded])
       names.push(decoded)

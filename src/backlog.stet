@@ -2,9 +2,10 @@
 // weighed as they're judged, since it can only go by the verdicts so far.
 import queue
 import tasks
-import ./judge { Announcement, Judge, Snapshot }
+import ./judge { Announcement, Judge }
 import ./patience { Patience }
 import ./results { Results, is_copy_of }
+import ./snapshots { Snapshot }
 import ./stopwatch { elapsed }
 import ./supervisor { ask_to_stop }
 import ./workload { Workload }
@@ -17,10 +18,8 @@ fn waiting(take request: queue.Request<Announcement>) -> queue.Response<Announce
   Backlog.handle(request)
 }
 
-pub fn add(number: Int, name: Str, snapshot: Snapshot) {
-  proved require if snapshot is :copied(copy_name) | :held(copy_name) {
-    is_copy_of(copy_name.bytes, number)
-  }
+pub fn add(number: Int, name: Str, snapshot: Snapshot<Text>) {
+  proved require if snapshot is :taken(copy_name, _) { is_copy_of(copy_name.bytes, number) }
 
   if not queue.put(waiting, Announcement(number, elapsed(), name, snapshot)) { fail NoAnswer {} }
   Workload.add()

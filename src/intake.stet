@@ -1,25 +1,21 @@
 // Takes a private copy of each layout as soon as it's announced, and adds it to the backlog.
-import io
 import net
 import queue
+import tasks
 import ./announcements { Listener }
 import ./backlog
 import ./copied { Copied, Fingerprint }
 import ./folders { Folders }
 import ./held
-import ./judge { Announcement, Snapshot }
+import ./judge { Announcement }
 import ./output
 import ./results { Results }
-import ./saves { Contents, Save, Saves }
-import ./snapshots { StillBeingWritten }
+import ./saves { Saves }
+import ./snapshots { Snapshot }
 import ./stopwatch { elapsed }
 
 // How the optimizer announces a layout: by printing its file's name, or just by saving it.
 pub type Source = printed(prefix: Text) | saved(Folders)
-
-fn Source.prefix(self) -> Text? {
-  if self is :printed(prefix) { prefix } else { none }
-}
 
 pub fn Source.awaited(self) -> Text {
   match self {
@@ -28,9 +24,34 @@ pub fn Source.awaited(self) -> Text {
   }
 }
 
-// Copies each layout as soon as it's announced, until the optimizer's output ends or is cut off.
-// Returns the number of announcements.
-pub fn collect_printed(source: Source, optimizer_output: net.Conn, results: Results) -> Int {
+// Reads the optimizer's output until it ends or is cut off, and takes in layouts for as long as the
+// source has any. Returns the number of announcements.
+pub fn collect(source: Source, optimizer_output: net.Conn, results: Results) -> Int {
+  // With `--watch`, printed lines announce nothing, but they're still read to their end.
+  claim if source is :saved(_) { collect_printed never called }
+  claim if succeeds {
+    match source {
+      :printed(_) => last collect_printed returned result
+      :saved(_) => last collect_saved returned result and log_output returned _
+    }
+  }
+
+  claim collect_printed.calls.size + collect_saved.calls.size <= 1
+
+  match source {
+    :printed(prefix) => collect_printed(prefix, optimizer_output, results)
+    :saved(folders) => {
+      (_, count) = tasks.all(
+        () => log_output(optimizer_output, results),
+        () => collect_saved(folders, results),
+      )
+
+      count
+    }
+  }
+}
+
+fn collect_printed(prefix: Str, optimizer_output: net.Conn, results: Results) -> Int {
   // The listener is given each piece of output.
   claim before Listener.hear(_, bytes, is_last) {
     last output.read_piece returned piece
@@ -39,15 +60,20 @@ pub fn collect_printed(source: Source, optimizer_output: net.Conn, results: Resu
       and output.read_piece.calls.size == Listener.hear.calls.size + 1
   }
 
-  // The nth announcement that's passed on has the number n, and is the nth that was heard.
-  claim before pass_on(number, name, _) {
+  // The nth announcement that's passed on has the number n, is the nth that was heard, and has what
+  // was just read from its own file.
+  claim before pass_on(number, name, snapshot, _) {
     number == pass_on.calls.size + 1
       and last Listener.hear(listener, _, _) returned _
       and listener.heard.get(number - 1) == name
+      and last snapshots.of_announced(name) returned snapshot
   }
 
-  // With `--watch`, printed lines announce nothing.
-  claim if source is :saved(_) { pass_on never called }
+  // Only a finished layout is remembered as one.
+  claim before Copied.add(fingerprint) {
+    last snapshots.of_announced returned :taken(layout, false)
+      and fingerprint == Fingerprint.of(layout)
+  }
 
   // It returns only after the last piece, once all that was heard has been passed on.
   claim if succeeds {
@@ -60,15 +86,23 @@ pub fn collect_printed(source: Source, optimizer_output: net.Conn, results: Resu
       and pass_on never failed
   }
 
-  var listener = Listener.new(source.prefix()), count = 0
+  var listener = Listener.new(prefix), count = 0
   loop {
     invariant count == listener.heard.size and count == pass_on.calls.size
 
     piece = output.read_piece(optimizer_output)
     names = listener.hear(piece.bytes, piece.is_last)
     for name in names {
+      snapshot = snapshots.of_announced(name)
+
+      // Only `--save-as` asks what was copied, so no other run spends the time on this digest. A
+      // save or an open file needs its digest anyway, and so is always remembered.
+      if results.save_as is not none and snapshot is :taken(layout, false) {
+        Copied.add(Fingerprint.of(layout))
+      }
+
       count += 1
-      pass_on(count, name, results)
+      pass_on(count, name, snapshot, results)
     }
 
     if not piece.bytes.is_empty() { results.add_output(piece.bytes) }
@@ -76,124 +110,61 @@ pub fn collect_printed(source: Source, optimizer_output: net.Conn, results: Resu
   }
 }
 
-fn pass_on(number: Int, name: Str, results: Results) {
-  // The announcement joins the backlog once, with its own snapshot, or else the run fails.
-  claim before queue.put<Announcement>(_, announcement) {
-    announcement.number == number
-      and announcement.name == name
-      and last take_snapshot(number, name, _) returned snapshot
-      and announcement.snapshot == snapshot
-      and last elapsed returned announcement.at
-  }
-
-  claim if succeeds {
-    queue.put<Announcement>.calls.size == 1 and queue.put<Announcement> returned true
-  }
-
-  backlog.add(number, name, take_snapshot(number, name, results))
-}
-
-fn take_snapshot(number: Int, name: Str, results: Results) -> Snapshot {
-  // A copy is made only of what was just read from the announced file, so a refused one gets none.
-  claim before Results.save_copy(_, copy_number, _, bytes) {
-    copy_number == number
-      and ((last snapshots.read_finished(announced) returned layout
-          and announced == name
-          and bytes == layout)
-        or (last snapshots.read_unfinished(announced) returned layout
-          and announced == name
-          and bytes == layout))
-  }
-
-  // A file that could be read is never refused. It's held unless it was finished.
-  claim if succeeds {
-    match result {
-      :copied(copy_name) => last Results.save_copy returned saved
-        and saved == copy_name
-        and snapshots.read_unfinished never called
-      :held(copy_name) => last Results.save_copy(_, _, _, layout) returned saved
-        and saved == copy_name
-        and last held.start_waiting(waiting, file, bytes) returned _
-        and waiting == number
-        and file == name
-        and bytes == layout
-      :refused(_) =>
-        snapshots.read_finished never returned _ and snapshots.read_unfinished never returned _
-    }
-  }
-
-  // Being open for writing isn't enough to be refused at once.
-  claim after snapshots.read_finished(_) failed StillBeingWritten.open {
-    snapshots.read_unfinished called
-  }
-
-  var is_open = false
-  layout = {
-    snapshots.read_finished(name) catch StillBeingWritten.open {
-      is_open = true
-      snapshots.read_unfinished(name)
-    }
-  } catch e {
-    return match e {
-      StillBeingWritten(sign) => :refused("{sign}")
-      io.Error(failure) => :refused(failure.unquoted())
-    }
-  }
-
-  if is_open {
-    held.start_waiting(number, name, layout)
-    return :held(results.save_copy(number, name, layout))
-  }
-
-  if results.save_as is not none { Copied.add(Fingerprint.of(layout)) }
-  :copied(results.save_copy(number, name, layout))
-}
-
-// Copies each layout as soon as it's saved, until the optimizer and all that it started are gone.
-// Returns the number of announcements.
-pub fn collect_saves(source: Source, results: Results) -> Int {
+// It goes on until the optimizer and all that it started are gone.
+fn collect_saved(folders: Folders, results: Results) -> Int {
   // The nth save is passed on with the number n, before the next is taken.
-  claim before pass_on_save(number, save, _) {
-    number == pass_on_save.calls.size + 1
+  claim before pass_on(number, name, snapshot, _) {
+    number == pass_on.calls.size + 1
       and number == Saves.next.calls.size
-      and last Saves.next returned some(taken)
-      and identical(taken, save)
+      and last Saves.next returned some(save)
+      and name == save.name
+      and snapshot == save.snapshot
   }
 
   // It returns only when there will be no more, and all of them have been passed on.
   claim if succeeds {
-    result == pass_on_save.calls.size
-      and pass_on_save never failed
-      and if source is :saved(_) {
-        last Saves.next returned none and Saves.next.calls.size == result + 1
-      }
+    result == pass_on.calls.size
+      and pass_on never failed
+      and last Saves.next returned none
+      and Saves.next.calls.size == result + 1
   }
 
-  :saved(folders) = source else return 0
   var saves = Saves.new(folders, results), count = 0
   loop {
-    invariant count == pass_on_save.calls.size and count == Saves.next.calls.size
+    invariant count == pass_on.calls.size and count == Saves.next.calls.size
 
     save = saves.next() else return count
     count += 1
-    pass_on_save(count, save, results)
+    pass_on(count, save.name, save.snapshot, results)
   }
 }
 
-fn pass_on_save(number: Int, save: Save, results: Results) {
+fn log_output(optimizer_output: net.Conn, results: Results) {
+  claim if succeeds { last output.read_piece returned piece and piece.is_last }
+
+  loop {
+    piece = output.read_piece(optimizer_output)
+    if not piece.bytes.is_empty() { results.add_output(piece.bytes) }
+    if piece.is_last { return }
+  }
+}
+
+// Every layout goes this way, whatever its source.
+fn pass_on(number: Int, name: Str, snapshot: Snapshot<List<u8>>, results: Results) {
+  // A copy is made only of what was read, so a refused file gets none.
   claim before Results.save_copy(_, copy_number, _, bytes) {
-    copy_number == number and save.contents is :layout(layout) and bytes == layout
+    copy_number == number and snapshot is :taken(layout, _) and bytes == layout
   }
 
-  // The save joins the backlog once, with its own copy if it could be read, or else the run fails.
+  // It joins the backlog once, with its own copy if it could be read, or else the run fails.
   claim before queue.put<Announcement>(_, announcement) {
     announcement.number == number
-      and announcement.name == save.name
+      and announcement.name == name
       and last elapsed returned announcement.at
-      and match announcement.snapshot {
-        :copied(copy_name) => last Results.save_copy returned saved and saved == copy_name
-        :held(_) => false
-        :refused(_) => save.contents is :unreadable(_)
+      and match snapshot {
+        :taken(_, was_open) => last Results.save_copy returned copy_name
+          and announcement.snapshot == :taken(copy_name, was_open)
+        :refused(reason) => announcement.snapshot == :refused(reason)
       }
   }
 
@@ -201,10 +172,19 @@ fn pass_on_save(number: Int, save: Save, results: Results) {
     queue.put<Announcement>.calls.size == 1 and queue.put<Announcement> returned true
   }
 
-  snapshot: Snapshot = match save.contents {
-    :layout(layout) => :copied(results.save_copy(number, save.name, layout))
-    :unreadable(reason) => :refused(reason)
+  // A file that was open is waited for, with the bytes that were copied.
+  claim if succeeds and snapshot is :taken(layout, true) {
+    last held.start_waiting(waiting, file, bytes) returned _
+      and waiting == number
+      and file == name
+      and bytes == layout
   }
 
-  backlog.add(number, save.name, snapshot)
+  match snapshot {
+    :taken(layout, was_open) => {
+      if was_open { held.start_waiting(number, name, layout) }
+      backlog.add(number, name, :taken(results.save_copy(number, name, layout), was_open))
+    }
+    :refused(reason) => backlog.add(number, name, :refused(reason))
+  }
 }

@@ -6,31 +6,28 @@ import ./held
 import ./patience { Milestone, Patience, Terms }
 import ./results { Outcome, Results, is_copy_of }
 import ./save_as { SaveAs }
-import ./snapshots { StillBeingWritten }
+import ./snapshots { Snapshot, StillBeingWritten }
 
 // `number` counts from 1, `at` is the time since the run began, and `name` is the optimizer's file.
 pub type Announcement {
   pub readonly number: Int,
   pub readonly at: Duration,
   pub readonly name: Text,
-  pub readonly snapshot: Snapshot,
+  pub readonly snapshot: Snapshot<Text>,
 }
   // The copy is this announcement's own.
-  claim if @snapshot is :copied(copy_name) | :held(copy_name) {
-    is_copy_of(copy_name.bytes, @number)
-  }
+  claim if @snapshot is :taken(copy_name, _) { is_copy_of(copy_name.bytes, @number) }
 
-pub fn Announcement.new(number: Int, at: Duration, name: Str, snapshot: Snapshot) -> Announcement {
-  proved require if snapshot is :copied(copy_name) | :held(copy_name) {
-    is_copy_of(copy_name.bytes, number)
-  }
+pub fn Announcement.new(
+  number: Int,
+  at: Duration,
+  name: Str,
+  snapshot: Snapshot<Text>,
+) -> Announcement {
+  proved require if snapshot is :taken(copy_name, _) { is_copy_of(copy_name.bytes, number) }
 
   Announcement { number, at, name, snapshot }
 }
-
-// The name of the private copy, or why none was taken. A held file was open for writing, so its
-// copy only counts if the file turns out to have been finished.
-pub type Snapshot = copied(Text) | held(Text) | refused(Text)
 
 pub type Judge { checker: Checker, pub readonly contest: Contest, pub readonly patience: Patience }
   // The stopping rule goes by the same best score as the delivery does.
@@ -48,25 +45,25 @@ pub fn Judge.consider(edit self, announcement: Announcement, results: Results) {
   // The checker is given this announcement's copy, once. A refused file is never checked.
   claim before Checker.check(used, file) {
     identical(used, old @checker)
-      and announcement.snapshot is :copied(copy_name) | :held(copy_name)
+      and announcement.snapshot is :taken(copy_name, _)
       and file.bytes == results.copy_path(copy_name).bytes
       and Checker.check never called
   }
 
   // A held file's copy is checked if that file was found to be finished, and only then.
-  claim if succeeds and announcement.snapshot is :held(_) {
+  claim if succeeds and announcement.snapshot is :taken(_, true) {
     last held.is_finished(number) returned is_finished
       and number == announcement.number
       and is_finished == (Checker.check returned _)
   }
 
   claim before Checker.check(_, _) {
-    if announcement.snapshot is :held(_) { last held.is_finished returned true }
+    if announcement.snapshot is :taken(_, true) { last held.is_finished returned true }
   }
 
   // No other copy is removed, and this one stays until it's in the history.
   claim before Results.remove_copy(_, removed) {
-    announcement.snapshot is :copied(copy_name) | :held(copy_name)
+    announcement.snapshot is :taken(copy_name, _)
       and removed == copy_name
       and Results.add_history returned _
   }
@@ -116,7 +113,7 @@ pub fn Judge.consider(edit self, announcement: Announcement, results: Results) {
   }
 
   // Each copy is checked. If it passes it enters the contest, and otherwise nothing changes.
-  claim if succeeds and announcement.snapshot is :copied(_) { Checker.check returned _ }
+  claim if succeeds and announcement.snapshot is :taken(_, false) { Checker.check returned _ }
   claim if succeeds and last Checker.check returned :passed(score, layout) {
     identical(
       @contest.entered,
@@ -139,8 +136,9 @@ pub fn Judge.consider(edit self, announcement: Announcement, results: Results) {
   claim identical(@checker, old @checker) and identical(@patience.terms, old @patience.terms)
 
   verdict: Verdict = match announcement.snapshot {
-    :held(_) if not held.is_finished(announcement.number) => :rejected("{StillBeingWritten.open}")
-    :copied(copy_name) | :held(copy_name) => {
+    :taken(_, true) if not held.is_finished(announcement.number) =>
+      :rejected("{StillBeingWritten.open}")
+    :taken(copy_name, _) => {
       results.own.require_own()  // The checker goes by the folder's name.
       @checker.check(results.copy_path(copy_name))
     }
@@ -157,9 +155,7 @@ pub fn Judge.consider(edit self, announcement: Announcement, results: Results) {
   // The layout is saved first, so the history never names a best that wasn't delivered.
   if outcome is :best(_, _) and @contest.best is some(best) { results.deliver(best.layout) }
   results.add_history(announcement.number, announcement.at, announcement.name, outcome)
-  if announcement.snapshot is :copied(copy_name) | :held(copy_name) {
-    results.remove_copy(copy_name)
-  }
+  if announcement.snapshot is :taken(copy_name, _) { results.remove_copy(copy_name) }
 
   // This comes last, so the results folder is up to date even if the user's file can't be.
   if outcome is :best(_, gain) and @contest.best is some(best) and results.save_as is some(file) {

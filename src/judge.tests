@@ -22,7 +22,8 @@ fn judge_all(checks: [(Str, Int)]) -> Judge {
   for index, (score, code) in checks {
     number = index + 1
     Exec.register("check", Script { code, steps: [:stdout(score)] })
-    snapshot = Snapshot.copied(results.save_copy(number, "field", "layout {number}"))
+    copy_name = results.save_copy(number, "field", "layout {number}")
+    snapshot: Snapshot<Text> = :taken(copy_name, was_open: false)
     judge.consider(Announcement(number, 1m * number, "field", snapshot), results)
   }
 

@@ -20,13 +20,14 @@ import ./results { Results }
 import ./save_as { SaveAs }
 import ./saves { Saves }
 import ./session { Session }
+import ./snapshots
 import ./supervisor
 
-// The judge's claims cover every check and delivery, and the session's cover every copy.
+// The judge's claims cover every check and delivery, and the intake's cover every copy.
 claim never uses Results.deliver except [Judge.consider, Results.restore]
 claim never uses Checker.check except [Judge.consider]
 claim never uses Results.remove_copy except [Judge.consider]
-claim never uses Results.save_copy except [intake.take_snapshot, intake.pass_on_save]
+claim never uses Results.save_copy except [intake.pass_on]
 
 // The `--save-as` file only gets a new best, or the final one again.
 claim never uses SaveAs.save except [Judge.consider, Results.restore]
@@ -40,23 +41,25 @@ claim never uses OwnFolder.remove_copy except [Results.remove_copy]
 claim never uses OwnFolder.remove except [Results.abandon, Results.finish]
 
 // Only what was copied as a finished layout is remembered as one.
-claim never uses Copied.add except [intake.take_snapshot, held.look_at, Saves.read]
+claim never uses Copied.add except [intake.collect_printed, held.look_at, Saves.read]
 
 // The history is never removed once the optimizer is running.
 claim never uses Results.abandon except [start]
 
-// Each kind of announcement has one way to the judge, which the session's claims cover.
+// Announcements have one way to the judge, which the claims of the intake and the backlog cover.
 claim never uses net.Conn.next except [output.read_piece]
 claim never uses output.read_rest except [output.read_piece]
-claim never uses output.read_piece except [intake.collect_printed]
+claim never uses output.read_piece except [intake.collect_printed, intake.log_output]
 claim never uses Cutoff.set except [supervisor.supervise]
-claim never uses intake.take_snapshot except [intake.pass_on]
-claim never uses intake.pass_on except [intake.collect_printed]
-claim never uses intake.pass_on_save except [intake.collect_saves]
-claim never uses held.start_waiting except [intake.take_snapshot]
+claim never uses intake.collect_printed except [intake.collect]
+claim never uses intake.collect_saved except [intake.collect]
+claim never uses intake.log_output except [intake.collect]
+claim never uses snapshots.of_announced except [intake.collect_printed]
+claim never uses Saves.next except [intake.collect_saved]
+claim never uses intake.pass_on except [intake.collect_printed, intake.collect_saved]
+claim never uses held.start_waiting except [intake.pass_on]
 claim never uses Held.decide except [held.look_at]
-claim never uses Saves.next except [intake.collect_saves]
-claim never uses backlog.add except [intake.pass_on, intake.pass_on_save]
+claim never uses backlog.add except [intake.pass_on]
 claim never uses backlog.waiting except [backlog.add, backlog.judge_all, backlog.close]
 claim never uses backlog.close except [Session.run_optimizer]
 claim never uses Judge.consider except [backlog.judge_all]

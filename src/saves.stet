@@ -4,7 +4,7 @@ import ./copied { Copied, Fingerprint }
 import ./folders { Folders }
 import ./output
 import ./results { Results }
-import ./snapshots { StillBeingWritten }
+import ./snapshots { Snapshot, StillBeingWritten }
 
 // How often to look again at what Linux doesn't report.
 const look_interval = 20ms
@@ -13,8 +13,7 @@ const look_interval = 20ms
 const settle_time = 1ms
 const settle_tries = 5
 
-pub data Save { name: Text, contents: Contents }
-pub type Contents = layout(List<u8>) | unreadable(reason: Text)
+pub data Save { name: Text, snapshot: Snapshot<List<u8>> }
 
 data Unread { name: Text, was_skipped: Bool = false }
 
@@ -39,9 +38,9 @@ pub fn Saves.new(take folders: Folders, results: Results) -> Saves {
 pub fn Saves.next(edit self) -> Save? {
   // A save holds what was just read under its name.
   claim if succeeds and result is some(save) {
-    last Saves.read(_, file) returned some(contents)
+    last Saves.read(_, file) returned some(snapshot)
       and save.name == file.name
-      and save.contents == contents
+      and save.snapshot == snapshot
   }
 
   // One that counts is returned, and isn't passed over for another.
@@ -61,7 +60,7 @@ pub fn Saves.next(edit self) -> Save? {
     // The last look doesn't wait for the unread files, or it would find saves that came too late.
     if not @has_had_last_look and (@unread.is_empty() or output.is_optimizer_gone()) { @look() }
     if @unread.pop_front() is some(file) {
-      if @read(file) is some(contents) { return Save { name: file.name, contents } }
+      if @read(file) is some(snapshot) { return Save { name: file.name, snapshot } }
     } else if @has_had_last_look {
       return none
     }
@@ -110,7 +109,7 @@ fn last_of_each(files: [Unread]) -> Deque<Unread> {
 }
 
 // Returns none if the save doesn't count.
-fn Saves.read(edit self, file: Unread) -> Contents? {
+fn Saves.read(edit self, file: Unread) -> Snapshot<List<u8>>? {
   // A file in the results, a draft of `--save-as` or an unchanged old file is never even read.
   claim before snapshots.read_finished(name) {
     name == file.name
@@ -120,7 +119,9 @@ fn Saves.read(edit self, file: Unread) -> Contents? {
   }
 
   // A layout is what a finished file held.
-  claim if result is some(:layout(layout)) { last snapshots.read_finished returned layout }
+  claim if result is some(:taken(layout, was_open)) {
+    last snapshots.read_finished returned layout and not was_open
+  }
 
   // A finished file counts, unless it has the digest of the last copy under its name, or it's the
   // `--save-as` file and has that of any copy.
@@ -133,7 +134,7 @@ fn Saves.read(edit self, file: Unread) -> Contents? {
   }
 
   // Those are the digests of just the layouts that counted.
-  claim if result is some(:layout(layout)) {
+  claim if result is some(:taken(layout, _)) {
     Copied.add.calls.size == 1 and Copied.add(Fingerprint.of(layout)) called
   } else {
     Copied.add never called
@@ -152,7 +153,7 @@ fn Saves.read(edit self, file: Unread) -> Contents? {
   } catch e {
     if is_save_as or e.reason is :is_folder | :not_file { return none }
     if e.reason is :missing | :not_folder and file.was_skipped { return none }
-    return :unreadable(e.unquoted())
+    return :refused(e.unquoted())
   }
 
   fingerprint = Fingerprint.of(layout)
@@ -162,7 +163,7 @@ fn Saves.read(edit self, file: Unread) -> Contents? {
   // The wrapper only saves a layout that it has copied, so any other there is the optimizer's.
   if is_save_as and Copied.has(fingerprint) { return none }
   Copied.add(fingerprint)
-  :layout(layout)
+  :taken(layout, was_open: false)
 }
 
 // Returns none if the file is still being written, and leaves it to be tried at the next look.

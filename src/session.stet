@@ -81,10 +81,7 @@ fn Session.report_silence(self) {
 fn Session.run_to_end(self, edit judge: Judge) -> Ending {
   // The judge was given as many announcements as were heard.
   claim if succeeds {
-    last intake.collect_printed returned printed
-      and last intake.collect_saves returned saved
-      and last backlog.judge_all returned count
-      and count == printed + saved
+    last intake.collect returned count and last backlog.judge_all returned count
   }
 
   claim if succeeds { Results.finish returned _ }
@@ -113,24 +110,18 @@ fn Session.run_to_end(self, edit judge: Judge) -> Ending {
 // grace period joins the backlog like any other. Returns the number of announcements.
 fn Session.run_optimizer(self) -> (Int, Ending) {
   claim before backlog.close() {
-    intake.collect_printed returned _
-      and intake.collect_saves returned _
-      and supervisor.supervise returned _
+    intake.collect returned _ and supervisor.supervise returned _
   }
 
   claim if succeeds {
-    last intake.collect_printed returned printed
-      and last intake.collect_saves returned saved
-      and printed + saved == result.0
-      and intake.collect_printed.calls.size == 1
-      and intake.collect_saves.calls.size == 1
+    last intake.collect returned heard and heard == result.0 and intake.collect.calls.size == 1
   }
 
-  (printed, saved, ending) = tasks.all(
-    () => intake.collect_printed(@source, @optimizer.output, @results),
-    () => intake.collect_saves(@source, @results),
+  (count, ending) = tasks.all(
+    () => intake.collect(@source, @optimizer.output, @results),
     () => supervisor.supervise(@optimizer, @max_time),
   )
+
   backlog.close()
-  (printed + saved, ending)
+  (count, ending)
 }

@@ -10,6 +10,39 @@ pub StillBeingWritten is Shown {
   fn text(self) -> Text { "it was still being written" }
 }
 
+// What was taken from an announced or saved file, or why nothing was. `layout` is the bytes at
+// first, and the name of their private copy once it's in the backlog. If the file was open for
+// writing, the layout only counts if it turns out to have been finished.
+pub type Snapshot<Layout> = taken(layout: Layout, was_open: Bool) | refused(reason: Text)
+
+pub fn of_announced(name: Str) -> Snapshot<List<u8>> {
+  // It's what was just read from that file, and a file that could be read is never refused.
+  claim match result {
+    :taken(layout, false) =>
+      last read_finished(name) returned layout and read_unfinished never called
+    :taken(layout, true) => last read_unfinished(name) returned layout
+    :refused(_) => read_finished never returned _ and read_unfinished never returned _
+  }
+
+  // Being open for writing isn't enough to be refused at once.
+  claim after read_finished(_) failed StillBeingWritten.open { read_unfinished called }
+
+  read_even_if_open(name) catch e {
+    match e {
+      StillBeingWritten(sign) => :refused("{sign}")
+      io.Error(failure) => :refused(failure.unquoted())
+    }
+  }
+}
+
+fn read_even_if_open(name: Str) -> Snapshot<List<u8>> {
+  layout = read_finished(name) catch StillBeingWritten.open {
+    return :taken(read_unfinished(name), was_open: true)
+  }
+
+  :taken(layout, was_open: false)
+}
+
 // Fails with `StillBeingWritten`, or with an `io.Error` if the file can't be read at all.
 pub fn read_finished(name: Str) -> List<u8> {
   // It was read twice, and had these bytes both times.
@@ -45,7 +78,7 @@ fn refuse_if_open(path: Path) {
 }
 
 // Reads a file that's open for writing, so what it returns may be half a layout.
-pub fn read_unfinished(name: Str) -> List<u8> { read_unchanged(name, (_, file) => file.read_all()) }
+fn read_unfinished(name: Str) -> List<u8> { read_unchanged(name, (_, file) => file.read_all()) }
 
 // Opens the file for `read_file`, and fails if its size or time changes meanwhile.
 fn read_unchanged(
