@@ -3,8 +3,9 @@ import system
 import ./checker { Checker, Verdict }
 import ./contest { Candidate, Contest }
 import ./held
+import ./history { Outcome }
 import ./patience { Milestone, Patience, Terms }
-import ./results { Outcome, Results, is_copy_of }
+import ./results { Results, is_copy_of }
 import ./save_as { SaveAs }
 import ./snapshots { Snapshot, StillBeingWritten }
 

@@ -1,10 +1,9 @@
 // What a run puts in its folder. Only save_as writes a file anywhere else.
-import csv
 import file_details
 import io
+import ./history { Outcome }
 import ./own_folder { OwnFolder }
 import ./save_as { SaveAs }
-import ./score { Points }
 
 // Every change goes through `own`. `folder` is only its name, which may come to be another run's.
 pub type Results {
@@ -13,14 +12,9 @@ pub type Results {
   pub readonly own: OwnFolder,
 }
 
-// What came of one announcement. The first layout that passes is a best with no gain.
-pub type Outcome = best(score: Points, gain: Points?) | no_gain(score: Points) | rejected(Text)
-
-const history_header = "number,seconds,outcome,score,gain,file,reason\n"
-
 pub fn Results.create(folder: Path, save_as: SaveAs? = none) -> Results {
   if save_as is some(file) { file.require_folder(folder) }
-  Results { folder, save_as, own: OwnFolder.create(folder, history_header) }
+  Results { folder, save_as, own: OwnFolder.create(folder, history.header) }
 }
 
 pub fn Results.require_save_as_usable(self) {
@@ -139,21 +133,7 @@ fn Results.log_path(self) -> Path { "{@folder}/optimizer.log" }
 pub fn Results.add_output(self, output: [u8]) { @own.append("optimizer.log", output) }
 
 pub fn Results.add_history(self, number: Int, at: Duration, name: Str, outcome: Outcome) {
-  @own.add_to_history(history_row(number, at, name, outcome))
-}
-
-fn history_row(number: Int, at: Duration, name: Str, outcome: Outcome) -> Text {
-  cells: List<Text> = match outcome {
-    :best(score, gain) => ["best", "{score}", gain?.text() else "", name, ""]
-    :no_gain(score) => ["no gain", "{score}", "", name, ""]
-    :rejected(reason) => ["rejected", "", "", name, reason]
-  }
-
-  var writer = csv.Writer.for_people(',', line_ending: :lf)
-  writer.write_cell("{number}")
-  writer.write_cell(at.float_seconds().to_fixed(3))
-  for cell in cells { writer.write_cell(cell) }
-  writer.take_text()
+  @own.add_to_history(history.row(number, at, name, outcome))
 }
 
 // A checker may go by a file's extension, so a copy keeps any ordinary one.

@@ -1,3 +1,4 @@
+import csv
 import system { FakeDisk }
 import ./helpers { points }
 
