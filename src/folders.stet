@@ -53,15 +53,15 @@ pub fn Folders.watch(patterns: [Pattern], results: Results) -> Folders {
 
   var folders = patterns.map(pattern => Folder { pattern })
   for edit folder in folders {
-    folder.require_outside(results.folder)
+    folder.require_outside(results.path)
     folder.start_watching(edit watching)
   }
 
   var watched = Folders {
     watches: watching,
     folders: copy folders,
-    links: Links.new(results.folder, began: system.FileTime.of(Clock.now())),
-    results: results.folder,
+    links: Links.new(results.path, began: system.FileTime.of(Clock.now())),
+    results: results.path,
     save_as: results.save_as,
   }
 
@@ -158,7 +158,7 @@ pub fn Folders.saved_until_now(edit self, results: Results) -> List<Text> {
     :failed(reason) => fail cannot_watch(@patterns(), reason)
   }
 
-  results.add_output([])
+  results.touch_log()
   var changes = List<unix.Change>()
   while not tasks.is_canceled() {
     for change in @read_changes(() => { _ = tasks.sleep(forever) }) {

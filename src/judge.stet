@@ -136,11 +136,12 @@ pub fn Judge.consider(edit self, announcement: Announcement, results: Results) {
   // The user's checker, goal and price never change.
   claim identical(@checker, old @checker) and identical(@patience.terms, old @patience.terms)
 
+  is_first = @contest.best is none  // No layout has passed before this one.
   verdict: Verdict = match announcement.snapshot {
     :taken(_, true) if not held.is_finished(announcement.number) =>
       :rejected("{StillBeingWritten.open}")
     :taken(copy_name, _) => {
-      results.own.require_own()  // The checker goes by the folder's name.
+      results.require_own()  // The checker goes by the folder's name.
       @checker.check(results.copy_path(copy_name))
     }
     :refused(reason) => :rejected(reason)
@@ -159,8 +160,8 @@ pub fn Judge.consider(edit self, announcement: Announcement, results: Results) {
   if announcement.snapshot is :taken(copy_name, _) { results.remove_copy(copy_name) }
 
   // This comes last, so the results folder is up to date even if the user's file can't be.
-  if outcome is :best(_, gain) and @contest.best is some(best) and results.save_as is some(file) {
-    file.save(results.own, best.layout, is_first: gain is none)
+  if outcome is :best(_, _) and @contest.best is some(best) and results.save_as is some(file) {
+    file.save(results, best.layout, is_first)
   }
 
   report(announcement.number, outcome)

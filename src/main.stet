@@ -13,7 +13,6 @@ import ./intake { Source }
 import ./judge { Judge }
 import ./optimizer { Optimizer, Plan, StopSignal }
 import ./output { Cutoff }
-import ./own_folder { OwnFolder }
 import ./patience { Period, Price, Terms }
 import ./pattern { Pattern }
 import ./results { Results }
@@ -35,10 +34,9 @@ claim never uses SaveAs.write except [SaveAs.save]
 claim never uses Results.restore except [Session.run_to_end]
 
 // Nothing else saves or removes a file in the results folder.
-claim never uses OwnFolder.save except [Results.deliver, SaveAs.write]
-claim never uses OwnFolder.save_copy except [Results.save_copy]
-claim never uses OwnFolder.remove_copy except [Results.remove_copy]
-claim never uses OwnFolder.remove except [Results.abandon, Results.finish]
+claim never uses Results.save except [Results.deliver, SaveAs.write]
+claim never uses io.Folder.save except [Results.save_copy]
+claim never uses io.Folder.remove_tree except [Results.remove_copy, Results.abandon, Results.finish]
 
 // Only what was copied as a finished layout is remembered as one.
 claim never uses Copied.add except [intake.collect_printed, held.look_at, Saves.read]
@@ -180,7 +178,9 @@ fn run(options: Options) -> u8 {
   problem = ending.problem()
   if problem is some(message) { Log.line(message) }
   best = judging.contest.best else return Exit.nothing_passed.report("no layout passed the checker")
-  Console.print("{running.results.best_name()}: layout {best.number}, which scores {best.score}")
+  Console.print(
+    "{running.results.delivered_name()}: layout {best.number}, which scores {best.score}"
+  )
 
   // A reader that has gone ends the program by SIGPIPE, and a slow one still gets the line.
   if Stdout.flush() is :failed(reason) and reason is not :closed | :busy {

@@ -1,47 +1,160 @@
-// What a run puts in its folder. Only save_as writes a file anywhere else.
+// The results folder, and what a run puts there. Only save_as writes a file anywhere else.
+//
+// Once the folder is removed, moved or emptied, another run may be using its name. The wrapper can
+// be suspended at any point, so it isn't enough to check and then change a name. Each change opens
+// its file first, checks again, and then writes to what it opened.
 import file_details
 import io
+import system
+import unix
 import ./history { Outcome }
-import ./own_folder { OwnFolder }
 import ./save_as { SaveAs }
 
-// Every change goes through `own`. `folder` is only its name, which may come to be another run's.
+const best_name = "best.layout"
+const history_name = "history.csv"
+const log_name = "optimizer.log"
+const copies_name = "copies"
+
+// `path` may come to be another run's, so changes go through `folder`. That and the two things that
+// this run first put there are kept open, since Linux would otherwise give their inode numbers to
+// whatever is made next.
 pub type Results {
-  pub readonly folder: Path,
+  pub readonly path: Path,
   pub readonly save_as: SaveAs?,
-  pub readonly own: OwnFolder,
+  folder: io.Folder,
+  first_history: io.File,
+  first_copies: io.Folder,
 }
 
-pub fn Results.create(folder: Path, save_as: SaveAs? = none) -> Results {
-  if save_as is some(file) { file.require_folder(folder) }
-  Results { folder, save_as, own: OwnFolder.create(folder, history.header) }
+pub data Lost { name: Text }
+
+pub Lost is Shown {
+  fn text(self) -> LogLine {
+    system.unquoted_line("the results folder \"{@name}\" was removed, moved or emptied")
+  }
+}
+
+// Fails with `not_empty` if the folder has anything in it, so no earlier result is overwritten.
+pub fn Results.create(path: Path, save_as: SaveAs? = none) -> Results {
+  if save_as is some(file) { file.require_folder(path) }
+  folder = io.Folder.open_or_create(path)
+  if not folder.list_names().is_empty() { fail io.error(path, :not_empty) }
+
+  // If two runs both found the folder empty, only one of them gets past this.
+  folder.save_new(history_name, history.header)
+  first_history = folder.open(history_name)
+  folder.make_folders(copies_name, mode: 0o700)
+  first_copies = folder.subfolder(copies_name)
+  Results { path, save_as, folder, first_history, first_copies }
 }
 
 pub fn Results.require_save_as_usable(self) {
-  if @save_as is some(file) { file.require_usable([@best_path(), @log_path()]) }
+  if @save_as is some(file) { file.require_usable([@best_path(), "{@path}/{log_name}"]) }
+}
+
+pub fn Results.require_own(self) {
+  // No other run can have started while either of the two is there, so one may be lost.
+  is_own = is_same(io.stat(@path), @folder.stat())
+    and (is_same(@folder.stat(copies_name), @first_copies.stat())
+      or is_same(@folder.stat(history_name), @first_history.stat()))
+
+  if not is_own { fail Lost { name: "{@path}" } }
+}
+
+fn is_same(found: io.Stat?, held: io.Stat?) -> Bool {
+  found is some(first) and held is some(second) and first.is_same_file(second)
 }
 
 // Leaves the folder empty again, after a run that couldn't start.
 pub fn Results.abandon(self) {
-  @own.remove("copies")
-  @own.remove("history.csv")
+  for name in [copies_name, history_name] {
+    @require_own()
+    @folder.remove_tree(name)
+  }
 }
 
-pub fn Results.best_path(self) -> Path { "{@folder}/best.layout" }
+// Call this last, once every copy has been checked.
+pub fn Results.finish(self) {
+  claim if succeeds { Results.require_own returned _ }
+
+  // This is the last look at whose folder it is. A run that has lost it mustn't report a result.
+  @require_own()
+  @folder.remove_tree(copies_name)
+}
+
+fn Results.best_path(self) -> Path { "{@path}/{best_name}" }
 
 // What the result line calls the best layout.
-pub fn Results.best_name(self) -> Text { @save_as?.name else "{@best_path()}" }
+pub fn Results.delivered_name(self) -> Text { @save_as?.name else "{@best_path()}" }
 
 // Where README.md says that the layout is. It's only for the claim, which can't write out a path.
 fn promised_path(folder: Path) -> Path { "{folder}/best.layout" }
 
 pub fn Results.deliver(self, layout: [u8]) {
   // The layout goes to best.layout by a save that a crash can't tear, and no other file is touched.
-  claim before OwnFolder.save(_, name, bytes, _) { name == "best.layout" and bytes == layout }
-  claim if succeeds { OwnFolder.save returned _ }
-  claim never uses files except [OwnFolder.save]
+  claim before Results.save(_, name, bytes, _) { name == "best.layout" and bytes == layout }
+  claim if succeeds { Results.save returned _ }
+  claim never uses files except [Results.save]
 
-  @own.save("best.layout", layout)
+  @save(best_name, layout)
+}
+
+// Replaces a file whole and durably, or with `is_new`, fails if anything has its name.
+//
+// `io.save` won't do, since it goes through even if the folder is emptied meanwhile. This draft
+// keeps other runs from starting for as long as it's there, and can't be renamed once it isn't.
+pub fn Results.save(self, name: Str, bytes: [u8], is_new: Bool = false) {
+  // The name only gets a draft that holds those bytes, and that was there when the folder was ours.
+  claim before io.Folder.rename(_, from, to, durable, into) {
+    to == name
+      and into is none
+      and durable
+      and not is_new
+      and last io.Folder.stage(_, _, staged, at, _, _, _) returned _
+      and at == from
+      and staged == bytes
+      and Results.require_own.calls.size == 2
+      and Results.require_own never failed
+  }
+
+  claim before io.Folder.rename_new(_, from, to, durable, into) {
+    to == name
+      and into is none
+      and durable
+      and last io.Folder.stage(_, _, staged, at, _, _, _) returned _
+      and at == from
+      and staged == bytes
+      and Results.require_own.calls.size == 2
+      and Results.require_own never failed
+  }
+
+  claim if succeeds {
+    io.Folder.rename returned _ or io.Folder.rename_new returned _
+  }
+
+  // No other file is touched.
+  claim before io.Folder.remove(_, removed, _) {
+    last io.Folder.stage(_, _, _, at, _, _, _) returned _ and at == removed
+  }
+
+  claim never uses files except [
+    files.read,
+    io.Folder.stage,
+    io.Folder.rename,
+    io.Folder.rename_new,
+    io.Folder.remove,
+  ]
+
+  draft = ".{Random.below(1 << 62).hex(16)}.saving~"
+  @require_own()
+  @folder.stage(name, bytes, at: draft, durable: false)
+  {
+    @require_own()
+    if is_new { @folder.rename_new(draft, name) } else { @folder.rename(draft, name) }
+  } catch e {
+    @folder.remove(draft, durable: false) catch _ {}  // Why the save failed is what to report.
+    fail e
+  }
 }
 
 // With `--save-as`, puts the best layout back wherever it was changed or removed since its gain.
@@ -55,7 +168,7 @@ pub fn Results.restore(self, layout: [u8]) {
 
   claim if succeeds and @save_as is not none {
     any holds(path, bytes) returned is_held {
-      path.bytes == promised_path(@folder).bytes
+      path.bytes == promised_path(@path).bytes
         and bytes == layout
         and (is_held or Results.deliver returned _)
     }
@@ -71,7 +184,7 @@ pub fn Results.restore(self, layout: [u8]) {
 
   file = @save_as else return
   if not holds(@best_path(), layout) { @deliver(layout) }
-  if not holds(file.path, layout) { file.save(@own, layout, is_first: false) }
+  if not holds(file.path, layout) { file.save(self, layout, is_first: false) }
 }
 
 fn holds(path: Path, layout: [u8]) -> Bool {
@@ -90,18 +203,33 @@ fn holds(path: Path, layout: [u8]) -> Bool {
 pub fn Results.save_copy(self, number: Int, name: Str, layout: [u8]) -> Text {
   // It saves those bytes under a name that has the announcement's number, and nothing else.
   claim if succeeds {
-    is_copy_of(result.bytes, number) and OwnFolder.save_copy.calls.size == 1
+    is_copy_of(result.bytes, number)
+      and io.Folder.save.calls.size == 1
+      and last io.Folder.save(_, saved, bytes, _, _) returned _
+      and saved == result
+      and bytes == layout
   }
 
-  claim if succeeds {
-    any OwnFolder.save_copy(_, saved, bytes) returned _ { saved == result and bytes == layout }
+  claim before io.Folder.save(_, _, _, _, _) {
+    last io.Folder.subfolder(_, opened) returned _
+      and opened == "copies"
+      and Results.require_own returned _
   }
 
-  claim never uses files except [OwnFolder.save_copy]
+  claim never uses files except [files.read, io.Folder.save]
 
   copy_name = "{number}{extension(name)}"
-  @own.save_copy(copy_name, layout)
+  copies = @folder.subfolder(copies_name)
+  @require_own()
+  copies.save(copy_name, layout, durable: false)
   copy_name
+}
+
+// A checker may go by a file's extension, so a copy keeps any ordinary one.
+fn extension(name: Str) -> Text {
+  (_, some(ending)) = name.cut_last('.') else return ""
+  is_ordinary = 1 <= ending.size <= 16 and ending.bytes.all(c => c.is_letter() or c.is_digit())
+  if is_ordinary { ".{ending}" } else { "" }
 }
 
 // Whether the name is that announcement's number, with or without an extension.
@@ -117,28 +245,43 @@ pub proof fn a_copy_has_one_owner(copy_name: [u8], first: Int, second: Int) {
   claim first == second
 }
 
-pub fn Results.copy_path(self, copy_name: Str) -> Path { "{@folder}/copies/{copy_name}" }
+pub fn Results.copy_path(self, copy_name: Str) -> Path { "{@path}/{copies_name}/{copy_name}" }
 
-pub fn Results.remove_copy(self, copy_name: Str) { @own.remove_copy(copy_name) }
-
-// Call this last, once every copy has been checked.
-pub fn Results.finish(self) {
-  claim if succeeds { OwnFolder.require_own returned _ }
-
-  @own.remove("copies")
+// The checker may have put a folder in the copy's place.
+pub fn Results.remove_copy(self, copy_name: Str) {
+  @first_copies.remove_tree(copy_name, durable: false)
 }
 
-fn Results.log_path(self) -> Path { "{@folder}/optimizer.log" }
+// Others may add to the log as well.
+pub fn Results.add_output(self, output: [u8]) {
+  log = @open_log()
+  if FileControl.append(log.handle, output) is :failed(reason) { fail log.error(reason) }
+  log.close()
+}
 
-pub fn Results.add_output(self, output: [u8]) { @own.append("optimizer.log", output) }
+// Makes a change that a watcher of the folder is told of, and that harms nothing. The log is made
+// if it's missing.
+pub fn Results.touch_log(self) { @open_log().close() }
 
+fn Results.open_log(self) -> io.File {
+  @require_own()
+  opening = FileControl.open_append(:below(@folder.handle.id(), copy log_name.bytes), 0o666)
+  log = match take opening {
+    :ok(opened) => io.File.of(opened, @folder.name_of(log_name))
+    :failed(reason) => fail @folder.error(log_name, reason)
+  }
+
+  @require_own()
+  log
+}
+
+// The row is durable, and starts a line even if someone has edited the file.
 pub fn Results.add_history(self, number: Int, at: Duration, name: Str, outcome: Outcome) {
-  @own.add_to_history(history.row(number, at, name, outcome))
-}
-
-// A checker may go by a file's extension, so a copy keeps any ordinary one.
-fn extension(name: Str) -> Text {
-  (_, some(ending)) = name.cut_last('.') else return ""
-  is_ordinary = 1 <= ending.size <= 16 and ending.bytes.all(c => c.is_letter() or c.is_digit())
-  if is_ordinary { ".{ending}" } else { "" }
+  row = history.row(number, at, name, outcome)
+  @require_own()
+  var rows = @folder.open_appender(history_name)
+  @require_own()
+  is_torn = rows.size > 0 and rows.file.read_exact(rows.size - 1, 1) != "\n".bytes
+  rows.add(if is_torn { "\n{row}" } else { row })
+  rows.sync()
 }

@@ -3,8 +3,8 @@ import file_trees
 import io
 import system
 import ./overwriting
-import ./own_folder { OwnFolder }
 import ./places
+import ./results { Results }
 
 // `name` is as the user wrote it.
 pub data SaveAs { name: Text, path: Path }
@@ -18,10 +18,10 @@ pub CannotSave is Shown {
 fn SaveAs.cannot_save(self, reason: Str) -> CannotSave { CannotSave { name: @name, reason } }
 
 // Call this before the results folder is made, since that also makes the folders above it.
-pub fn SaveAs.require_folder(self, results: Path) {
+pub fn SaveAs.require_folder(self, results_path: Path) {
   {
     folder = places.folder_of(@name)
-    if not places.is_folder(folder) and not places.is_same(folder, "{results}") {
+    if not places.is_folder(folder) and not places.is_same(folder, "{results_path}") {
       fail @cannot_save("its folder is missing")
     }
   } catch io.Error(e) {
@@ -46,7 +46,7 @@ pub fn SaveAs.require_usable(self, reserved: [Path]) {
   }
 }
 
-pub fn SaveAs.save(self, own: OwnFolder, layout: [u8], is_first: Bool) {
+pub fn SaveAs.save(self, results: Results, layout: [u8], is_first: Bool) {
   claim before SaveAs.write(file, _, bytes, is_new) {
     identical(file, self) and bytes == layout and is_new == is_first
   }
@@ -54,30 +54,30 @@ pub fn SaveAs.save(self, own: OwnFolder, layout: [u8], is_first: Bool) {
   claim if succeeds { SaveAs.write returned _ }
   claim never uses files except [files.read, SaveAs.write]
 
-  if is_first { return @write(own, layout, is_first) }
-  if overwriting.loses_something(@path, () => @write(own, layout, is_first)) {
+  if is_first { return @write(results, layout, is_first) }
+  if overwriting.loses_something(@path, () => @write(results, layout, is_first)) {
     message = "{@name} was overwritten, and what it held wasn't a layout that this run had copied"
     Log.line(system.unquoted_line(message))
   }
 }
 
 // Until the first layout, anything that has the name is someone else's, so it's left alone.
-fn SaveAs.write(self, own: OwnFolder, layout: [u8], is_first: Bool) {
+fn SaveAs.write(self, results: Results, layout: [u8], is_first: Bool) {
   // The layout goes to that file by a save that a crash can't tear, and no other file is touched.
   claim before io.save_new(path, bytes, _) { path.bytes == @path.bytes and bytes == layout }
   claim before io.save(path, bytes, durable) {
     path.bytes == @path.bytes and bytes == layout and durable and not is_first
   }
 
-  claim before OwnFolder.save(_, name, bytes, is_new) {
+  claim before Results.save(_, name, bytes, is_new) {
     name == places.split(@name).1 and bytes == layout and is_new == is_first
   }
 
   claim if succeeds {
-    io.save_new returned _ or io.save returned _ or OwnFolder.save returned _
+    io.save_new returned _ or io.save returned _ or Results.save returned _
   }
 
-  claim never uses files except [files.read, io.save_new, io.save, OwnFolder.save]
+  claim never uses files except [files.read, io.save_new, io.save, Results.save]
 
   {
     // A save would follow the link, and overwrite some other file.
@@ -86,8 +86,11 @@ fn SaveAs.write(self, own: OwnFolder, layout: [u8], is_first: Bool) {
     }
 
     (folder, file_name) = places.split(@name)
-    if places.is_same(folder, "{own.path}") { return own.save(file_name, layout, is_new: is_first) }
-    own.require_own()
+    if places.is_same(folder, "{results.path}") {
+      return results.save(file_name, layout, is_new: is_first)
+    }
+
+    results.require_own()
     if is_first { io.save_new(@path, layout) } else { io.save(@path, layout) }
   } catch io.Error(e) {
     fail @cannot_save("{e.reason}")

@@ -39,7 +39,7 @@ pub fn Session.run(self, edit judge: Judge) -> Ending {
       () => tasks.uncanceled(forever, () => @run_with_helpers(edit judge)),
       () => supervisor.stop_when_canceled(),
     ) catch e {
-      @results.own.require_own()  // If the folder was lost, that's the failure to report.
+      @results.require_own()  // If the folder was lost, that's the failure to report.
       fail e
     }
   }
