@@ -4,10 +4,10 @@ import system
 import tasks
 import unix
 import ./links { Links }
+import ./origins { Origins }
 import ./pattern { Pattern }
 import ./places { Place }
 import ./results { Results }
-import ./save_as { SaveAs }
 import ./watches { Watched, Watches }
 
 // These hold more changes than Linux usually queues, so they only stop a writer that keeps adding
@@ -23,9 +23,7 @@ pub type Folders {
   folders: List<Folder>,
   links: Links,
   results: Path,
-  save_as: SaveAs?,
-  // The matching files from before the run that haven't been seen to change.
-  leftovers: Map<Place, io.Stat> = Map(),
+  pub readonly origins: Origins,
 }
 
 type Folder { pattern: Pattern, watched: Watched? = none }  // A missing folder isn't watched.
@@ -62,13 +60,11 @@ pub fn Folders.watch(patterns: [Pattern], results: Results) -> Folders {
     folders: copy folders,
     links: Links.new(results.path, began: system.FileTime.of(Clock.now())),
     results: results.path,
-    save_as: results.save_as,
+    origins: Origins.new(results),
   }
 
   for folder in folders {
-    for name, stat in watched.list(folder) {
-      if Place.of(name) is some(place) { watched.leftovers[place] = stat }
-    }
+    for name, stat in watched.list(folder) { watched.origins.add_leftover(name, stat) }
   }
 
   _ = tasks.sleep(file_clock_lag)
@@ -271,7 +267,7 @@ fn Folders.note(edit self, change: unix.Change) -> List<Text> {
 
   if change.is_folder { return names }
   if change.kind is :written | :moved_here and @watches.get(change.id)?.stat is some(stat) {
-    _ = @leftovers.swap_remove(Place.new(stat, file_name))
+    @origins.note_rewritten(Place.new(stat, file_name))
   }
 
   if change.kind is not :closed_after_write | :moved_here { return names }
@@ -304,21 +300,6 @@ fn Folders.follow(edit self, name: Str) {
 
   // An old file may be in a folder that wasn't watched when the run began.
   if @links.old_file(name) is some((place, stat)) and not @is_second_name(name) {
-    _ = @leftovers.get_or_insert(place, stat)
+    @origins.suspect_leftover(place, stat)
   }
-}
-
-// Linux also reports a close when nothing was written, as when Fortran has only read a file.
-pub fn Folders.is_leftover(self, name: Str) -> Bool {
-  stat = @leftovers.get(Place.of(name) else return false) else return false
-  io.stat(system.any_path(name)) == stat
-}
-
-// A link in a watched folder may lead to one of the wrapper's own files.
-pub fn Folders.is_in_results(self, name: Str) -> Bool { places.is_within(name, @results) }
-
-pub fn Folders.is_save_as(self, name: Str) -> Bool { @save_as is some(file) and file.is_at(name) }
-
-pub fn Folders.is_draft(self, name: Str) -> Bool {
-  @save_as is some(file) and file.has_draft_at(name)
 }

@@ -1,7 +1,9 @@
 // Reads each file that's saved in the watched folders, for as long as the optimizer is there.
+import io
 import tasks
 import ./copied { Copied, Fingerprint }
 import ./folders { Folders }
+import ./origins { Origins }
 import ./output
 import ./results { Results }
 import ./snapshots { Snapshot, StillBeingWritten }
@@ -112,10 +114,7 @@ fn last_of_each(files: [Unread]) -> Deque<Unread> {
 fn Saves.read(edit self, file: Unread) -> Snapshot<List<u8>>? {
   // A file in the results, a draft of `--save-as` or an unchanged old file is never even read.
   claim before snapshots.read_finished(name) {
-    name == file.name
-      and Folders.is_in_results(_, name) returned false
-      and Folders.is_draft(_, name) returned false
-      and Folders.is_leftover(_, name) returned false
+    name == file.name and last Origins.of(_, name) returned :save_as | :optimizer
   }
 
   // A layout is what a finished file held.
@@ -128,7 +127,7 @@ fn Saves.read(edit self, file: Unread) -> Snapshot<List<u8>>? {
   claim if last snapshots.read_finished returned layout {
     (result is none)
         == (old @last_copies.get(file.name) == Fingerprint.of(layout)
-          or (Folders.is_save_as(_, file.name) returned true
+          or (Origins.of(_, file.name) returned :save_as
             and Copied.has(Fingerprint.of(layout)) returned true))
       and @last_copies.get(file.name) == Fingerprint.of(layout)
   }
@@ -144,26 +143,47 @@ fn Saves.read(edit self, file: Unread) -> Snapshot<List<u8>>? {
     if other != file.name { @last_copies.get(other) == old @last_copies.get(other) }
   }
 
-  var is_save_as = false
-  layout = {
-    if @folders.is_in_results(file.name) or @folders.is_draft(file.name) { return none }
-    if @folders.is_leftover(file.name) { return none }
-    is_save_as = @folders.is_save_as(file.name)
-    try @read_settled(file)
-  } catch e {
-    if is_save_as or e.reason is :is_folder | :not_file { return none }
-    if e.reason is :missing | :not_folder and file.was_skipped { return none }
-    return :refused(e.unquoted())
+  origin = @folders.origins.of(file.name) catch e { return file.refusal(e) }
+  match origin {
+    :wrapper | :leftover => none
+    :optimizer => @read_optimizers(file)
+    :save_as => @read_save_as(file)
   }
+}
 
+fn Saves.read_optimizers(edit self, file: Unread) -> Snapshot<List<u8>>? {
+  layout = try (@read_settled(file) catch e { return file.refusal(e) })
   fingerprint = Fingerprint.of(layout)
-  if @last_copies.get(file.name) == fingerprint { return none }
-  @last_copies[file.name] = fingerprint
+  if not @note_version(file.name, fingerprint) { return none }
+  accept(layout, fingerprint)
+}
 
-  // The wrapper only saves a layout that it has copied, so any other there is the optimizer's.
-  if is_save_as and Copied.has(fingerprint) { return none }
+// The wrapper only saves a layout that it has copied, so any other there is the optimizer's. If the
+// file can't be read, that's for the wrapper's next save to report.
+fn Saves.read_save_as(edit self, file: Unread) -> Snapshot<List<u8>>? {
+  layout = try (@read_settled(file) catch _ { none })
+  fingerprint = Fingerprint.of(layout)
+  if not @note_version(file.name, fingerprint) or Copied.has(fingerprint) { return none }
+  accept(layout, fingerprint)
+}
+
+// Returns false if it only repeats the last version under that name.
+fn Saves.note_version(edit self, name: Str, fingerprint: Fingerprint) -> Bool {
+  if @last_copies.get(name) == fingerprint { return false }
+  @last_copies[name] = fingerprint
+  true
+}
+
+fn accept(take layout: List<u8>, fingerprint: Fingerprint) -> Snapshot<List<u8>> {
   Copied.add(fingerprint)
   :taken(layout, was_open: false)
+}
+
+// Returns none for what never was a finished file, and so gets no row in the history.
+fn Unread.refusal(self, failure: io.Error) -> Snapshot<List<u8>>? {
+  if failure.reason is :is_folder | :not_file { return none }
+  if failure.reason is :missing | :not_folder and @was_skipped { return none }
+  :refused(failure.unquoted())
 }
 
 // Returns none if the file is still being written, and leaves it to be tried at the next look.
