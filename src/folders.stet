@@ -8,11 +8,7 @@ import ./origins { Origins }
 import ./pattern { Pattern }
 import ./places { Place }
 import ./results { Results }
-import ./watches { Watched, Watches }
-
-// These hold more changes than Linux usually queues, so they only stop a writer that keeps adding
-// some.
-const max_reads = 256
+import ./watches { Gaps, Watched, Watches }
 
 // Linux dates files by a clock that's up to 10 ms behind. The optimizer starts this long after the
 // run begins, so that none of its files looks older than that.
@@ -42,13 +38,9 @@ fn cannot_watch(patterns: Str, reason: system.FsError) -> CannotWatch {
   }
 }
 
-// Call this just before the optimizer starts. The watcher stays open until the program ends.
+// Call this just before the optimizer starts.
 pub fn Folders.watch(patterns: [Pattern], results: Results) -> Folders {
-  var watching = match Watch.open() {
-    :ok(opened) => Watches.new(opened.into_id())
-    :failed(reason) => fail cannot_watch(names_of(patterns), reason)
-  }
-
+  var watching = Watches.open() catch reason { fail cannot_watch(names_of(patterns), reason) }
   var folders = patterns.map(pattern => Folder { pattern })
   for edit folder in folders {
     folder.require_outside(results.path)
@@ -135,66 +127,31 @@ fn Folders.list(edit self, folder: Folder) -> Map<Text, io.Stat> {
 // Returns the files that were saved since the last call, in order, though the latest may be left
 // for the next. If nothing has changed, it waits until something does or `wait` returns.
 pub fn Folders.saved_lately(edit self, wait: concurrent fn()) -> List<Text> {
-  var changes = @read_changes(wait)
-  for _ in 0..max_reads {
-    more = @read_changes(() => { _ = tasks.sleep(0s) })
-    if more.is_empty() { break }
-    changes += more
-  }
-
+  changes = @watches.read_lately(wait) catch reason { fail cannot_watch(@patterns(), reason) }
   @saved_names(changes)
 }
 
 // Returns all the files that were saved between the last call and this moment.
 pub fn Folders.saved_until_now(edit self, results: Results) -> List<Text> {
-  // A read that gives up doesn't show that no changes are left. So make one in the results folder,
-  // and read as far as that.
-  marker = match Watch.add(@watches.watcher, @results) {
-    :ok(id) => id
-    :failed(reason) => fail cannot_watch(@patterns(), reason)
+  changes = @watches.read_until_now(results) catch system.FsError(reason) {
+    fail cannot_watch(@patterns(), reason)
   }
 
-  results.touch_log()
-  var changes = List<unix.Change>()
-  while not tasks.is_canceled() {
-    for change in @read_changes(() => { _ = tasks.sleep(forever) }) {
-      changes.push(change)
-      if change.id == marker or change.kind is :events_lost { return @saved_names(changes) }
-    }
-  }
-
-  fail NoAnswer {}
-}
-
-fn Folders.read_changes(self, wait: concurrent fn()) -> List<unix.Change> {
-  (outcome, _) = tasks.race(() => Watch.read(@watches.watcher), () => wait())
-  match take outcome {
-    :ok(changes) => changes
-    :canceled | :timed_out => []
-    :failed(reason) => fail cannot_watch(@patterns(), reason)
-    :malformed => fail cannot_watch(@patterns(), :other)
-  }
+  @saved_names(changes)
 }
 
 // If changes were missed, this may also name a file that wasn't saved again.
 fn Folders.saved_names(edit self, changes: [unix.Change]) -> List<Text> {
-  var names = List<Text>(), ended = Set<Int>()
-  for change in changes {
-    if change.kind is :watch_ended { ended.add(change.id) }
-    names += @note(change)
-  }
+  var names = List<Text>()
+  for change in changes { names += @note(change) }
 
-  // If changes were missed, every folder is taken as new, which finds each file's last version.
-  were_missed = changes.any(change => change.kind is :events_lost)
+  gaps = Gaps.of(changes)
   @stop_watching(folder => {
-    were_missed or (folder.watched is some(watched) and ended.has(watched.id)) or folder.has_moved()
+    (folder.watched is some(watched) and gaps.has(watched)) or folder.has_moved()
   })
 
   var found = @watch_new_folders()
-  outdated = @links.outdated(id => were_missed or ended.has(id)) catch e {
-    fail cannot_watch(@patterns(), e.reason)
-  }
-
+  outdated = @links.outdated(gaps) catch e { fail cannot_watch(@patterns(), e.reason) }
   for link in outdated {
     @follow(link)
     if @links.new_file(link) is some(file) { found[link] = file.modified }

@@ -5,7 +5,7 @@ import io
 import system
 import unix
 import ./places { Place }
-import ./watches { Watched, Watches }
+import ./watches { Gaps, Watched, Watches }
 
 // A name on a link's way. `stat` is its folder's, which isn't watched if that's missing, can't be
 // read or holds the wrapper's own files.
@@ -87,13 +87,13 @@ pub fn Links.was_saved_unwatched(self, name: Str) -> Bool {
 }
 
 // Returns the links that have a folder on their way that has come, gone or been replaced.
-pub fn Links.outdated(self, has_ended: fn(Int) -> Bool) -> List<Text> {
+pub fn Links.outdated(self, gaps: Gaps) -> List<Text> {
   var stats = Map<Text, io.Stat?>(), names = List<Text>()
   for name, route in @routes {
     for step in route.steps {
       now = stats.get_or_insert_by(step.folder, () => folder_stat(step.folder))
       is_same = now?.device == step.stat?.device and now?.inode == step.stat?.inode
-      if is_same and not (step.watched is some(watched) and has_ended(watched.id)) { continue }
+      if is_same and not (step.watched is some(watched) and gaps.has(watched)) { continue }
       names.push(name)
       break
     }
