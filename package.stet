@@ -6,5 +6,5 @@ limits src/main.stet
   may edit $--out, $--save-as
   may run $--check *, $1 *
   only src/results, src/save_as may use files except files.read
-  only src/folders, src/links, src/origins, src/places, src/snapshots, src/watches may use system.any_path
+  only src/folders, src/links, src/origins, src/places, src/snapshots, src/watcher, src/watches may use system.any_path
   only src/checker, src/optimizer may use exec.any_program

@@ -5,7 +5,6 @@ import tasks
 import ./announcements { Listener }
 import ./backlog
 import ./copied { Copied, Fingerprint }
-import ./folders { Folders }
 import ./held
 import ./judge { Announcement }
 import ./output
@@ -13,14 +12,15 @@ import ./results { Results }
 import ./saves { Saves }
 import ./snapshots { Snapshot }
 import ./stopwatch { elapsed }
+import ./watcher { Watcher }
 
 // How the optimizer announces a layout: by printing its file's name, or just by saving it.
-pub type Source = printed(prefix: Text) | saved(Folders)
+pub type Source = printed(prefix: Text) | saved(Watcher)
 
 pub fn Source.awaited(self) -> Text {
   match self {
     :printed(prefix) => "a line that begins with \"{prefix}\""
-    :saved(folders) => "a file to be saved as {folders.patterns()}"
+    :saved(watcher) => "a file to be saved as {watcher.patterns}"
   }
 }
 
@@ -40,10 +40,10 @@ pub fn collect(source: Source, optimizer_output: net.Conn, results: Results) -> 
 
   match source {
     :printed(prefix) => collect_printed(prefix, optimizer_output, results)
-    :saved(folders) => {
+    :saved(watcher) => {
       (_, count) = tasks.all(
         () => log_output(optimizer_output, results),
-        () => collect_saved(folders, results),
+        () => collect_saved(watcher, results),
       )
 
       count
@@ -111,7 +111,7 @@ fn collect_printed(prefix: Str, optimizer_output: net.Conn, results: Results) ->
 }
 
 // It goes on until the optimizer and all that it started are gone.
-fn collect_saved(folders: Folders, results: Results) -> Int {
+fn collect_saved(watcher: Watcher, results: Results) -> Int {
   // The nth save is passed on with the number n, before the next is taken.
   claim before pass_on(number, name, snapshot, _) {
     number == pass_on.calls.size + 1
@@ -129,7 +129,7 @@ fn collect_saved(folders: Folders, results: Results) -> Int {
       and Saves.next.calls.size == result + 1
   }
 
-  var saves = Saves.new(folders, results), count = 0
+  var saves = Saves.new(watcher, results), count = 0
   loop {
     invariant count == pass_on.calls.size and count == Saves.next.calls.size
 

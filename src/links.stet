@@ -1,9 +1,10 @@
-// Follows the symbolic links that have matching names. Linux reports a save in the folder of the
-// file itself, so every folder on a link's way is watched.
+// Follows the symbolic links that have matching names, and names the saves that go through them.
+// Linux reports a save in the folder of the file itself, so each folder on a link's way is watched.
 import file_details
 import io
 import system
 import unix
+import ./folders { Entry, Folders }
 import ./places { Place }
 import ./watches { Gaps, Watched, Watches }
 
@@ -22,39 +23,60 @@ fn Step.is_at(self, id: Int, file_name: Str) -> Bool {
 }
 
 pub type Links {
-  results: Path,
+  results_path: Path,
   began: system.FileTime,  // When the run did.
   routes: Map<Text, Route> = Map(),
   by_file_name: Map<Text, Set<Text>> = Map(),  // The links that have a step with each name.
 }
 
-pub fn Links.new(results: Path, began: system.FileTime) -> Links { Links { results, began } }
-
-pub fn Links.leads_nowhere(self, name: Str) -> Bool {
-  @routes.get(name) is some(route) and route.file is none
+pub fn Links.new(results_path: Path, began: system.FileTime) -> Links {
+  Links { results_path, began }
 }
 
-// Returns the watched folder that a link leads into, and its file's name there.
-pub fn Links.file_of(self, name: Str) -> (Int, Text)? {
-  end = (try @routes.get(name)).end()
-  ((try end.watched).id, end.file_name)
+// Returns the names that may lead elsewhere now that this entry has come or gone.
+pub fn Links.affected_by(self, entry: Entry) -> List<Text> {
+  var names = @passing(entry.id, entry.file_name)
+  if entry.matching_name is some(name) { names.push_unique(name) }
+  names
 }
 
-// Returns the links that may lead elsewhere if this name in a watched folder changes.
-pub fn Links.passing(self, id: Int, file_name: Str) -> List<Text> {
+// Returns the name that a save to this entry counts under, if it counts.
+pub fn Links.name_of_save(self, entry: Entry) -> Text? {
+  name = entry.matching_name else return @first_link_to(entry.id, entry.file_name)
+
+  // A link that's renamed stands for its file, if it has one yet.
+  if @routes.get(name) is some(route) and route.file is none { none } else { name }
+}
+
+// A file has one name, however many links lead to it. If it matches, no link stands for it.
+pub fn Links.one_name_for_each_file(self, names: [Text], matching: Folders) -> List<Text> {
+  names.filter(name => not @leads_to_a_match(name, matching)).map(name => @first_like(name))
+}
+
+fn Links.leads_to_a_match(self, name: Str, matching: Folders) -> Bool {
+  @file_of(name) is some((id, file_name)) and matching.matching_name(id, file_name) is not none
+}
+
+// Of the links that lead to the same file as this one, returns the one that names its saves.
+fn Links.first_like(self, name: Str) -> Text {
+  (id, file_name) = @file_of(name) else return name
+  @first_link_to(id, file_name) else name
+}
+
+fn Links.first_link_to(self, id: Int, file_name: Str) -> Text? {
+  @passing(id, file_name).filter(name => @routes[name].end().is_at(id, file_name)).min()
+}
+
+// Returns the links that have this name in a watched folder on their way.
+fn Links.passing(self, id: Int, file_name: Str) -> List<Text> {
   names = @by_file_name.get(file_name) else return []
   names.keys().filter(name => @routes[name].steps.any(step => step.is_at(id, file_name)))
 }
 
-// A file has one name, however many links lead to it.
-pub fn Links.name_for(self, id: Int, file_name: Str) -> Text? {
-  @passing(id, file_name).filter(name => @routes[name].end().is_at(id, file_name)).min()
-}
-
-// Of the links that lead to the same file as this one, returns the one that names its saves.
-pub fn Links.first_like(self, name: Str) -> Text {
-  (id, file_name) = @file_of(name) else return name
-  @name_for(id, file_name) else name
+// Returns the watched folder that a link leads into, and its file's name there.
+fn Links.file_of(self, name: Str) -> (Int, Text)? {
+  end = (try @routes.get(name)).end()
+  ((try end.watched).id, end.file_name)
 }
 
 // Either time may mislead: `modified` can be set to anything, and chmod moves `changed`.
@@ -62,11 +84,11 @@ fn Links.is_old(self, file: unix.Metadata) -> Bool {
   file.modified <= @began or file.changed <= @began
 }
 
-// Returns a link's file if it's from before the run.
-pub fn Links.old_file(self, name: Str) -> (Place, io.Stat)? {
+// Returns a link's file if it's from before the run, unless that file matches too.
+pub fn Links.old_file(self, name: Str, matching: Folders) -> (Place, io.Stat)? {
   route = try @routes.get(name)
   file = try route.file
-  if not @is_old(file) { return none }
+  if not @is_old(file) or @leads_to_a_match(name, matching) { return none }
   unix.Metadata { kind, size, modified, device, inode, .. } = file
   place = Place.new(try route.end().stat, route.end().file_name)
   (place, io.Stat { kind, size, modified, device, inode })
@@ -138,7 +160,7 @@ fn Links.trace(self, name: Str, edit watching: Watches) -> Route? {
 fn Links.watch_step(self, folder: Str, file_name: Str, edit watching: Watches) -> Step {
   stat = folder_stat(folder)
   watched: Watched? = {
-    if stat is none or places.is_within(folder, @results) {
+    if stat is none or places.is_within(folder, @results_path) {
       none
     } else {
       watching.add(folder, stat)

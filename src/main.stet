@@ -7,7 +7,6 @@ import system
 import ./backlog
 import ./checker { Checker }
 import ./copied { Copied }
-import ./folders { Folders }
 import ./held { Held }
 import ./intake { Source }
 import ./judge { Judge }
@@ -21,6 +20,7 @@ import ./saves { Saves }
 import ./session { Session }
 import ./snapshots
 import ./supervisor
+import ./watcher { Watcher }
 
 // The judge's claims cover every check and delivery, and the intake's cover every copy.
 claim never uses Results.deliver except [Judge.consider, Results.restore]
@@ -130,7 +130,7 @@ fn Options.terms(self) -> Terms {
 
 fn Options.open_source(self, results: Results) -> Source {
   if @watch.is_empty() { return :printed(@prefix else "LAYOUT ") }
-  :saved(Folders.watch(@watch, results))
+  :saved(Watcher.start(@watch, results))
 }
 
 fn start(options: Options) -> Session {

@@ -2,11 +2,11 @@
 import io
 import tasks
 import ./copied { Copied, Fingerprint }
-import ./folders { Folders }
 import ./origins { Origins }
 import ./output
 import ./results { Results }
 import ./snapshots { Snapshot, StillBeingWritten }
+import ./watcher { Watcher }
 
 // How often to look again at what Linux doesn't report.
 const look_interval = 20ms
@@ -20,7 +20,7 @@ pub data Save { name: Text, snapshot: Snapshot<List<u8>> }
 data Unread { name: Text, was_skipped: Bool = false }
 
 pub type Saves {
-  folders: Folders,
+  watcher: Watcher,
   results: read Results,
   unread: Deque<Unread> = Deque(),
   // These were still being written. Each is tried again, in case its close has been reported
@@ -30,10 +30,10 @@ pub type Saves {
   has_had_last_look: Bool = false,
 }
 
-pub fn Saves.new(take folders: Folders, results: Results) -> Saves {
+pub fn Saves.new(take watcher: Watcher, results: Results) -> Saves {
   claim not result.has_had_last_look and result.last_copies.is_empty()
 
-  Saves { folders, results }
+  Saves { watcher, results }
 }
 
 // Waits for the next save that counts. Returns none once there will be no more.
@@ -55,7 +55,7 @@ pub fn Saves.next(edit self) -> Save? {
 
   claim if old @has_had_last_look { Saves.look never called }
   claim if succeeds and @has_had_last_look and not old @has_had_last_look {
-    Folders.saved_until_now returned _
+    Watcher.saved_until_now returned _
   }
 
   while tasks.yield_now() {
@@ -73,14 +73,14 @@ pub fn Saves.next(edit self) -> Save? {
 
 fn Saves.look(edit self) {
   // The last look begins after the optimizer has gone, and takes in every save until then.
-  claim before Folders.saved_until_now(_, _) { output.is_optimizer_gone returned true }
-  claim if succeeds and @has_had_last_look { Folders.saved_until_now returned _ }
+  claim before Watcher.saved_until_now(_, _) { output.is_optimizer_gone returned true }
+  claim if succeeds and @has_had_last_look { Watcher.saved_until_now returned _ }
 
   @has_had_last_look = output.is_optimizer_gone()
   saved = if @has_had_last_look {
-    @folders.saved_until_now(@results)
+    @watcher.saved_until_now(@results)
   } else {
-    @folders.saved_lately(pause)
+    @watcher.saved_lately(pause)
   }
 
   // Only a file's last version can be read, so it takes the place of its last save.
@@ -143,7 +143,7 @@ fn Saves.read(edit self, file: Unread) -> Snapshot<List<u8>>? {
     if other != file.name { @last_copies.get(other) == old @last_copies.get(other) }
   }
 
-  origin = @folders.origins.of(file.name) catch e { return file.refusal(e) }
+  origin = @watcher.origins.of(file.name) catch e { return file.refusal(e) }
   match origin {
     :wrapper | :leftover => none
     :optimizer => @read_optimizers(file)

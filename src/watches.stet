@@ -1,4 +1,4 @@
-// The folders that one watcher of Linux's is watching. Patterns and links share it, so that it
+// The folders that one inotify instance is watching. Patterns and links share it, so that it
 // reports all the saves in order.
 import io
 import system
@@ -15,12 +15,12 @@ pub data Watched { id: Int, stat: io.Stat?, since: system.FileTime }
 
 data Shared { watched: Watched, users: Int }
 
-pub type Watches { watcher: unix.WatcherId, folders: Map<Int, Shared> = Map() }
+pub type Watches { inotify: unix.WatcherId, folders: Map<Int, Shared> = Map() }
 
-// The watcher stays open until the program ends.
+// It stays open until the program ends.
 pub fn Watches.open() -> Watches {
   match Watch.open() {
-    :ok(opened) => Watches { watcher: opened.into_id() }
+    :ok(opened) => Watches { inotify: opened.into_id() }
     :failed(reason) => fail reason
   }
 }
@@ -29,7 +29,7 @@ pub fn Watches.get(self, id: Int) -> Watched? { @folders.get(id)?.watched }
 
 // Take `stat` first, so that a folder that takes its place meanwhile is noticed at the next look.
 pub fn Watches.add(edit self, folder: Str, stat: io.Stat?) -> Watched {
-  id = match Watch.add(@watcher, path_of(folder)) {
+  id = match Watch.add(@inotify, path_of(folder)) {
     :ok(added) => added
     :failed(reason) => fail io.error(path_of(folder), reason)
   }
@@ -44,7 +44,7 @@ pub fn Watches.release(edit self, watched: Watched) {
   shared.users -= 1
   if shared.users > 0 { return }
   _ = @folders.swap_remove(watched.id)
-  _ = Watch.remove(@watcher, watched.id)  // This fails if Linux has ended the watch itself.
+  _ = Watch.remove(@inotify, watched.id)  // This fails if Linux has ended the watch itself.
 }
 
 // Returns the changes since the last read, though the latest may be left for the next. If there are
@@ -64,7 +64,7 @@ pub fn Watches.read_lately(self, wait: concurrent fn()) -> List<unix.Change> {
 pub fn Watches.read_until_now(self, results: Results) -> List<unix.Change> {
   // A read that gives up doesn't show that no changes are left. So make one in the results folder,
   // and read as far as that.
-  marker = match Watch.add(@watcher, results.path) {
+  marker = match Watch.add(@inotify, results.path) {
     :ok(id) => id
     :failed(reason) => fail reason
   }
@@ -82,7 +82,7 @@ pub fn Watches.read_until_now(self, results: Results) -> List<unix.Change> {
 }
 
 fn Watches.read(self, wait: concurrent fn()) -> List<unix.Change> {
-  (outcome, _) = tasks.race(() => Watch.read(@watcher), () => wait())
+  (outcome, _) = tasks.race(() => Watch.read(@inotify), () => wait())
   match take outcome {
     :ok(changes) => changes
     :canceled | :timed_out => []
