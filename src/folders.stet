@@ -122,6 +122,5 @@ fn Folder.start_watching(edit self, edit watching: Watches) {
 // Linux says nothing if a folder above this one is moved, or a link on the way is changed.
 fn Folder.is_outdated(self, gaps: Gaps) -> Bool {
   watched = @watched else return false
-  gaps.has(watched)
-    or not (@stat() is some(now) and watched.stat is some(before) and now.is_same_file(before))
+  gaps.has(watched) or not places.is_still_same(@stat(), watched.stat)
 }

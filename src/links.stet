@@ -5,7 +5,7 @@ import io
 import system
 import unix
 import ./folders { Entry, Folders }
-import ./places { Place }
+import ./places { Link, Place }
 import ./watches { Gaps, Watched, Watches }
 
 // A name on a link's way. `stat` is its folder's, which isn't watched if that's missing, can't be
@@ -20,6 +20,12 @@ fn Route.end(self) -> Step { @steps[@steps.size - 1] }
 
 fn Step.is_at(self, id: Int, file_name: Str) -> Bool {
   @watched?.id == id and @file_name == file_name
+}
+
+// `now` is its folder's stat. A folder that's still missing hasn't changed.
+fn Step.is_up_to_date(self, now: io.Stat?, gaps: Gaps) -> Bool {
+  if @watched is some(watched) and gaps.has(watched) { return false }
+  places.is_still_same(now, @stat) or (now is none and @stat is none)
 }
 
 pub type Links {
@@ -114,8 +120,7 @@ pub fn Links.outdated(self, gaps: Gaps) -> List<Text> {
   for name, route in @routes {
     for step in route.steps {
       now = stats.get_or_insert_by(step.folder, () => folder_stat(step.folder))
-      is_same = now?.device == step.stat?.device and now?.inode == step.stat?.inode
-      if is_same and not (step.watched is some(watched) and gaps.has(watched)) { continue }
+      if step.is_up_to_date(now, gaps) { continue }
       names.push(name)
       break
     }
@@ -143,12 +148,12 @@ pub fn Links.follow(edit self, name: Str, edit watching: Watches) {
 }
 
 fn Links.trace(self, name: Str, edit watching: Watches) -> Route? {
-  var made = (try link_at(name)).made, path: Text = name, steps = List<Step>()
+  var made = (try reachable_link(name)).made, path: Text = name, steps = List<Step>()
   loop {
     // Each name is read once its folder is watched, so no change falls in between.
     (folder, file_name) = places.split(path)
     steps.push(@watch_step(folder, file_name, edit watching))
-    link = link_at(path) else break
+    link = reachable_link(path) else break
     if steps.size > places.max_links { break }
     made = if link.made > made { link.made } else { made }
     path = if link.target.starts_with("/") { link.target } else { folder + link.target }
@@ -174,17 +179,8 @@ fn Links.watch_step(self, folder: Str, file_name: Str, edit watching: Watches) -
   Step { folder, file_name, stat, watched }
 }
 
-data Link { target: Text, made: system.FileTime }
-
-fn link_at(name: Str) -> Link? {
-  path = system.any_path(name)
-  {
-    stat = try io.stat_no_follow(path)
-    if stat.kind is not :link { return none }
-    Link { target: system.decode_file_name(file_details.link_target(path)), made: stat.modified }
-  } catch e {
-    out_of_reach(e)
-  }
+fn reachable_link(name: Str) -> Link? {
+  places.link_at(name) catch e { out_of_reach(e) }
 }
 
 fn file_at(name: Str) -> unix.Metadata? {

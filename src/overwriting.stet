@@ -6,6 +6,7 @@ import file_details
 import io
 import tasks
 import ./copied { Copied, Fingerprint }
+import ./places
 
 const look_interval = 1ms
 
@@ -25,7 +26,7 @@ pub fn loses_something<E>(path: Path, replace: fn() fails E) -> Bool {
 
   now = io.stat(path) catch _ { none }
   for (stat, file) in versions.files {
-    is_replaced = not (now is some(current) and current.is_same_file(stat))
+    is_replaced = not places.is_still_same(now, stat)
     if is_replaced and not holds_a_copy(file) { return true }
   }
 

@@ -1,5 +1,6 @@
 // A `--watch` pattern, which is a folder and a file name that may have wildcards.
 import glob
+import ./places
 
 // `folder` is as the user wrote it, with its last slash, and is empty for the working folder.
 pub type Pattern { pub readonly folder: Text, last_part: Text }
@@ -12,9 +13,8 @@ pub Pattern is FromText {
   misfit = "must end in a file's name, such as design.csv or run/*.csv"
 
   fn read(text: Str) -> Pattern? {
-    start = text.find_last('/').map(slash => slash + 1) else 0
-    if start == text.size { return none }
-    Pattern { folder: text[..start], last_part: text[start..] }
+    (folder, last_part) = places.split(text)
+    if last_part.is_empty() { none } else { Pattern { folder, last_part } }
   }
 }
 

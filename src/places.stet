@@ -12,17 +12,27 @@ pub fn resolve(path: Str) -> Text {
   while names.pop() is some(name) {
     if name == ".." {
       real = parent(real)
-    } else if link_target("{real}/{name}") is some(target) {
+    } else if link_at("{real}/{name}") is some(link) {
       links += 1
       if links > max_links { fail io.error(system.any_path(path), :invalid) }
-      if target.starts_with("/") { real = "" }
-      names += names_last_first(target)
+      if link.target.starts_with("/") { real = "" }
+      names += names_last_first(link.target)
     } else {
       real += "/{name}"
     }
   }
 
   real
+}
+
+pub data Link { target: Text, made: system.FileTime }
+
+// Returns none if the path is missing, or isn't a symbolic link.
+pub fn link_at(path: Str) -> Link? {
+  place = system.any_path(path)
+  found = try file_details.metadata(place, follow: false)
+  if found.kind is not :link { return none }
+  Link { target: system.decode_file_name(file_details.link_target(place)), made: found.modified }
 }
 
 // Whether the path is that folder or lies inside it, however either is spelled.
@@ -42,6 +52,11 @@ pub fn is_same(first: Str, second: Str) -> Bool {
 
   // A folder may be mounted in two places.
   Place.of(first) is some(place) and Place.of(second) == place
+}
+
+// Whether a file or folder was there at both looks, and is still the same one.
+pub fn is_still_same(now: io.Stat?, before: io.Stat?) -> Bool {
+  now is some(found) and before is some(earlier) and found.is_same_file(earlier)
 }
 
 // Returns the path of the folder that the path leads into.
@@ -74,10 +89,4 @@ fn parent(real: Str) -> Text { real[..real.find_last('/') else 0] }
 
 fn names_last_first(path: Str) -> List<Text> {
   path.split('/').filter(name => name != "" and name != ".").map(name => "{name}").reversed()
-}
-
-fn link_target(path: Str) -> Text? {
-  place = system.any_path(path)
-  if file_details.metadata(place, follow: false)?.kind is not some(:link) { return none }
-  system.decode_file_name(file_details.link_target(place))
 }

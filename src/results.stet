@@ -8,6 +8,7 @@ import io
 import system
 import unix
 import ./history { Outcome }
+import ./places { is_still_same }
 import ./save_as { SaveAs }
 
 const best_name = "best.layout"
@@ -54,15 +55,11 @@ pub fn Results.require_save_as_usable(self) {
 
 pub fn Results.require_own(self) {
   // No other run can have started while either of the two is there, so one may be lost.
-  is_own = is_same(io.stat(@path), @folder.stat())
-    and (is_same(@folder.stat(copies_name), @first_copies.stat())
-      or is_same(@folder.stat(history_name), @first_history.stat()))
+  is_own = is_still_same(io.stat(@path), @folder.stat())
+    and (is_still_same(@folder.stat(copies_name), @first_copies.stat())
+      or is_still_same(@folder.stat(history_name), @first_history.stat()))
 
   if not is_own { fail Lost { name: "{@path}" } }
-}
-
-fn is_same(found: io.Stat?, held: io.Stat?) -> Bool {
-  found is some(first) and held is some(second) and first.is_same_file(second)
 }
 
 // Leaves the folder empty again, after a run that couldn't start.
