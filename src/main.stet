@@ -7,11 +7,12 @@ import system
 import ./backlog
 import ./checker { Checker }
 import ./copied { Copied }
+import ./departure { Departure }
 import ./held { Held }
 import ./intake { Source }
 import ./judge { Judge }
 import ./optimizer { Optimizer, Plan, StopSignal }
-import ./output { Cutoff }
+import ./output
 import ./patience { Period, Price, Terms }
 import ./pattern { Pattern }
 import ./results { Results }
@@ -48,7 +49,7 @@ claim never uses Results.abandon except [start]
 claim never uses net.Conn.next except [output.read_piece]
 claim never uses output.read_rest except [output.read_piece]
 claim never uses output.read_piece except [intake.collect_printed, intake.log_output]
-claim never uses Cutoff.set except [supervisor.supervise]
+claim never uses Departure.record except [supervisor.supervise]
 claim never uses intake.collect_printed except [intake.collect]
 claim never uses intake.collect_saved except [intake.collect]
 claim never uses intake.log_output except [intake.collect]

@@ -3,31 +3,10 @@
 import error
 import net
 import tasks
+import ./departure { Departure }
 
 // This is more than a terminal or a pipe holds, so it only stops a writer that keeps refilling one.
 const max_unread_bytes = 2 << 20
-const changed = tasks.Notify.new()
-
-pub shared port Cutoff = Deadline { set, time }
-
-// There's none until the optimizer and all that it started are gone.
-pub type Deadline { at: MonotonicTime? }
-
-pub fn Deadline.new() -> Deadline { Deadline { at: none } }
-pub fn Deadline.time(self) -> MonotonicTime? { @at }
-
-pub fn Deadline.set(edit self, at: MonotonicTime) {
-  @at = at
-  changed.wake_all()
-}
-
-pub fn is_optimizer_gone() -> Bool {
-  claim result == (Cutoff.time returned some(_))
-
-  Cutoff.time() is not none
-}
-
-pub fn wait_until_optimizer_gone() { _ = changed.wait_until(test: () => is_optimizer_gone()) }
 
 pub data Piece { bytes: List<u8>, is_last: Bool }
 
@@ -58,11 +37,14 @@ pub fn read_piece(output: net.Conn) -> Piece {
   Piece { bytes: read_rest(output), is_last: true }
 }
 
-fn is_past_cutoff() -> Bool { Cutoff.time() is some(at) and at <= Clock.monotonic() }
+// The cutoff is the end of the grace period, but not before the optimizer has gone.
+fn is_past_cutoff() -> Bool {
+  Departure.grace_end() is some(at) and at <= Clock.monotonic()
+}
 
 fn wait_for_cutoff() {
-  wait_until_optimizer_gone()
-  if Cutoff.time() is some(at) { _ = tasks.sleep(at - Clock.monotonic()) }
+  departure.wait_until_optimizer_gone()
+  if Departure.grace_end() is some(at) { _ = tasks.sleep(at - Clock.monotonic()) }
 }
 
 // Returns what has been printed and not yet read, without waiting for more.

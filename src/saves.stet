@@ -2,8 +2,8 @@
 import io
 import tasks
 import ./copied { Copied, Fingerprint }
+import ./departure
 import ./origins { Origins }
-import ./output
 import ./results { Results }
 import ./snapshots { Snapshot, StillBeingWritten }
 import ./watcher { Watcher }
@@ -60,7 +60,7 @@ pub fn Saves.next(edit self) -> Save? {
 
   while tasks.yield_now() {
     // The last look doesn't wait for the unread files, or it would find saves that came too late.
-    if not @has_had_last_look and (@unread.is_empty() or output.is_optimizer_gone()) { @look() }
+    if not @has_had_last_look and (@unread.is_empty() or departure.is_optimizer_gone()) { @look() }
     if @unread.pop_front() is some(file) {
       if @read(file) is some(snapshot) { return Save { name: file.name, snapshot } }
     } else if @has_had_last_look {
@@ -73,10 +73,10 @@ pub fn Saves.next(edit self) -> Save? {
 
 fn Saves.look(edit self) {
   // The last look begins after the optimizer has gone, and takes in every save until then.
-  claim before Watcher.saved_until_now(_, _) { output.is_optimizer_gone returned true }
+  claim before Watcher.saved_until_now(_, _) { departure.is_optimizer_gone returned true }
   claim if succeeds and @has_had_last_look { Watcher.saved_until_now returned _ }
 
-  @has_had_last_look = output.is_optimizer_gone()
+  @has_had_last_look = departure.is_optimizer_gone()
   saved = if @has_had_last_look {
     @watcher.saved_until_now(@results)
   } else {
@@ -92,7 +92,7 @@ fn Saves.look(edit self) {
 }
 
 fn pause() {
-  tasks.limit_waits(look_interval, () => output.wait_until_optimizer_gone())
+  tasks.limit_waits(look_interval, () => departure.wait_until_optimizer_gone())
 }
 
 fn last_of_each(files: [Unread]) -> Deque<Unread> {

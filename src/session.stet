@@ -4,11 +4,11 @@ import system
 import tasks
 import ./backlog { Backlog }
 import ./copied { Copied, Fingerprints }
+import ./departure { Departure, DepartureRecord }
 import ./held { Held, HeldFiles }
 import ./intake { Source }
 import ./judge { Judge }
 import ./optimizer { Ending, Optimizer }
-import ./output { Cutoff, Deadline }
 import ./progress { Progress, QueuedLog }
 import ./results { Results }
 import ./stopwatch { RunTime, Stopwatch, elapsed }
@@ -31,7 +31,7 @@ pub fn Session.run(self, edit judge: Judge) -> Ending {
       StopRequests = supervisor.new_queue(),
       Workload = Tally.new(),
       Copied = Fingerprints.new(),
-      Cutoff = Deadline.new(),
+      Departure = DepartureRecord.new(),
       Held = HeldFiles.new(),
       Waker = Watchlist.new(),
       RunTime = Stopwatch.new(Clock.monotonic()) {

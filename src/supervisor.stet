@@ -1,8 +1,8 @@
 // Keeps the optimizer to the checker's pace, and stops it when any task asks for that.
 import queue
 import tasks
+import ./departure { Departure }
 import ./optimizer { Ending, Optimizer }
-import ./output { Cutoff }
 import ./stopwatch { RunTime }
 import ./workload
 
@@ -41,15 +41,15 @@ pub fn supervise(optimizer: Optimizer, max_time: Duration) -> Ending {
       and last Optimizer.wait_for_end returned status
   }
 
-  // The output is only cut off after that, and no sooner than the end of the grace period.
-  claim before Cutoff.set(cutoff) {
+  // The other tasks are only told that it's gone after that, with the true end of its grace period.
+  claim before Departure.record(grace_end) {
     (Optimizer.stop returned _
         or (last Optimizer.wait_for_end returned status and status is not :timed_out))
       and last pace_until_grace returned began
-      and cutoff == began + optimizer.plan.grace
+      and grace_end == began + optimizer.plan.grace
   }
 
-  claim Cutoff.set called
+  claim Departure.record called
 
   (status, request, alarm, grace_began) = tasks.race(
     () => optimizer.wait_for_end(),
@@ -58,9 +58,9 @@ pub fn supervise(optimizer: Optimizer, max_time: Duration) -> Ending {
     () => pace_until_grace(optimizer),
   )
 
-  cutoff = grace_began + optimizer.plan.grace
+  grace_end = grace_began + optimizer.plan.grace
   if status is not :timed_out {
-    Cutoff.set(cutoff)
+    Departure.record(grace_end)
     return :by_itself(status)
   }
 
@@ -75,7 +75,7 @@ pub fn supervise(optimizer: Optimizer, max_time: Duration) -> Ending {
 
   Log.line("asking the optimizer to stop, since {reason.message}")
   ending = optimizer.stop()
-  Cutoff.set(cutoff)
+  Departure.record(grace_end)
   ending
 }
 
