@@ -5,8 +5,8 @@ import tasks
 import ./announcements { Listener }
 import ./backlog
 import ./copied { Copied, Fingerprint }
-import ./held
 import ./judge { Announcement }
+import ./open_files
 import ./output
 import ./results { Results }
 import ./saves { Saves }
@@ -174,7 +174,7 @@ fn pass_on(number: Int, name: Str, snapshot: Snapshot<List<u8>>, results: Result
 
   // A file that was open is waited for, with the bytes that were copied.
   claim if succeeds and snapshot is :taken(layout, true) {
-    last held.start_waiting(waiting, file, bytes) returned _
+    last open_files.start_waiting(waiting, file, bytes) returned _
       and waiting == number
       and file == name
       and bytes == layout
@@ -182,7 +182,7 @@ fn pass_on(number: Int, name: Str, snapshot: Snapshot<List<u8>>, results: Result
 
   match snapshot {
     :taken(layout, was_open) => {
-      if was_open { held.start_waiting(number, name, layout) }
+      if was_open { open_files.start_waiting(number, name, layout) }
       backlog.add(number, name, :taken(results.save_copy(number, name, layout), was_open))
     }
     :refused(reason) => backlog.add(number, name, :refused(reason))

@@ -2,8 +2,8 @@
 import system
 import ./checker { Checker, Verdict }
 import ./contest { Candidate, Contest }
-import ./held
 import ./history { Outcome }
+import ./open_files
 import ./patience { Milestone, Patience, Terms }
 import ./results { Results, is_copy_of }
 import ./save_as { SaveAs }
@@ -51,15 +51,15 @@ pub fn Judge.consider(edit self, announcement: Announcement, results: Results) {
       and Checker.check never called
   }
 
-  // A held file's copy is checked if that file was found to be finished, and only then.
+  // An open file's copy is checked if that file was found to be finished, and only then.
   claim if succeeds and announcement.snapshot is :taken(_, true) {
-    last held.is_finished(number) returned is_finished
+    last open_files.is_finished(number) returned is_finished
       and number == announcement.number
       and is_finished == (Checker.check returned _)
   }
 
   claim before Checker.check(_, _) {
-    if announcement.snapshot is :taken(_, true) { last held.is_finished returned true }
+    if announcement.snapshot is :taken(_, true) { last open_files.is_finished returned true }
   }
 
   // No other copy is removed, and this one stays until it's in the history.
@@ -138,7 +138,7 @@ pub fn Judge.consider(edit self, announcement: Announcement, results: Results) {
 
   is_first = @contest.best is none  // No layout has passed before this one.
   verdict: Verdict = match announcement.snapshot {
-    :taken(_, true) if not held.is_finished(announcement.number) =>
+    :taken(_, true) if not open_files.is_finished(announcement.number) =>
       :rejected("{StillBeingWritten.open}")
     :taken(copy_name, _) => {
       results.require_own()  // The checker goes by the folder's name.

@@ -8,9 +8,9 @@ import ./backlog
 import ./checker { Checker }
 import ./copied { Copied }
 import ./departure { Departure }
-import ./held { Held }
 import ./intake { Source }
 import ./judge { Judge }
+import ./open_files { OpenFiles }
 import ./optimizer { Optimizer, Plan, StopSignal }
 import ./output
 import ./patience { Period, Price, Terms }
@@ -40,7 +40,7 @@ claim never uses io.Folder.save except [Results.save_copy]
 claim never uses io.Folder.remove_tree except [Results.remove_copy, Results.abandon, Results.finish]
 
 // Only what was copied as a finished layout is remembered as one.
-claim never uses Copied.add except [intake.collect_printed, held.look_at, Saves.read]
+claim never uses Copied.add except [intake.collect_printed, open_files.look_at, Saves.read]
 
 // The history is never removed once the optimizer is running.
 claim never uses Results.abandon except [start]
@@ -56,8 +56,8 @@ claim never uses intake.log_output except [intake.collect]
 claim never uses snapshots.of_announced except [intake.collect_printed]
 claim never uses Saves.next except [intake.collect_saved]
 claim never uses intake.pass_on except [intake.collect_printed, intake.collect_saved]
-claim never uses held.start_waiting except [intake.pass_on]
-claim never uses Held.decide except [held.look_at]
+claim never uses open_files.start_waiting except [intake.pass_on]
+claim never uses OpenFiles.decide except [open_files.look_at]
 claim never uses backlog.add except [intake.pass_on]
 claim never uses backlog.waiting except [backlog.add, backlog.judge_all, backlog.close]
 claim never uses backlog.close except [Session.run_optimizer]

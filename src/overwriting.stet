@@ -1,7 +1,7 @@
 // Finds out whether replacing a file destroys bytes that the run hasn't copied as a layout.
 //
 // A save takes a while, and the optimizer may write meanwhile. So whatever has the name during the
-// save is held open, and only read once it has been replaced.
+// save is kept open, and only read once it has been replaced.
 import file_details
 import io
 import tasks
@@ -27,7 +27,7 @@ pub fn loses_something<E>(path: Path, replace: fn() fails E) -> Bool {
   now = io.stat(path) catch _ { none }
   for (stat, file) in versions.files {
     is_replaced = not places.is_still_same(now, stat)
-    if is_replaced and not holds_a_copy(file) { return true }
+    if is_replaced and not was_copied(file) { return true }
   }
 
   versions.has_unreadable
@@ -43,7 +43,7 @@ fn Versions.look(edit self, path: Path) {
   }
 }
 
-fn holds_a_copy(file: io.File) -> Bool {
+fn was_copied(file: io.File) -> Bool {
   bytes = file.read_all(Copied.largest_size()) catch _ { return false }
   Copied.has(Fingerprint.of(bytes))
 }

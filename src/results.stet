@@ -158,16 +158,16 @@ pub fn Results.save(self, name: Str, bytes: [u8], is_new: Bool = false) {
 pub fn Results.restore(self, layout: [u8]) {
   // It succeeds only if each of the two files was found to hold the layout, or was saved again.
   claim if succeeds and @save_as is some(named) {
-    any holds(path, bytes) returned is_held {
-      path.bytes == named.path.bytes and bytes == layout and (is_held or SaveAs.save returned _)
+    any has_layout(path, bytes) returned was_there {
+      path.bytes == named.path.bytes and bytes == layout and (was_there or SaveAs.save returned _)
     }
   }
 
   claim if succeeds and @save_as is not none {
-    any holds(path, bytes) returned is_held {
+    any has_layout(path, bytes) returned was_there {
       path.bytes == promised_path(@path).bytes
         and bytes == layout
-        and (is_held or Results.deliver returned _)
+        and (was_there or Results.deliver returned _)
     }
   }
 
@@ -180,11 +180,11 @@ pub fn Results.restore(self, layout: [u8]) {
   claim never uses files except [files.read, Results.deliver, SaveAs.save]
 
   file = @save_as else return
-  if not holds(@best_path(), layout) { @deliver(layout) }
-  if not holds(file.path, layout) { file.save(self, layout, is_first: false) }
+  if not has_layout(@best_path(), layout) { @deliver(layout) }
+  if not has_layout(file.path, layout) { file.save(self, layout, is_first: false) }
 }
 
-fn holds(path: Path, layout: [u8]) -> Bool {
+fn has_layout(path: Path, layout: [u8]) -> Bool {
   claim if result {
     last file_details.open_regular_file(opened) returned _
       and opened.bytes == path.bytes

@@ -5,15 +5,15 @@ import tasks
 import ./backlog { Backlog }
 import ./copied { Copied, Fingerprints }
 import ./departure { Departure, DepartureRecord }
-import ./held { Held, HeldFiles }
 import ./intake { Source }
 import ./judge { Judge }
+import ./open_files { OpenFiles, Ledger }
 import ./optimizer { Ending, Optimizer }
 import ./progress { Progress, QueuedLog }
 import ./results { Results }
 import ./stopwatch { RunTime, Stopwatch, elapsed }
 import ./supervisor { StopRequests }
-import ./waker { Waker, Watchlist }
+import ./waker { Waker, Parents }
 import ./workload { Tally, Workload }
 
 pub data Session {
@@ -32,8 +32,8 @@ pub fn Session.run(self, edit judge: Judge) -> Ending {
       Workload = Tally.new(),
       Copied = Fingerprints.new(),
       Departure = DepartureRecord.new(),
-      Held = HeldFiles.new(),
-      Waker = Watchlist.new(),
+      OpenFiles = Ledger.new(),
+      Waker = Parents.new(),
       RunTime = Stopwatch.new(Clock.monotonic()) {
     tasks.cancel_when(
       () => tasks.uncanceled(forever, () => @run_with_helpers(edit judge)),
@@ -45,7 +45,7 @@ pub fn Session.run(self, edit judge: Judge) -> Ending {
   }
 }
 
-// Other tasks keep the time, look at held files, wake launchers, write the log and report a
+// Other tasks keep the time, look at open files, wake launchers, write the log and report a
 // silence, for as long as the run lasts.
 fn Session.run_with_helpers(self, edit judge: Judge) -> Ending {
   with Progress = progress.new_queue() {
@@ -54,7 +54,7 @@ fn Session.run_with_helpers(self, edit judge: Judge) -> Ending {
       () => {
         _ = tasks.all(
           () => stopwatch.keep_time(),
-          () => held.keep_looking(),
+          () => open_files.keep_looking(),
           () => waker.keep_awake(),
           () => progress.show_lines(),
           () => with Log = QueuedLog {} { @report_silence() },

@@ -5,31 +5,31 @@
 import tasks
 import ./processes { Member }
 
-// A parent is watched until it has taken the news of its children, and then for two seconds more.
+// A parent is looked at until it has taken the news of its children, and then for two seconds more.
 // After that, someone else must have stopped it. Counting looks leaves out the wrapper's Ctrl-Z.
 const look_interval = 20ms
 const looks = 100
 const changed = tasks.Notify.new()
 
-pub shared port Waker = Watchlist { begin_pause, end_pause, is_paused, watched, count_look }
+pub shared port Waker = Parents { begin_pause, end_pause, is_paused, to_look_at, count_look }
 
-pub type Watchlist { looks_left: Map<Member, Int> = Map(), is_in_pause: Bool = false }
+pub type Parents { looks_left: Map<Member, Int> = Map(), is_paused: Bool = false }
 
-pub fn Watchlist.new() -> Watchlist { Watchlist {} }
-pub fn Watchlist.begin_pause(edit self) { @is_in_pause = true }
-pub fn Watchlist.is_paused(self) -> Bool { @is_in_pause }
+pub fn Parents.new() -> Parents { Parents {} }
+pub fn Parents.begin_pause(edit self) { @is_paused = true }
+pub fn Parents.is_paused(self) -> Bool { @is_paused }
 
-pub fn Watchlist.end_pause(edit self, parents: [Member]) {
-  @is_in_pause = false
+pub fn Parents.end_pause(edit self, parents: [Member]) {
+  @is_paused = false
   for parent in parents { @looks_left[parent] = looks }
   changed.wake_all()
 }
 
-pub fn Watchlist.watched(self) -> List<Member> {
-  if @is_in_pause { [] } else { @looks_left.keys() }
+pub fn Parents.to_look_at(self) -> List<Member> {
+  if @is_paused { [] } else { @looks_left.keys() }
 }
 
-pub fn Watchlist.count_look(edit self, parent: Member, has_news: Bool) {
+pub fn Parents.count_look(edit self, parent: Member, has_news: Bool) {
   left = @looks_left.get(parent) else return
   if has_news and left == looks { return }
   if left > 1 { @looks_left[parent] = left - 1 } else { _ = @looks_left.swap_remove(parent) }
@@ -37,9 +37,9 @@ pub fn Watchlist.count_look(edit self, parent: Member, has_news: Bool) {
 
 // Goes on until it's canceled, since a grace period may begin just as a pause ends.
 pub fn keep_awake() {
-  while changed.wait_until(test: () => not Waker.watched().is_empty()) {
+  while changed.wait_until(test: () => not Waker.to_look_at().is_empty()) {
     if tasks.sleep(look_interval) is not :woke { return }
-    for parent in Waker.watched() {
+    for parent in Waker.to_look_at() {
       state = parent.state()
       if Waker.is_paused() { break }
       if state.is_stopped { parent.resume() }

@@ -64,11 +64,11 @@ cmp large final.big
 [ "$(wc -l < out-named/history.csv)" = 2 ]
 
 # It's still open at its announcement, and then something as large is left in the user's file.
-"$PROGRAM" --check sh --check-arg -c --check-arg 'echo 1' --out out-held --price 1/h \
-  --save-as held.final sh -c 'exec 3>> large; echo LAYOUT large; sleep 0.02; exec 3>&-
-    until [ -e held.final ]; do sleep 0.05; done; echo edit 1<> held.final' > printed 2> err
-cmp large held.final
-grep -q 'held.final was overwritten' err
+"$PROGRAM" --check sh --check-arg -c --check-arg 'echo 1' --out out-open --price 1/h \
+  --save-as open.final sh -c 'exec 3>> large; echo LAYOUT large; sleep 0.02; exec 3>&-
+    until [ -e open.final ]; do sleep 0.05; done; echo edit 1<> open.final' > printed 2> err
+cmp large open.final
+grep -q 'open.final was overwritten' err
 
 mkdir scratch
 "$PROGRAM" --check sh --check-arg -c --check-arg 'echo 1' --out out-linked --price 1/h \

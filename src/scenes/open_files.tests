@@ -6,36 +6,36 @@ import ./readers { announced, history, history_rows }
 with scenarios
 
 // How many ticks of 50 ms pass between a file's announcement and its close.
-table Hold | ticks: Int {
-  at_once  | 0
-  brief    | 1
-  just_in  | 3
-  too_long | 20
+table Close | ticks: Int {
+  at_once   | 0
+  brief     | 1
+  just_in   | 3
+  too_long  | 20
 }
 
 type Gap = Int where 0 <= it <= 2
-type HeldOffers = List<(Gap, Hold, Bool)> where it.size <= 16  // True if it grows while it's open.
+type OpenOffers = List<(Gap, Close, Bool)> where it.size <= 16  // True if it grows while it's open.
 
 test "each finished layout counts, in order, and no other does, whoever has the files open" (
-  offers: HeldOffers,
+  offers: OpenOffers,
   is_slow: Bool,
 ) {
   set_time_limit(120s)  // An open file is looked at every 2 ms, all through each pause.
   var timeline = List<(Int, Text)>(), expected = List<Text>(), tick = 0
-  for n, (gap, hold, grows) in offers {
+  for n, (gap, close, grows) in offers {
     // A simulated copy takes about 6 ms, so a longer burst would outrun the copying.
     tick += if n % 4 == 0 { max(gap, 1) } else { gap }
-    is_finished = hold is :at_once or not (grows or hold is :too_long)
+    is_finished = close is :at_once or not (grows or close is :too_long)
     expected.push(if is_finished { "{n}" } else { "it was still being written" })
     timeline.push((tick, "f{n}+n:{n}"))
-    if hold is :at_once { timeline.push((tick, "close=f{n}")) }
+    if close is :at_once { timeline.push((tick, "close=f{n}")) }
     timeline.push((tick, "announce=f{n}"))
-    if grows and hold is not :at_once { timeline.push((tick + 1, "f{n}+99")) }
-    timeline.push((tick + hold.ticks, "close=f{n}"))
+    if grows and close is not :at_once { timeline.push((tick + 1, "f{n}+99")) }
+    timeline.push((tick + close.ticks, "close=f{n}"))
 
     // The file is soon used for something else, so no layout can be left to wait for an earlier
     // one.
-    timeline.push((tick + hold.ticks + 1, "f{n}+spoiled"))
+    timeline.push((tick + close.ticks + 1, "f{n}+spoiled"))
   }
 
   steps = List.filled_by(tick + 22, now => {

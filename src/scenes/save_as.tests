@@ -180,7 +180,7 @@ test "however the tasks interleave, --watch takes every save but those of --save
 // gain.
 table Meddling   | steps: Str                     | is_lost: Bool {
   nothing        | ""                             | false
-  holds_it_open  | "FILE+"                        | false
+  keeps_it_open  | "FILE+"                        | false
   puts_back_old  | "FILE<first:0"                 | false
   offers_there   | "FILE<low:-1 announce=FILE 1s" | false
   offers_invalid | "FILE<half announce=FILE 1s"   | false
