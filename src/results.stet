@@ -27,6 +27,12 @@ pub type Results {
   first_copies: io.Folder,
 }
 
+// A path has to spell its name out. A constant there would count as data, which can't name a link
+// that leads out of the folder.
+fn Results.best_path(self) -> Path { "{@path}/best.layout" }
+fn Results.log_path(self) -> Path { "{@path}/optimizer.log" }
+pub fn Results.copy_path(self, copy_name: Str) -> Path { "{@path}/copies/{copy_name}" }
+
 pub data Lost { name: Text }
 
 pub Lost is Shown {
@@ -50,7 +56,7 @@ pub fn Results.create(path: Path, save_as: SaveAs? = none) -> Results {
 }
 
 pub fn Results.require_save_as_usable(self) {
-  if @save_as is some(file) { file.require_usable([@best_path(), "{@path}/{log_name}"]) }
+  if @save_as is some(file) { file.require_usable([@best_path(), @log_path()]) }
 }
 
 pub fn Results.require_own(self) {
@@ -78,8 +84,6 @@ pub fn Results.finish(self) {
   @require_own()
   @folder.remove_tree(copies_name)
 }
-
-fn Results.best_path(self) -> Path { "{@path}/{best_name}" }
 
 // What the result line calls the best layout.
 pub fn Results.delivered_name(self) -> Text { @save_as?.name else "{@best_path()}" }
@@ -241,8 +245,6 @@ pub proof fn a_copy_has_one_owner(copy_name: [u8], first: Int, second: Int) {
 
   claim first == second
 }
-
-pub fn Results.copy_path(self, copy_name: Str) -> Path { "{@path}/{copies_name}/{copy_name}" }
 
 // The checker may have put a folder in the copy's place.
 pub fn Results.remove_copy(self, copy_name: Str) {

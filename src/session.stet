@@ -7,13 +7,13 @@ import ./copied { Copied, Fingerprints }
 import ./departure { Departure, DepartureRecord }
 import ./intake { Source }
 import ./judge { Judge }
-import ./open_files { OpenFiles, Ledger }
+import ./open_files { Ledger, OpenFiles }
 import ./optimizer { Ending, Optimizer }
 import ./progress { Progress, QueuedLog }
 import ./results { Results }
 import ./stopwatch { RunTime, Stopwatch, elapsed }
 import ./supervisor { StopRequests }
-import ./waker { Waker, Parents }
+import ./waker { Parents, Waker }
 import ./workload { Tally, Workload }
 
 pub data Session {
