@@ -4,6 +4,8 @@
 None.
 
 ## Rules that must always hold
+README.md's known limits say where the program still falls short of these.
+
 1. I get the best-scoring layout that passed my checker, and the earliest one if several tie.
 2. What I get is byte for byte what my checker saw, whatever the optimizer did to its file later.
    When the wrapper exits with 0, the `--save-as` file has the same bytes as best.layout.
@@ -27,32 +29,29 @@ None.
    it changes nothing under that name, and fails by its next layout or its end.
 
 ## Other rules
-- The results folder has to be new or empty. A run that's cut short leaves its unchecked layouts in
-  copies/ there. A run whose optimizer can't start, or whose pattern or `--save-as` is refused, may
-  leave a new folder, but leaves it empty.
+- A run that's cut short leaves its unchecked layouts in copies/ in the results folder. A run whose
+  optimizer can't start, or whose pattern or `--save-as` is refused, may leave a new results folder,
+  but leaves it empty.
 - The results folder counts as emptied once both its history.csv and its copies/ are gone or
   replaced. A loss is noticed at the next write there, which any output of the optimizer's causes. A
   folder that's moved away and back before then isn't lost.
 - Scores are exact decimals, with up to 400 digits on each side of the point.
 - A gain dates from when its layout was copied, so it's late if the copy is finished after the stop
-  fell due. The rule never looks past a layout that's waiting to be checked, so a slow checker
-  delays the stop, and its backlog waits on the disk.
-- Layouts are checked one at a time, repeats included, and each is held in memory whole.
-  `--max-time` doesn't limit the checking.
+  fell due.
+- Layouts that are waiting for the checker wait on the disk.
 - A pause is SIGSTOP and then SIGCONT, which also wakes a process that someone else had stopped. A
   process with children is woken again if it stops soon afterward, whoever stopped it. That lasts
   until it has no SIGCHLD waiting, and for two seconds more.
 - A copy keeps the last extension of its file, for a checker that goes by it, if that extension has
   1 to 16 ASCII letters and digits and nothing else. Otherwise the copy has none.
-- A checker that leaves a process running for more than 2s, or is killed, rejects the layout. One
-  that can't be started ends the run.
+- A process that the checker leaves running has 2s to end before the layout is rejected.
 - The history has the first 1,000 bytes of a failed checker's last line.
 - Progress lines that can't be written are dropped, and don't change the exit code. If their reader
   stalls, the run goes on and up to 10,000 are kept. The wrapper waits for it only after delivering.
-- An announcement has to begin its line, so one that follows a progress bar or a color code is
-  missed. Its name is trimmed, and a relative one starts from the wrapper's working folder. A last
-  line with no newline counts, even if the optimizer was killed or its output was cut off, so a name
-  that was cut short could offer another file to the checker. A line of over 64 KB doesn't count.
+- An announcement has to begin its line. Its name is trimmed, and a relative one starts from the
+  wrapper's working folder. A last line with no newline counts, even if the optimizer was killed or
+  its output was cut off, so a name that was cut short could offer another file to the checker. A
+  line of over 64 KB doesn't count.
 - The optimizer's standard output is a terminal if one can be opened, so it needn't flush. Its
   standard input is empty, and its standard error is the wrapper's.
 - If the optimizer ends by itself, the workers that it left running get the grace period, with no
@@ -65,8 +64,6 @@ None.
 - A file that's open at its announcement is copied then, and its gain dates from then. It's looked
   at again by its name, so it's rejected if it's removed, moved or replaced with other bytes before
   it's free. If the wrapper is held up past the fifth of a second, it still looks once more.
-- On a network disk, or for another user's file, Linux can't say whether a file is open for writing.
-  It's then refused only if it changes while it's read.
 - Ctrl-Z pauses only the wrapper. The optimizer runs on until its output backs up, and what it
   announces is copied afterward. All but half a second of a pause is left out of the window and of
   the history's times, but `--max-time`, `--grace` and `--check-timeout` count it. An optimizer
@@ -101,18 +98,14 @@ None.
 - FILE is refused if it's a link, even to nothing, if its folder can't be written, or if it's a name
   that the run needs: the results folder, or its best.layout, history.csv, optimizer.log or copies.
 - A folder above the results folder has to exist already too, though `--out` would make it.
-- A new best goes to best.layout, then to the history, and then to FILE. So a crash can leave FILE
-  one gain behind, and a best that FILE couldn't take still has its row. As after any disk failure,
-  no later layout is checked.
+- A crash can leave FILE one gain behind best.layout, and a best that FILE couldn't take still has
+  its row in the history. No later layout is checked after that, or after any other disk failure.
 - If something else takes FILE's name before the first layout passes, it's left alone, and the run
   ends with 3. So of two runs with one FILE, only the first to have a layout goes on.
-- After that, a FILE that's changed or removed is saved again at the next gain, or else when the run
-  ends, and so is best.layout. A link in FILE's place is never written through, and its folder is
-  never made again.
+- FILE's folder is never made again if it's removed.
 - A save also says that FILE was overwritten if it finds FILE emptied, or can't read it. For that
   warning, a layout that the checker rejected counts as copied, and one that was still being written
   doesn't.
 - The result line has a stand-in character for each byte of FILE that isn't UTF-8.
-- With `--watch`, a save to FILE is skipped if it can't be read, or holds a layout that the run has
-  already copied, as all of the wrapper's own do. Any other layout that's saved there counts. A
-  hidden file in FILE's folder that's named like one of the wrapper's unfinished saves never does.
+- With `--watch`, a save to FILE that can't be read is skipped. A hidden file in FILE's folder
+  that's named like one of the wrapper's unfinished saves never counts, whoever made it.
